@@ -1,0 +1,68 @@
+// The floor plan: places, the paths between them, and how long it takes to walk anywhere.
+import graph
+
+// The bounds are far beyond any theatre, and keep the arithmetic exact.
+pub type Centimetres = Int where -1_000_000 <= it <= 1_000_000
+pub type Pace = Int where 1 <= it <= 10_000  // centimetres a second
+
+// x runs to the right of the picture, and y runs down it.
+pub data Point { x: Centimetres, y: Centimetres }
+
+pub type PlaceId = index of Floor.places
+pub type PlaceKind = door | station | corner
+pub data Place { name: Text, kind: PlaceKind, point: Point }
+
+// A path can be walked either way. With no `seconds`, its length gives its time.
+pub data Walkway { from: PlaceId, to: PlaceId, seconds: u32? = none }
+
+// A place along a route, and the seconds that it takes to get there.
+pub data Waypoint { place: PlaceId, seconds: Int }
+
+pub type Floor {
+  pub readonly places: List<Place>,
+  pub readonly walkways: List<Walkway>,
+  pub readonly stations: List<PlaceId>,
+  routes: SideTable<PlaceId, graph.ShortestPaths>,
+}
+
+pub data Unreachable { from: Text, to: Text }
+
+// Fails unless every place can be reached from every other.
+pub fn Floor.new(take places: List<Place>, take walkways: List<Walkway>, pace: Pace) -> Floor {
+  ends = walkways.map(walkway => (Int(walkway.from), Int(walkway.to)))
+  network = graph.Network.undirected(places.size, ends) else panic("a walkway joins two places")
+  costs = walkways.map(walkway => {
+    walkway.seconds else u32(
+      seconds_between(places[Int(walkway.from)].point, places[Int(walkway.to)].point, pace)
+    )
+  })
+
+  routes = List.filled_by(places.size, start => network.shortest_paths([start], costs))
+
+  var stations = List<PlaceId>()
+  for index, place in places {
+    if routes[0].cost(index) is none { fail Unreachable { from: places[0].name, to: place.name } }
+    if place.kind == :station { stations.push(PlaceId(index)) }
+  }
+
+  Floor { places, walkways, stations, routes: SideTable { items: routes } }
+}
+
+// The seconds that the quickest route takes.
+pub fn Floor.walk(self, from: PlaceId, to: PlaceId) -> Size {
+  Size(@routes[from].cost(Int(to)) else panic("`new` checked that every place can be reached"))
+}
+
+// The places along the quickest route, including both ends.
+pub fn Floor.route(self, from: PlaceId, to: PlaceId) -> List<Waypoint> {
+  path = @routes[from].path(Int(to)) else panic("`new` checked that every place can be reached")
+  path.nodes.map(node => Waypoint { place: PlaceId(node), seconds: @walk(from, PlaceId(node)) })
+}
+
+// Rounds up, so that a plan never counts on walking faster than the pace.
+fn seconds_between(a: Point, b: Point, pace: Pace) -> Int {
+  squared = (a.x - b.x) * (a.x - b.x) + (a.y - b.y) * (a.y - b.y)
+  root = squared.isqrt()
+  length = if root * root == squared { root } else { root + 1 }
+  length.ceil_div(pace)
+}
