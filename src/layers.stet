@@ -1,11 +1,5 @@
 // Works out which layers can stay on between two costumes, and the order of the rest.
-import ./show { GarmentId, Show }
-
-// Garments in the order that they go on, so the innermost is first.
-pub type Costume = List<GarmentId>
-  where every i in 0..it.size {
-    every j in 0..i { it[j] != it[i] }
-  }
+import ./show { Costume, GarmentId, Show }
 
 // `off` and `on` are in the order that they're done.
 pub data Layers { kept: List<GarmentId>, off: List<GarmentId>, on: List<GarmentId> }

@@ -1,4 +1,5 @@
-import ./show { BodyPart, Garment }
+import ./fixtures
+import ./show { BodyPart }
 
 table Item | covers: List<BodyPart> {
   shirt    | [:torso]
@@ -10,14 +11,13 @@ table Item | covers: List<BodyPart> {
 }
 
 fn wardrobe() -> Show {
-  Show {
-    garments: Item.all.map(item => Garment {
-      name: item.name,
-      seconds_on: 1,
-      seconds_off: 1,
-      covers: item.covers,
-    }),
-  }
+  garments = Item.all.map(item => {
+    "garment {item.name}: on 1, off 1, covers {item.covers.map(covered => covered.name).join(" ")}"
+  })
+
+  fixtures.in_hall(
+    garments.join("\n") + "\nrole R: hat\nactor A\nplays R: enters 0:00 L, exits 0:01 L"
+  )
 }
 
 fn ids(items: [Item]) -> List<GarmentId> { items.map(item => GarmentId(Int(item))) }

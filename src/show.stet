@@ -1,17 +1,75 @@
 // What the wardrobe manager tells us about a play.
+import ./floor { Floor, PlaceId, Point }
 
 // A time in the show, or how long something takes. A day is far more than any play needs, and the
 // bound keeps every sum exact.
 pub type Seconds = Int where 0 <= it <= 24 * 60 * 60
 
 pub type GarmentId = index of Show.garments
+pub type RoleId = index of Show.roles
+pub type ActorId = index of Show.actors
+pub type HelperId = index of Show.helpers
 
 pub type BodyPart = head | torso | hands | legs | feet
 
-// One physical item. If two costumes name it, they share it.
-pub data Garment { name: Text, seconds_on: Seconds, seconds_off: Seconds, covers: List<BodyPart> }
+pub table Color | hex: Literal {
+  red           | "#d63c3c"
+  blue          | "#3f74d6"
+  green         | "#3d9b57"
+  gold          | "#e8b421"
+  purple        | "#8b52c4"
+  orange        | "#ec812c"
+  teal          | "#23a3a3"
+  pink          | "#ee8fba"
+  brown         | "#8d5f3a"
+  silver        | "#bcc5cf"
+  grey          | "#7b818a"
+  white         | "#fbfaf4"
+  black         | "#2b2b33"
+}
 
-pub data Show { garments: List<Garment> }
+// One physical item. If two costumes name it, they share it.
+pub data Garment {
+  name: Text,
+  seconds_on: Seconds,
+  seconds_off: Seconds,
+  covers: List<BodyPart>,
+  color: Color,
+}
+
+// Garments in the order that they go on, so the innermost is first.
+pub type Costume = List<GarmentId>
+  where every i in 0..it.size {
+    every j in 0..i { it[j] != it[i] }
+  }
+
+pub data Role { name: Text, costume: Costume }
+
+// An entrance or an exit, as the script has it.
+pub data Cue { time: Seconds, door: PlaceId }
+
+// One stretch on stage. `line` is where the show's file gives it.
+pub data Appearance { role: RoleId, entrance: Cue, exit: Cue, line: Int }
+  where entrance.time < exit.time
+
+// The appearances are in order of time, and don't overlap.
+pub data Actor { name: Text, appearances: List<Appearance> }
+
+pub data Helper { name: Text }
+
+pub data Show {
+  title: Text,
+  floor: Floor,
+  stage: (Point, Point),  // opposite corners
+  scenery: List<List<Point>>,
+  garments: List<Garment>,
+  roles: List<Role>,
+  actors: List<Actor>,
+  helpers: List<Helper>,
+}
+
+// Why a show can't be planned, and which line of its file to look at.
+pub data Mistake { line: Int?, message: Text }
 
 // Two garments are layers of each other only if they overlap. A hat is no obstacle to boots.
 pub fn Show.overlap(self, a: GarmentId, b: GarmentId) -> Bool {

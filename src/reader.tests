@@ -1,0 +1,83 @@
+import ./fixtures { hall, in_hall }
+
+const cast = """
+  garment red cloak: on 6, off 3, covers torso legs, color red
+  garment wig: off 2, on 4
+  role Old Queen: red cloak, wig
+  actor Ada
+    plays Old Queen: enters 0:30 L, exits 1:02:10 R
+  """
+
+test "reads every kind of line, whatever the spacing and the capitals in names" {
+  show = in_hall("""
+    # A comment.
+    Title:   Kings, and: Queens\r
+    scenery: 1 2, 9.25 -2
+    corner  Stair foot : 5 5
+    passage: stair FOOT, l, 40
+    {cast}
+    """)
+  expect show.title == "Kings, and: Queens"
+  expect show.scenery == [[Point { x: 100, y: 200 }, Point { x: 925, y: -200 }]]
+  expect show.floor.walk(PlaceId(4), PlaceId(3)) == 54
+  expect show.garments[0] == Garment {
+    name: "red cloak",
+    seconds_on: 6,
+    seconds_off: 3,
+    covers: [:torso, :legs],
+    color: :red,
+  }
+
+  expect show.garments[1].covers.size == 5 and show.garments[1].seconds_on == 4
+  expect show.roles == [Role { name: "Old Queen", costume: [GarmentId(0), GarmentId(1)] }]
+  expect show.actors[0].appearances[0].exit == Cue { time: 3730, door: PlaceId(3) }
+}
+
+const bad_lines: List<(Text, Text)> = [
+  ("dor X: 1 1", "\"dor\" isn't one of: title, pace"),
+  ("door: 1 1", "expected a line like \"door Left wing: 4 6\""),
+  ("door X: 1 1.005", "at most two decimals"),
+  ("door X: 1 10000.01", "-10000 to 10000"),
+  ("station west: 1 1", "the place \"west\" is declared twice"),
+  ("pace: 0", "isn't a pace"),
+  ("pace: 2", "already given"),
+  ("path: L, Attic", "no place named \"Attic\""),
+  ("helper Ada", "the person \"Ada\" is declared twice"),
+  ("helper Jo, Kit", "expected a line like"),
+  ("helper J\u{1b}o", "control character"),
+  ("garment hat: on 1", "expected a line like"),
+  ("garment hat: on 1, off 1, on 2", "expected a line like"),
+  ("garment hat: on -1, off 1", "whole number of seconds"),
+  ("garment hat: on 1, off 1, covers ears", "isn't one of: head, torso"),
+  ("garment hat: on 1, off 1, color puce", "isn't one of: red, blue"),
+  ("role Twin: wig, Wig", "in this costume twice"),
+  (
+    "plays Old Queen: enters 62:09 L, exits 70:00 L",
+    "Ada doesn't leave the last scene until 62:10",
+  ),
+  ("plays Old Queen: enters 70:00 L, exits 70:00 L", "the exit has to come after"),
+  ("plays Old Queen: enters 70:00 West, exits 71:00 L", "\"West\" isn't a door"),
+  ("plays Old Queen: enters 70 L, exits 71:00 L", "\"70\" isn't a time"),
+]
+
+fn mistake_in(text: Str) -> Mistake {
+  _ = read(text) catch mistake { return mistake }
+  panic("the show was accepted")
+}
+
+test "a mistake is reported with its line" {
+  for (line, message) in bad_lines {
+    mistake = mistake_in("{hall}\n{cast}\n{line}")
+    expect mistake.line == 14 and mistake.message.contains(message)
+  }
+}
+
+test "a show that lacks something is refused" {
+  whole = "{hall}\n{cast}"
+  expect mistake_in("") == lacks("a stage")
+  expect mistake_in(hall) == lacks("an actor")
+  expect mistake_in(whole.replace("station", "corner")) == lacks("a station")
+  expect mistake_in(whole.replace("helper Sam", "")) == lacks("a helper")
+  expect mistake_in("{whole}\nactor Bo") == lacks("a role for Bo to play")
+  expect mistake_in("{whole}\ndoor Trap: 5 5") == lacks("a path between \"L\" and \"Trap\"")
+}
