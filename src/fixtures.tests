@@ -15,3 +15,10 @@ pub const hall = """
   """
 
 pub fn in_hall(lines: Str) -> Show { reader.read("{hall}\n{lines}") }
+
+pub const one_scene = """
+  garment hat: on 1, off 1
+  role Page: hat
+  actor Ada
+  plays Page: enters 0:00 L, exits 1:00 R
+  """

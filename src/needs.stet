@@ -55,7 +55,7 @@ pub fn of(show: Show) -> Needs {
       }
 
       previous = wearings[garment][turn - 1]
-      from = change_in.get((previous.actor, previous.index + 1))
+      from = change_in.get((previous.actor, Size(previous.index + 1)))
         else panic("a garment that goes on again has come off")
       if from != to { handed.get_or_insert((from, to), []).push(garment) }
     }

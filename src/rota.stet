@@ -1,0 +1,99 @@
+// The helpers' work. All of it is booked here, so that nobody can be booked twice.
+import ./floor { Floor, PlaceId }
+import ./needs { ChangeId }
+import ./show { HelperId }
+
+// How much of a change is done in one visit to a station.
+pub type Portion = whole | undressing | dressing
+
+pub data Fitting { change: ChangeId, portion: Portion }
+
+// A helper either does a fitting at one station, or carries clothes from one to another.
+pub type Duty = fit(Fitting) | carry(to: PlaceId)
+
+pub data Booking { helper: HelperId, station: PlaceId, duty: Duty, start: Int, end: Int }
+
+// When and where somebody's last task ends. Until their first, they can start wherever suits.
+pub data Whereabouts { free_at: Int = 0, place: PlaceId? = none }
+
+pub fn Whereabouts.walk_to(self, floor: Floor, to: PlaceId) -> Size {
+  if @place is some(from) { floor.walk(from, to) } else { 0 }
+}
+
+pub fn Whereabouts.arrival_at(self, floor: Floor, to: PlaceId) -> Int {
+  @free_at + @walk_to(floor, to)
+}
+
+pub type Rota {
+  pub readonly bookings: List<Booking>,
+  pub readonly helpers: List<Whereabouts>,
+  pub readonly station_free_at: List<Int>,
+}
+  // No helper has two duties at once, and no station has two fittings at once.
+  claim every later in 0..@bookings.size {
+    every earlier in 0..later {
+      if compete(@bookings[earlier], @bookings[later]) {
+        @bookings[earlier].end <= @bookings[later].start
+      }
+    }
+  }
+  claim every booking in @bookings {
+    booking.start <= booking.end
+      and Int(booking.helper) < @helpers.size
+      and booking.end <= @helpers[Int(booking.helper)].free_at
+      and Int(booking.station) < @station_free_at.size
+      and (booking.duty is :carry(_) or booking.end <= @station_free_at[Int(booking.station)])
+  }
+
+spec fn compete(a: Booking, b: Booking) -> Bool {
+  a.helper == b.helper or (a.station == b.station and a.duty is :fit(_) and b.duty is :fit(_))
+}
+
+pub fn Rota.new(helper_count: Size, place_count: Size) -> Rota {
+  Rota {
+    bookings: [],
+    helpers: List.filled(helper_count, Whereabouts {}),
+    station_free_at: List.filled(place_count, 0),
+  }
+}
+
+// The helper who could start soonest, and of those, the one with least far to walk.
+pub fn Rota.handiest(self, floor: Floor, station: PlaceId, not_before: Int) -> HelperId {
+  best = @helpers.find_min_by(helper => {
+    (max(helper.arrival_at(floor, station), not_before), helper.walk_to(floor, station))
+  })
+
+  HelperId(best else panic("a show has a helper"))
+}
+
+// Books the duty after the helper's others, as early as it can be done.
+pub fn Rota.book(
+  edit self,
+  floor: Floor,
+  helper: HelperId,
+  station: PlaceId,
+  duty: Duty,
+  not_before: Int,
+  seconds: Size,
+) -> Booking {
+  require Int(helper) < @helpers.size, Int(station) < @station_free_at.size
+  claim @bookings == old @bookings + [result]
+  claim result.helper == helper, result.station == station, result.duty == duty
+  claim result.start >= not_before, result.end == result.start + seconds
+
+  edit whereabouts = @helpers[Int(helper)]
+  var start = max(not_before, whereabouts.arrival_at(floor, station))
+  match duty {
+    :fit(_) => {
+      start = max(start, @station_free_at[Int(station)])
+      @station_free_at[Int(station)] = start + seconds
+      whereabouts.place = station
+    }
+    :carry(to) => whereabouts.place = to
+  }
+
+  whereabouts.free_at = start + seconds
+  booking = Booking { helper, station, duty, start, end: start + seconds }
+  @bookings.push(booking)
+  booking
+}
