@@ -22,3 +22,17 @@ pub const one_scene = """
   actor Ada
   plays Page: enters 0:00 L, exits 1:00 R
   """
+
+// Two actors trade their only garments, from opposite sides of the stage.
+pub const swap = """
+  garment robe: on 8, off 4
+  garment rags: on 6, off 2
+  role Prince: robe
+  role Pauper: rags
+  actor Ada
+  plays Prince: enters 0:00 L, exits 1:00 L
+  plays Pauper: enters 1:40 L, exits 3:00 L
+  actor Ben
+  plays Pauper: enters 0:00 R, exits 1:00 R
+  plays Prince: enters 1:40 R, exits 3:00 R
+  """

@@ -1,13 +1,20 @@
 // What the script demands of the wardrobe, before anything is decided about where or by whom.
 import ./clock
+import ./floor { PlaceId }
 import ./layers
-import ./show { ActorId, Appearance, GarmentId, Mistake, Show }
+import ./show { ActorId, Appearance, Cue, GarmentId, Mistake, Show }
 
 pub type ChangeId = index of Needs.changes
+pub type HandoverId = index of Needs.handovers
 
 // What an actor has to do before their appearance number `next`. An actor can have a change before
 // their first, to put on a borrowed garment, or after their last, to give one up.
-pub data Change { actor: ActorId, next: Size, layers: layers.Layers }
+pub data Change {
+  actor: ActorId,
+  next: Size,
+  layers: layers.Layers,
+  incoming: List<HandoverId> = [],
+}
 
 // Garments that come off in one change, and next go on in a different one.
 pub data Handover { from: ChangeId, to: ChangeId, garments: List<GarmentId> }
@@ -62,7 +69,30 @@ pub fn of(show: Show) -> Needs {
   }
 
   handovers = handed.map((ends, garments) => Handover { from: ends.0, to: ends.1, garments })
+  for index, handover in handovers { changes[Int(handover.to)].incoming.push(HandoverId(index)) }
+
   Needs { changes, handovers, first_uses }
+}
+
+// None for a change before the actor's first appearance.
+pub fn Change.exit(self, show: Show) -> Cue? {
+  show.actors[@actor].appearances.get(@next - 1)?.exit
+}
+
+// None for a change after the actor's last appearance.
+pub fn Change.entrance(self, show: Show) -> Cue? {
+  show.actors[@actor].appearances.get(@next)?.entrance
+}
+
+// The seconds from the exit to the entrance, by way of this station.
+pub fn Change.walk_via(self, show: Show, station: PlaceId) -> Int {
+  there = @exit(show).map(cue => show.floor.walk(cue.door, station)) else 0
+  back = @entrance(show).map(cue => show.floor.walk(station, cue.door)) else 0
+  there + back
+}
+
+pub fn Change.nearest_station(self, show: Show) -> PlaceId {
+  show.floor.stations.min_by(station => @walk_via(show, station)) else panic("a show has a station")
 }
 
 // Each garment's wearings, in order of time.

@@ -1,0 +1,33 @@
+import ./fixtures
+import ./needs as demands
+
+const ada = ChangeId(0)
+const ben = ChangeId(1)
+
+test "when two actors swap, one undresses ahead of the other's whole change" {
+  show = fixtures.in_hall(fixtures.swap)
+  needs = demands.of(show)
+  choices = Choices(show, needs)
+  expect choices.order == [
+    :undress(ben),
+    :carry(HandoverId(1)),
+    :undress(ada),
+    :dress(ada),
+    :carry(HandoverId(0)),
+    :dress(ben),
+  ]
+  expect choices.stations.items.map(at => show.floor.places[at.dress].name) == ["West", "East"]
+}
+
+test "moving jobs loses none, and never gets ahead of a garment" (moves: [(u8, u8)]) {
+  show = fixtures.in_hall(fixtures.swap)
+  needs = demands.of(show)
+  var choices = Choices(show, needs)
+  for (from, to) in moves { choices.move(needs, from % 6, to % 6) }
+
+  expect choices.order.size == 6
+  for id: HandoverId, handover in needs.handovers {
+    jobs: List<Job> = [:undress(handover.from), :carry(id), :dress(handover.to)]
+    expect choices.order.filter(job => jobs.has(job)) == jobs
+  }
+}
