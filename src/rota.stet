@@ -1,15 +1,9 @@
 // The helpers' work. All of it is booked here, so that nobody can be booked twice.
 import ./floor { Floor, PlaceId }
-import ./needs { ChangeId }
 import ./show { HelperId }
 
-// How much of a change is done in one visit to a station.
-pub type Portion = whole | undressing | dressing
-
-pub data Fitting { change: ChangeId, portion: Portion }
-
 // A helper either does a fitting at one station, or carries clothes from one to another.
-pub type Duty = fit(Fitting) | carry(to: PlaceId)
+pub type Duty = fit | carry(to: PlaceId)
 
 pub data Booking { helper: HelperId, station: PlaceId, duty: Duty, start: Int, end: Int }
 
@@ -46,7 +40,7 @@ pub type Rota {
   }
 
 spec fn compete(a: Booking, b: Booking) -> Bool {
-  a.helper == b.helper or (a.station == b.station and a.duty is :fit(_) and b.duty is :fit(_))
+  a.helper == b.helper or (a.station == b.station and a.duty is :fit and b.duty is :fit)
 }
 
 pub fn Rota.new(helper_count: Size, place_count: Size) -> Rota {
@@ -84,7 +78,7 @@ pub fn Rota.book(
   edit whereabouts = @helpers[Int(helper)]
   var start = max(not_before, whereabouts.arrival_at(floor, station))
   match duty {
-    :fit(_) => {
+    :fit => {
       start = max(start, @station_free_at[Int(station)])
       @station_free_at[Int(station)] = start + seconds
       whereabouts.place = station

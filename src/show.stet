@@ -71,6 +71,11 @@ pub data Show {
 // Why a show can't be planned, and which line of its file to look at.
 pub data Mistake { line: Int?, message: Text }
 
+pub fn Show.seconds_to_change(self, off: [GarmentId], on: [GarmentId]) -> Size {
+  off.sum(garment => Int(@garments[garment].seconds_off))
+    + on.sum(garment => Int(@garments[garment].seconds_on))
+}
+
 // Two garments are layers of each other only if they overlap. A hat is no obstacle to boots.
 pub fn Show.overlap(self, a: GarmentId, b: GarmentId) -> Bool {
   claim result == @share_a_part(a, b)

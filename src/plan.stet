@@ -1,0 +1,232 @@
+// Turns a set of choices into a timed plan, by running through the show and doing each job as early
+// as it can be done.
+import ./choices { Choices, Job }
+import ./custody { Custody, Holder }
+import ./floor { PlaceId }
+import ./needs { Change, ChangeId, Needs }
+import ./rota { Booking, Rota, Whereabouts }
+import ./show { ActorId, GarmentId, HelperId, Show }
+
+pub type Direction = off | on
+
+// Taking off or putting on one garment. It changes hands at `end`.
+pub data Action { garment: GarmentId, direction: Direction, start: Int, end: Int }
+
+// Why an actor had to wait at a station.
+pub type Holdup = garment(GarmentId) | station | helper
+
+// An actor's visit to a station.
+pub data Visit {
+  change: ChangeId,
+  booking: Booking,
+  walked: Int,
+  arrival: Int,
+  holdup: Holdup?,
+  actions: List<Action>,
+}
+
+// A helper's walk from `booking.station` with an armful of clothes.
+pub data Trip { booking: Booking, to: PlaceId, garments: List<GarmentId> }
+
+// An actor gets to the door for their appearance number `index`.
+pub data Entrance { actor: ActorId, index: Size, cue: Int, walked: Int, arrival: Int }
+
+pub fn Entrance.seconds_missing(self) -> Int {
+  claim result >= 0
+  claim if @arrival > @cue { @cue + result == @arrival } else { result == 0 }
+
+  max(@arrival - @cue, 0)
+}
+
+pub data Plan {
+  visits: List<Visit>,
+  trips: List<Trip>,
+  entrances: List<Entrance>,  // each actor's are in order
+  custody: SideTable<GarmentId, Custody>,
+}
+
+// In order of their cues.
+pub fn Plan.late_entrances(self) -> List<Entrance> {
+  claim every entrance in @entrances { result.has(entrance) == (entrance.arrival > entrance.cue) }
+
+  @entrances.filter(entrance => entrance.arrival > entrance.cue).sorted_by(entrance => entrance.cue)
+}
+
+// How much of a change is done in one visit.
+type Portion = whole | undressing | dressing
+
+data Progress { whereabouts: Whereabouts = Whereabouts {}, appearances_done: Size = 0 }
+
+type RunThrough {
+  show: read Show,
+  needs: read Needs,
+  choices: read Choices,
+  rota: Rota,
+  actors: SideTable<ActorId, Progress>,
+  latest_trips: Map<(PlaceId, PlaceId), Size> = Map(),
+  plan: Plan,
+}
+
+pub fn make(show: Show, needs: Needs, choices: Choices) -> Plan {
+  custody = needs.first_uses.items.map(first_use => {
+    Custody(match first_use {
+      :worn_by(actor) => :actor(actor)
+      :waiting_for(change) => :station(choices.stations[change].dress)
+      :spare => :station(show.floor.stations[0])
+    })
+  })
+
+  var run = RunThrough {
+    show,
+    needs,
+    choices,
+    rota: Rota(show.helpers.size, show.floor.places.size),
+    actors: SideTable.filled(show.actors, Progress {}),
+    plan: Plan { visits: [], trips: [], entrances: [], custody: SideTable { items: custody } },
+  }
+
+  var at = 0
+  while at < choices.order.size { at += run.do_next(choices.order[at..]) }
+  for actor: ActorId, person in show.actors { run.perform_until(actor, person.appearances.size) }
+  take run.plan
+}
+
+// Does the first job, or the first two if they make one visit, and returns how many it did.
+fn RunThrough.do_next(edit self, jobs: [Job]) -> Int {
+  helper = @choices.helpers.get(jobs[0]).map(id => id)
+  match jobs[0] {
+    :undress(id) => {
+      stations = @choices.stations[id]
+      if jobs.get(1) == Job.dress(id) and stations.undress == stations.dress {
+        @fit(id, :whole, stations.dress, helper)
+        return 2
+      }
+
+      @fit(id, :undressing, stations.undress, helper)
+    }
+    :dress(id) => {
+      // An outer layer that goes back on may have come off at another station.
+      layers = @needs.changes[id].layers
+      station = @choices.stations[id].dress
+      @carry(layers.on.filter(garment => layers.off.has(garment)), station, none)
+      @fit(id, :dressing, station, helper)
+    }
+    :carry(id) => {
+      handover = @needs.handovers[id]
+      @carry(handover.garments, @choices.stations[handover.to].dress, helper)
+    }
+  }
+
+  1
+}
+
+// Plays the actor's appearances, up to but not including number `next`.
+fn RunThrough.perform_until(edit self, actor: ActorId, next: Size) {
+  edit progress = @actors[actor]
+  for index in progress.appearances_done..next {
+    appearance = @show.actors[actor].appearances[index]
+    walked = progress.whereabouts.walk_to(@show.floor, appearance.entrance.door)
+    arrival = progress.whereabouts.free_at + walked
+    @plan.entrances.push(Entrance { actor, index, cue: appearance.entrance.time, walked, arrival })
+    progress.whereabouts = Whereabouts {
+      free_at: max(appearance.exit.time, arrival),
+      place: appearance.exit.door,
+    }
+  }
+
+  progress.appearances_done = next
+}
+
+fn RunThrough.fit(edit self, id: ChangeId, portion: Portion, station: PlaceId, chosen: HelperId?) {
+  change = @needs.changes[id]
+  off = if portion == :dressing { change.layers.off[..0] } else { change.layers.off[..] }
+  on = if portion == :undressing { change.layers.on[..0] } else { change.layers.on[..] }
+  if off.is_empty() and on.is_empty() { return }
+
+  @perform_until(change.actor, change.next)
+  walked = @actors[change.actor].whereabouts.walk_to(@show.floor, station)
+  arrival = @actors[change.actor].whereabouts.free_at + walked
+
+  var ready = arrival, holdup: Holdup? = none
+  for garment in on {
+    if @plan.custody[garment].since > ready {
+      ready = @plan.custody[garment].since
+      holdup = :garment(garment)
+    }
+  }
+
+  if @rota.station_free_at[Int(station)] > ready {
+    ready = @rota.station_free_at[Int(station)]
+    holdup = :station
+  }
+
+  helper = chosen else @rota.handiest(@show.floor, station, ready)
+  seconds = @show.seconds_to_change(off, on)
+  booking = @rota.book(@show.floor, helper, station, :fit, ready, seconds)
+  if booking.start > ready { holdup = :helper }
+
+  actions = timed_actions(@show, off, on, booking.start)
+  (person, rail) = (Holder.actor(change.actor), Holder.station(station))
+  for action in actions {
+    match action.direction {
+      :off => @plan.custody[action.garment].pass(person, rail, action.end)
+      :on => @plan.custody[action.garment].pass(rail, person, action.end)
+    }
+  }
+
+  @actors[change.actor].whereabouts = Whereabouts { free_at: booking.end, place: station }
+  @plan.visits.push(Visit { change: id, booking, walked, arrival, holdup, actions })
+}
+
+fn timed_actions(show: Show, off: [GarmentId], on: [GarmentId], start: Int) -> List<Action> {
+  var actions = List<Action>(), now = start
+  for garment in off {
+    end = now + show.garments[garment].seconds_off
+    actions.push(Action { garment, direction: :off, start: now, end })
+    now = end
+  }
+
+  for garment in on {
+    end = now + show.garments[garment].seconds_on
+    actions.push(Action { garment, direction: :on, start: now, end })
+    now = end
+  }
+
+  actions
+}
+
+// Takes garments that came off together to the station where they're needed.
+fn RunThrough.carry(edit self, garments: [GarmentId], to: PlaceId, chosen: HelperId?) {
+  last_off = garments.max_by(garment => @plan.custody[garment].since) else return
+  :station(from) =
+    @plan.custody[last_off].holder else panic("garments come off before they're carried")
+  if from == to { return }
+
+  index = @trip_for(from, to, @plan.custody[last_off].since, chosen)
+  edit trip = @plan.trips[index]
+  arms = Holder.helper(trip.booking.helper)
+  for garment in garments {
+    @plan.custody[garment].pass(:station(from), arms, trip.booking.start)
+    @plan.custody[garment].pass(arms, :station(to), trip.booking.end)
+    trip.garments.push(garment)
+  }
+}
+
+// Books a trip, unless nobody in particular was chosen and somebody is already going that way.
+fn RunThrough.trip_for(
+  edit self,
+  from: PlaceId,
+  to: PlaceId,
+  ready: Int,
+  chosen: HelperId?,
+) -> Size {
+  if chosen is none and @latest_trips.get((from, to)) is some(index) {
+    if @plan.trips[index].booking.start >= ready { return index }
+  }
+
+  helper = chosen else @rota.handiest(@show.floor, from, ready)
+  booking = @rota.book(@show.floor, helper, from, :carry(to), ready, @show.floor.walk(from, to))
+  @latest_trips[(from, to)] = @plan.trips.size
+  @plan.trips.push(Trip { booking, to, garments: [] })
+  @plan.trips.size - 1
+}

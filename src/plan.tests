@@ -1,0 +1,82 @@
+import ./fixtures { in_hall }
+import ./needs as demands
+
+fn first_plan(show: Show) -> Plan {
+  needs = demands.of(show)
+  make(show, needs, Choices(show, needs))
+}
+
+fn missing(plan: Plan) -> List<Int> { plan.late_entrances().map(late => late.seconds_missing()) }
+
+const clothes = """
+  garment robe: on 8, off 4
+  garment rags: on 6, off 2
+  garment mail: on 8, off 4
+  garment habit: on 6, off 2
+  role Prince: robe
+  role Pauper: rags
+  role Knight: mail
+  role Monk: habit
+  """
+
+// Ada walks for 2 s, changes for 4 + 6 s, and walks back for 2 s.
+fn quick_change(cue: Str) -> Text {
+  "{clothes}\nactor Ada\nplays Prince: enters 0:00 L, exits 1:00 L\nplays Pauper: enters {cue} L, exits 2:00 L"
+}
+
+test "an entrance is late by just the seconds that are missing" {
+  expect missing(first_plan(in_hall(quick_change("1:14")))) == []
+  expect missing(first_plan(in_hall(quick_change("1:13")))) == [1]
+  expect missing(first_plan(in_hall(quick_change("1:00")))) == [14]
+}
+
+test "an actor with no change can still be late, and one who misses a scene is late for the next" {
+  plan = first_plan(in_hall("""
+    {clothes}
+    actor Ada
+    plays Prince: enters 0:00 L, exits 1:00 L
+    plays Prince: enters 1:01 R, exits 1:05 R
+    plays Prince: enters 1:20 L, exits 2:00 L
+    """))
+  expect missing(plan) == [13, 8]
+}
+
+const ben_at_the_other_side = """
+  actor Ben
+  plays Knight: enters 0:00 R, exits 1:00 R
+  plays Monk: enters 1:14 R, exits 2:00 R
+  """
+
+test "one helper can't serve two changes at once, but two can" {
+  both = "{quick_change("1:14")}\n{ben_at_the_other_side}"
+  plan = first_plan(in_hall(both))
+  expect missing(plan) == [20] and plan.visits[1].holdup == :helper
+  expect missing(first_plan(in_hall("helper Jo\n{both}"))) == []
+}
+
+test "a helper carries a shared garment across, once it has come off" {
+  plan = first_plan(in_hall(fixtures.swap))
+  stays = plan.custody[GarmentId(1)].stays().map(stay => (stay.holder, stay.from))
+  expect stays == [
+    (:actor(ActorId(1)), 0),
+    (:station(PlaceId(2)), 64),
+    (:helper(HelperId(0)), 64),
+    (:station(PlaceId(1)), 74),
+    (:actor(ActorId(0)), 84),
+  ]
+  expect missing(plan) == [4]
+}
+
+test "garments from two changes share a trip" {
+  plan = first_plan(in_hall("""
+    {clothes}
+    role Champion: robe, mail
+    actor Ada
+    plays Prince: enters 0:00 L, exits 1:30 L
+    actor Ben
+    plays Knight: enters 0:00 L, exits 1:00 L
+    actor Cy
+    plays Champion: enters 3:00 R, exits 4:00 R
+    """))
+  expect plan.trips.map(trip => trip.garments.size) == [2]
+}
