@@ -1,6 +1,8 @@
 // Shows that several modules' tests use.
+import random
+import ./clock
 import ./reader
-import ./show { Show }
+import ./show { BodyPart, Show }
 
 // In seconds, the walk is: L -2- West -10- East -2- R.
 pub const hall = """
@@ -36,3 +38,47 @@ pub const swap = """
   plays Pauper: enters 0:00 R, exits 1:00 R
   plays Prince: enters 1:40 R, exits 3:00 R
   """
+
+// A small, hectic show, with many shared garments, ties, and steps that take no time.
+pub fn random_show(seed: Int) -> Show {
+  var rng = random.new(seed)
+  var lines: List<Text> = ["stage: 0 0, 9 9"]
+  doors = rng.between(1, 3)
+  places = doors + rng.between(1, 3)
+  for place in 0..places {
+    lines.push(
+      "{if place < doors { "door" } else { "station" }} p{place}: {rng.below(9)} {rng.below(9)}"
+    )
+    for _ in 0..min(place, 2) {
+      lines.push("passage: p{place}, p{rng.below(place)}, {rng.below(12)}")
+    }
+  }
+
+  for helper in 0..rng.between(1, 3) { lines.push("helper h{helper}") }
+
+  var free_at = List.filled(rng.between(3, 10), 0)
+  for garment, _ in free_at {
+    covers =
+      rng.sample(BodyPart.all, Size(rng.between(1, 3))).map(covered => covered.name).join(" ")
+    lines.push("garment g{garment}: on {rng.below(9)}, off {rng.below(5)}, covers {covers}")
+  }
+
+  var scripts = List.filled(rng.between(1, 4), Text()), exits = List.filled(scripts.size, 0)
+  for role in 0..rng.between(1, 14) {
+    actor = rng.below(scripts.size)
+    costume = rng.sample(List.filled_by(free_at.size, garment => garment), Size(rng.between(1, 3)))
+    possible_at = max(exits[actor], costume.map(garment => free_at[garment]).max() else 0)
+    entrance = possible_at + 10 * rng.below(5)
+    exits[actor] = entrance + 10 * rng.between(1, 4)
+    for garment in costume { free_at[garment] = exits[actor] }
+    lines.push("role r{role}: {costume.map(garment => "g{garment}").join(", ")}")
+    scripts[actor] += "\nplays r{role}: enters {clock.text(entrance)} p{rng.below(doors)}, "
+      + "exits {clock.text(exits[actor])} p{rng.below(doors)}"
+  }
+
+  for actor, script in scripts {
+    if not script.is_empty() { lines.push("actor a{actor}{script}") }
+  }
+
+  reader.read(lines.join("\n"))
+}

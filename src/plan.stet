@@ -17,7 +17,8 @@ pub type Holdup = garment(GarmentId) | station | helper
 
 // An actor's visit to a station.
 pub data Visit {
-  change: ChangeId,
+  actor: ActorId,
+  next: Size,  // the number of the appearance that it gets them ready for
   booking: Booking,
   walked: Int,
   arrival: Int,
@@ -106,9 +107,12 @@ fn RunThrough.do_next(edit self, jobs: [Job]) -> Int {
     }
     :dress(id) => {
       // An outer layer that goes back on may have come off at another station.
-      layers = @needs.changes[id].layers
       station = @choices.stations[id].dress
-      @carry(layers.on.filter(garment => layers.off.has(garment)), station, none)
+      left_behind = @needs.changes[id].layers.on.filter(garment => {
+        @plan.custody[garment].holder != :station(station)
+      })
+
+      @carry(left_behind, station, none)
       @fit(id, :dressing, station, helper)
     }
     :carry(id) => {
@@ -175,7 +179,15 @@ fn RunThrough.fit(edit self, id: ChangeId, portion: Portion, station: PlaceId, c
   }
 
   @actors[change.actor].whereabouts = Whereabouts { free_at: booking.end, place: station }
-  @plan.visits.push(Visit { change: id, booking, walked, arrival, holdup, actions })
+  @plan.visits.push(Visit {
+    actor: change.actor,
+    next: change.next,
+    booking,
+    walked,
+    arrival,
+    holdup,
+    actions,
+  })
 }
 
 fn timed_actions(show: Show, off: [GarmentId], on: [GarmentId], start: Int) -> List<Action> {

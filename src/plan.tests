@@ -1,3 +1,6 @@
+import random
+import ./audit
+import ./choices { Stations }
 import ./fixtures { in_hall }
 import ./needs as demands
 
@@ -79,4 +82,44 @@ test "garments from two changes share a trip" {
     plays Champion: enters 3:00 R, exits 4:00 R
     """))
   expect plan.trips.map(trip => trip.garments.size) == [2]
+}
+
+test "whatever is chosen, a plan keeps every rule" (seed: u32) {
+  show = fixtures.random_show(seed)
+  needs = demands.of(show)
+  var choices = Choices(show, needs), rng = random.new(seed)
+  audit.check(show, make(show, needs, choices))
+
+  for job in copy choices.order {
+    choices.move(needs, Size(rng.below(choices.order.size)), Size(rng.below(choices.order.size)))
+    if rng.chance(0.5) {
+      choices.helpers[job] = HelperId(rng.below(show.helpers.size))
+    }
+  }
+
+  stations = show.floor.stations
+  for edit chosen in choices.stations.items {
+    chosen.undress = stations[rng.below(stations.size)]
+    chosen.dress = stations[rng.below(stations.size)]
+  }
+
+  audit.check(show, make(show, needs, choices))
+}
+
+test "a veil that came off for a lent crown is brought to where the crown comes back" {
+  show = in_hall("""
+    garment crown: on 3, off 2
+    garment veil: on 4, off 1
+    role Queen: crown, veil
+    role King: crown
+    actor Ada
+    plays Queen: enters 0:00 L, exits 1:00 L
+    plays Queen: enters 4:00 R, exits 5:00 R
+    actor Ben
+    plays King: enters 2:00 R, exits 3:00 R
+    """)
+  needs = demands.of(show)
+  var choices = Choices(show, needs)
+  choices.stations[ChangeId(0)] = Stations { undress: PlaceId(1), dress: PlaceId(2) }
+  audit.check(show, make(show, needs, choices))
 }
