@@ -4,6 +4,8 @@ import ./clock
 import ./reader
 import ./show { BodyPart, Show }
 
+pub const cinderella: Str = embed "../examples/cinderella.show"
+
 // In seconds, the walk is: L -2- West -10- East -2- R.
 pub const hall = """
   pace: 1

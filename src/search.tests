@@ -1,0 +1,65 @@
+import ./audit
+import ./fixtures { in_hall }
+import ./needs as demands
+import ./reader
+
+fn planned(show: Show, tries: Size = 2000) -> Plan { best_plan(show, demands.of(show), tries) }
+
+fn seconds_late(show: Show, tries: Size = 2000) -> Int { cost_of(planned(show, tries)).0 }
+
+const clothes = """
+  garment robe: on 20, off 10
+  garment rags: on 20, off 10
+  garment mail: on 5, off 5
+  garment habit: on 5, off 5
+  role Prince: robe
+  role Pauper: rags
+  role Knight: mail
+  role Monk: habit
+  """
+
+test "a quick change goes ahead of a leisurely one that could have started first" {
+  show = in_hall("""
+    {clothes}
+    actor Ada
+    plays Prince: enters 0:00 L, exits 1:00 L
+    plays Pauper: enters 5:00 L, exits 6:00 L
+    actor Ben
+    plays Knight: enters 0:00 L, exits 1:05 L
+    plays Monk: enters 1:19 L, exits 2:00 L
+    """)
+  expect seconds_late(show, tries: 0) == 25 and seconds_late(show) == 0
+}
+
+test "an actor goes to a farther station while the nearest is taken" {
+  show = in_hall("""
+    {clothes}
+    helper Jo
+    actor Ada
+    plays Prince: enters 0:00 L, exits 1:00 L
+    plays Pauper: enters 1:34 L, exits 6:00 L
+    actor Ben
+    plays Knight: enters 0:00 L, exits 1:00 L
+    plays Monk: enters 1:34 L, exits 2:00 L
+    """)
+  expect seconds_late(show) == 0
+  expect planned(show).visits.any(visit => show.floor.places[visit.booking.station].name == "East")
+}
+
+test "a show with no changes has a plan" {
+  expect planned(in_hall(fixtures.one_scene)).visits.is_empty()
+}
+
+test "the example's only late entrance is the one that nothing could save" {
+  show = reader.read(fixtures.cinderella)
+  found = planned(show, tries: 40_000)
+  audit.check(show, found)
+  expect found.late_entrances().map(late => (late.cue, late.seconds_missing())) == [(340, 5)]
+}
+
+test "what's found keeps every rule, and is no later than the first guess" (seed: u32) {
+  show = fixtures.random_show(seed)
+  found = planned(show, tries: 160)
+  audit.check(show, found)
+  expect cost_of(found).0 <= seconds_late(show, tries: 0)
+}
