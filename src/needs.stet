@@ -74,6 +74,10 @@ pub fn of(show: Show) -> Needs {
   Needs { changes, handovers, first_uses }
 }
 
+pub fn Needs.change_before(self, actor: ActorId, next: Size) -> read Change? {
+  @changes.first_where(change => change.actor == actor and change.next == next)
+}
+
 // None for a change before the actor's first appearance.
 pub fn Change.exit(self, show: Show) -> Cue? {
   show.actors[@actor].appearances.get(@next - 1)?.exit

@@ -71,6 +71,12 @@ pub data Show {
 // Why a show can't be planned, and which line of its file to look at.
 pub data Mistake { line: Int?, message: Text }
 
+pub fn Show.place_name(self, place: PlaceId) -> Str { @floor.places[place].name }
+
+pub fn Show.garment_names(self, garments: [GarmentId]) -> Text {
+  garments.map(garment => @garments[garment].name).join(", ")
+}
+
 pub fn Show.seconds_to_change(self, off: [GarmentId], on: [GarmentId]) -> Size {
   off.sum(garment => Int(@garments[garment].seconds_off))
     + on.sum(garment => Int(@garments[garment].seconds_on))

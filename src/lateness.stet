@@ -1,0 +1,88 @@
+// Reports each late entrance, and where its time goes.
+import ./clock
+import ./needs { Needs }
+import ./plan { Entrance, Holdup, Plan, Visit }
+import ./show { Show }
+
+pub fn headline(plan: Plan) -> Text {
+  late = plan.late_entrances()
+  if late.is_empty() { return "Every entrance is on time" }
+  missing = late.sum(entrance => entrance.seconds_missing())
+  "{late.size.with_noun("late entrance", "late entrances")}, with {missing} s missing"
+}
+
+pub fn report(show: Show, needs: Needs, plan: Plan) -> Text {
+  var text = "{show.title}\n{headline(plan)}.\n"
+  for entrance in plan.late_entrances() {
+    actor = show.actors[entrance.actor]
+    appearance = actor.appearances[entrance.index]
+    role = show.roles[appearance.role].name
+    door = show.place_name(appearance.entrance.door)
+    text.add("""
+
+      {clock.text(entrance.cue)}  {actor.name} is {entrance.seconds_missing()} s late as {role}, at {door}.
+        {time_spent(show, plan, entrance)}
+        {outlook(show, needs, entrance)}
+
+      """)
+  }
+
+  text
+}
+
+fn time_spent(show: Show, plan: Plan, entrance: Entrance) -> Text {
+  since: Int = show.actors[entrance.actor].appearances.get(entrance.index - 1)?.exit.time else 0
+  visits =
+    plan.visits.filter(visit => visit.actor == entrance.actor and visit.next == entrance.index)
+  set_off = if visits.first() is some(visit) {
+    visit.arrival - visit.walked
+  } else {
+    entrance.arrival - entrance.walked
+  }
+
+  var items: List<(Int, Text)> = [
+    (set_off - since, "still late from the scene before"),
+    (entrance.walked + visits.sum(visit => visit.walked), "walking"),
+    (visits.sum(visit => visit.booking.end - visit.booking.start), "changing"),
+  ]
+  for visit in visits {
+    holdup = visit.holdup else continue
+    items.push((visit.booking.start - visit.arrival, "waiting for {awaited(show, visit, holdup)}"))
+  }
+
+  spent = items.filter(item => item.0 > 0).map(((seconds, what)) => "{seconds} s {what}")
+  "Has {entrance.cue - since} s and needs {entrance.arrival - since} s: {spent.join(", ")}."
+}
+
+pub fn awaited(show: Show, visit: Visit, holdup: Holdup) -> Text {
+  match holdup {
+    :garment(garment) => "the {show.garments[garment].name}"
+    :station => "a turn at {show.place_name(visit.booking.station)}"
+    :helper => show.helpers[visit.booking.helper].name
+  }
+}
+
+fn outlook(show: Show, needs: Needs, entrance: Entrance) -> Text {
+  unavoidable = earliest_arrival(show, needs, entrance) - entrance.cue
+  if unavoidable == entrance.seconds_missing() {
+    "No plan can do better."
+  } else if unavoidable > 0 {
+    "Even with a prompt exit, the nearest station and no waiting, {unavoidable} s would be missing."
+  } else {
+    "With a prompt exit, the nearest station and no waiting, it would be on time."
+  }
+}
+
+// No plan gets the actor to the door before this.
+fn earliest_arrival(show: Show, needs: Needs, entrance: Entrance) -> Int {
+  appearances = show.actors[entrance.actor].appearances
+  exit = appearances.get(entrance.index - 1)?.exit
+  backstage = if needs.change_before(entrance.actor, entrance.index) is some(change) {
+    change.walk_via(show, change.nearest_station(show))
+      + show.seconds_to_change(change.layers.off, change.layers.on)
+  } else {
+    exit.map(cue => show.floor.walk(cue.door, appearances[entrance.index].entrance.door)) else 0
+  }
+
+  (exit?.time else 0) + backstage
+}
