@@ -1,6 +1,6 @@
-// quickchange SHOW
+// quickchange SHOW FOLDER
 //
-// Plans a play's costume changes, and reports any late entrance.
+// Plans a play's costume changes, saves the plan in a folder, and reports any late entrance.
 import cli
 import io
 import system
@@ -8,15 +8,18 @@ import ./lateness
 import ./needs
 import ./reader
 import ./search
+import ./sheets
 import ./show { Mistake }
 
-// Plans the costume changes of the play in SHOW. Exits with 1 if an entrance is late.
+// Plans the costume changes of the play in SHOW, and saves the plan in FOLDER. Exits with 1 if an
+// entrance is late.
 data Options {
   show: cli.File,
+  folder: cli.File,
   tries: Size = 200_000,  // how many plans to try
 }
 
-Options is cli.Cli { show as "SHOW" }
+Options is cli.Cli { show as "SHOW", folder as "FOLDER" }
 
 table Outcome  | exit_code: u8 {
   on_time      | 0
@@ -36,11 +39,33 @@ fn run(options: Options) -> Outcome {
   demands = needs.of(show) catch mistake { fail refusal(options.show, mistake) }
   plan = search.best_plan(show, demands, options.tries)
 
-  io.write_stdout(lateness.report(show, demands, plan)) catch e {
+  files: List<(Text, Text)> = [
+    ("set-out.txt", sheets.set_out_list(show, plan)),
+    ("running-order.txt", sheets.running_order(show, demands, plan)),
+  ]
+  {
+    save(options, files)
+    io.write_stdout(lateness.report(show, demands, plan))
+  } catch io.Error(e) {
     fail Failure { outcome: :write_failed, message: "{e}" }
   }
 
   if plan.late_entrances().is_empty() { :on_time } else { :late }
+}
+
+fn save(options: Options, files: [(Text, Text)]) {
+  folder = options.folder.path()
+  io.make_folders(folder)
+  for (name, _) in files {
+    if io.is_same_file(options.show.path(), "{folder}/{name}") {
+      fail Failure {
+        outcome: :bad_input,
+        message: "saving {name} would replace the show's own file",
+      }
+    }
+  }
+
+  for (name, contents) in files { io.save("{folder}/{name}", contents) }
 }
 
 fn refusal(file: cli.File, mistake: Mistake) -> Failure {

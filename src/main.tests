@@ -1,5 +1,5 @@
 // These tests run the real main on a simulated machine.
-import server/scenarios { CommandResult, run_command }
+import server/scenarios { CommandResult, read_file, run_command, write_file }
 import ./fixtures { hall }
 
 fn with_show(text: Str, scene: fn()) {
@@ -8,14 +8,16 @@ fn with_show(text: Str, scene: fn()) {
 
 test "a show that runs on time exits with 0" with scenarios {
   with_show("{hall}\n{fixtures.one_scene}", () => {
-    expect run_command("play")
+    expect run_command("play out")
       == CommandResult { stdout: "Quick changes\nEvery entrance is on time.\n" }
+    expect read_file("out/set-out.txt") is some(list) and list.contains("[ ] Ada, at L: hat")
+    expect read_file("out/running-order.txt") is not none
   })
 }
 
 test "a late entrance is reported, and exits with 1" with scenarios {
   with_show("{hall}\n{fixtures.swap.replace("1:40 R", "1:10 R")}", () => {
-    result = run_command("play --tries 800")
+    result = run_command("play out --tries 800")
     expect result.exit_code == 1
       and result.stdout.contains("1:10  Ben is 16 s late as Prince, at R.")
   })
@@ -23,12 +25,26 @@ test "a late entrance is reported, and exits with 1" with scenarios {
 
 test "bad input exits with 2, and says where" with scenarios {
   with_show("{hall}\npath: L, Attic", () => {
-    expect run_command("play") == CommandResult {
+    expect run_command("play out") == CommandResult {
       exit_code: 2,
       stderr: "quickchange: play:9: no place named \"Attic\" is declared above this line\n",
     }
 
-    expect run_command("x")
+    expect run_command("x out")
       == CommandResult { exit_code: 2, stderr: "quickchange: \"x\": no such file or folder\n" }
+  })
+}
+
+test "the show's own file is never replaced" with scenarios {
+  text = "{hall}\n{fixtures.one_scene}"
+  with_show(text, () => {
+    write_file("set-out.txt", text)
+    expect run_command("set-out.txt .").exit_code == 2 and read_file("set-out.txt") == text
+  })
+}
+
+test "a folder that can't be made exits with 3" with scenarios {
+  with_show("{hall}\n{fixtures.one_scene}", () => {
+    expect run_command("play play/out").exit_code == 3
   })
 }

@@ -5,7 +5,15 @@ import ./show { HelperId }
 // A helper either does a fitting at one station, or carries clothes from one to another.
 pub type Duty = fit | carry(to: PlaceId)
 
-pub data Booking { helper: HelperId, station: PlaceId, duty: Duty, start: Int, end: Int }
+// `number` is its place in the rota, which orders even duties that take no time.
+pub data Booking {
+  number: Size,
+  helper: HelperId,
+  station: PlaceId,
+  duty: Duty,
+  start: Int,
+  end: Int,
+}
 
 // When and where somebody's last task ends. Until their first, they can start wherever suits.
 pub data Whereabouts { free_at: Int = 0, place: PlaceId? = none }
@@ -87,7 +95,7 @@ pub fn Rota.book(
   }
 
   whereabouts.free_at = start + seconds
-  booking = Booking { helper, station, duty, start, end: start + seconds }
+  booking = Booking { number: @bookings.size, helper, station, duty, start, end: start + seconds }
   @bookings.push(booking)
   booking
 }

@@ -4,7 +4,7 @@ set -eu
 example=$(dirname "$0")/../examples/cinderella.show
 
 code=0
-"$PROGRAM" "$example" > report || code=$?
+"$PROGRAM" "$example" plan > report || code=$?
 test "$code" = 1
 grep -qF '1 late entrance, with 5 s missing.' report
 grep -qF '5:40  Ada is 5 s late as Princess, at Arch.' report

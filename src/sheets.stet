@@ -1,0 +1,130 @@
+// The papers for the wardrobe team: what to set out before the show, and what to do during it.
+import ./clock
+import ./floor { PlaceId }
+import ./needs { Needs }
+import ./plan { Direction, Plan, Visit }
+import ./rota { Booking }
+import ./show { ActorId, GarmentId, HelperId, Show }
+
+pub fn set_out_list(show: Show, plan: Plan) -> Text {
+  var text = "{show.title}: before the show\n"
+  for station in show.floor.stations {
+    text.add(section("Set out at {show.place_name(station)}", set_out_at(show, plan, station)))
+  }
+
+  var actors = List<Text>()
+  for actor: ActorId, person in show.actors {
+    first = person.appearances[0]
+    worn = show.roles[first.role].costume.filter(garment => {
+      plan.custody[garment].stays()[0].holder == :actor(actor)
+    })
+
+    visit = plan.visits.first_where(each => each.actor == actor and each.next == 0)
+    place = show.place_name(visit?.booking.station else first.entrance.door)
+    clothes = if worn.is_empty() { "no costume yet" } else { show.garment_names(worn) }
+    actors.push("[ ] {person.name}, at {place}: {clothes}")
+  }
+
+  var helpers = List<Text>()
+  for helper: HelperId, person in show.helpers {
+    helpers.push(match duties_of(show, plan, helper).first() {
+      some(duty) => "[ ] {person.name}, at {show.place_name(duty.booking.station)}"
+      none => "{person.name} isn't needed"
+    })
+  }
+
+  text
+    + section("Dress the actors, from the inside out", actors)
+    + section("Post the helpers", helpers)
+}
+
+// In the order that they're needed, with the spares last.
+fn set_out_at(show: Show, plan: Plan, station: PlaceId) -> List<Text> {
+  var items = List<(Int, Text)>()
+  for garment: GarmentId, item in show.garments {
+    stays = plan.custody[garment].stays()
+    if stays[0].holder != :station(station) { continue }
+    if stays.get(1) is some(next) and next.holder is :actor(actor) {
+      items.push(
+        (next.from, "[ ] {item.name}, on {show.actors[actor].name} by {clock.text(next.from)}")
+      )
+    } else {
+      items.push((Int.max_value(), "[ ] {item.name}, which nobody wears"))
+    }
+  }
+
+  items.sorted_by(item => item.0).map(item => item.1)
+}
+
+pub fn running_order(show: Show, needs: Needs, plan: Plan) -> Text {
+  var text = "{show.title}: during the show\n"
+  for visit in plan.visits.sorted_by(visit => visit.booking.start) {
+    (booking, actor) = (visit.booking, show.actors[visit.actor].name)
+    heading = "{span(booking)}  {actor} at {show.place_name(booking.station)}, with {show.helpers[booking.helper].name}"
+    text.add(section(heading, steps_of(show, needs, plan, visit)))
+  }
+
+  for helper: HelperId, person in show.helpers {
+    lines = duties_of(show, plan, helper).map(duty => "{span(duty.booking)}  {duty.text}")
+    text.add(section("{person.name}'s duties", lines))
+  }
+
+  text
+}
+
+fn steps_of(show: Show, needs: Needs, plan: Plan, visit: Visit) -> List<Text> {
+  change = needs.change_before(visit.actor, visit.next) else panic("a visit is part of a change")
+  steps = [
+    ("Keep on: ", change.layers.kept[..]),
+    ("Take off:", garments_going(visit, :off)[..]),
+    ("Put on:  ", garments_going(visit, :on)[..]),
+  ]
+  var lines = steps
+    .filter(step => not step.1.is_empty())
+    .map(((label, garments)) => "{label} {show.garment_names(garments)}")
+
+  if not change.layers.on.is_empty() and garments_going(visit, :on).is_empty() {
+    lines.push("Dresses later")
+  } else if plan.entrances.first_where(
+    each => each.actor == visit.actor and each.index == visit.next
+  ) is some(entrance) {
+    appearance = show.actors[visit.actor].appearances[visit.next]
+    missing = entrance.seconds_missing()
+    margin = if missing > 0 {
+      "{missing} s LATE"
+    } else {
+      "{entrance.cue - entrance.arrival} s to spare"
+    }
+
+    cue = "{show.place_name(appearance.entrance.door)} for {clock.text(entrance.cue)}"
+    lines.push("To {cue} as {show.roles[appearance.role].name}, {margin}")
+  }
+
+  lines
+}
+
+fn garments_going(visit: Visit, direction: Direction) -> List<GarmentId> {
+  visit.actions.filter(action => action.direction == direction).map(action => action.garment)
+}
+
+data Duty { booking: Booking, text: Text }
+
+fn duties_of(show: Show, plan: Plan, helper: HelperId) -> List<Duty> {
+  changes = plan.visits.filter(visit => visit.booking.helper == helper).map(visit => {
+    station = show.place_name(visit.booking.station)
+    Duty { booking: visit.booking, text: "Change {show.actors[visit.actor].name} at {station}" }
+  })
+
+  trips = plan.trips.filter(trip => trip.booking.helper == helper).map(trip => {
+    route = "from {show.place_name(trip.booking.station)} to {show.place_name(trip.to)}"
+    Duty { booking: trip.booking, text: "Carry {route}: {show.garment_names(trip.garments)}" }
+  })
+
+  (changes + trips).sorted_by(duty => duty.booking.number)
+}
+
+fn span(booking: Booking) -> Text { "{clock.text(booking.start)}-{clock.text(booking.end)}" }
+
+fn section(heading: Str, lines: [Text]) -> Text {
+  "\n{heading}\n  {if lines.is_empty() { "Nothing" } else { lines.join("\n  ") }}\n"
+}

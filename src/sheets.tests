@@ -1,0 +1,65 @@
+import ./fixtures { in_hall }
+import ./needs as demands
+import ./search
+
+const play = """
+  garment shirt: on 9, off 9, covers torso
+  garment coat: on 6, off 3, covers torso
+  garment cape: on 4, off 2, covers torso
+  garment crown: on 3, off 2, covers head
+  garment mask: on 1, off 1
+  role King: shirt, coat, crown
+  role Ghost: shirt, cape
+  role Heir: crown
+  actor Ada
+  plays King: enters 0:00 L, exits 1:00 L
+  plays Ghost: enters 1:30 L, exits 2:00 L
+  actor Ben
+  plays Heir: enters 1:40 R, exits 2:00 R
+  """
+
+test "the set-out list says where everything and everyone starts" {
+  show = in_hall(play)
+  expect set_out_list(show, search.best_plan(show, demands.of(show), 0)) == """
+    Quick changes: before the show
+
+    Set out at West
+      [ ] cape, on Ada by 1:11
+      [ ] mask, which nobody wears
+
+    Set out at East
+      Nothing
+
+    Dress the actors, from the inside out
+      [ ] Ada, at L: shirt, coat, crown
+      [ ] Ben, at East: no costume yet
+
+    Post the helpers
+      [ ] Sam, at West
+
+    """
+}
+
+test "the running order gives each change, and then each helper's duties" {
+  show = in_hall(play)
+  needs = demands.of(show)
+  expect running_order(show, needs, search.best_plan(show, needs, 0)) == """
+    Quick changes: during the show
+
+    1:02-1:11  Ada at West, with Sam
+      Keep on:  shirt
+      Take off: crown, coat
+      Put on:   cape
+      To L for 1:30 as Ghost, 17 s to spare
+
+    1:21-1:24  Ben at East, with Sam
+      Put on:   crown
+      To R for 1:40 as Heir, 14 s to spare
+
+    Sam's duties
+      1:02-1:11  Change Ada at West
+      1:11-1:21  Carry from West to East: crown
+      1:21-1:24  Change Ben at East
+
+    """
+}
