@@ -53,6 +53,22 @@ pub fn Plan.late_entrances(self) -> List<Entrance> {
   @entrances.filter(entrance => entrance.arrival > entrance.cue).sorted_by(entrance => entrance.cue)
 }
 
+pub type Errand = visit(Visit) | trip(Trip)
+
+pub fn Errand.booking(self) -> Booking {
+  match self {
+    :visit(visit) => visit.booking
+    :trip(trip) => trip.booking
+  }
+}
+
+// In the order that they're done.
+pub fn Plan.errands_of(self, helper: HelperId) -> List<Errand> {
+  visits = @visits.filter(visit => visit.booking.helper == helper).map(visit => Errand.visit(visit))
+  trips = @trips.filter(trip => trip.booking.helper == helper).map(trip => Errand.trip(trip))
+  (visits + trips).sorted_by(errand => errand.booking().number)
+}
+
 // How much of a change is done in one visit.
 type Portion = whole | undressing | dressing
 

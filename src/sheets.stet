@@ -2,7 +2,7 @@
 import ./clock
 import ./floor { PlaceId }
 import ./needs { Needs }
-import ./plan { Direction, Plan, Visit }
+import ./plan { Direction, Errand, Plan, Visit }
 import ./rota { Booking }
 import ./show { ActorId, GarmentId, HelperId, Show }
 
@@ -27,8 +27,8 @@ pub fn set_out_list(show: Show, plan: Plan) -> Text {
 
   var helpers = List<Text>()
   for helper: HelperId, person in show.helpers {
-    helpers.push(match duties_of(show, plan, helper).first() {
-      some(duty) => "[ ] {person.name}, at {show.place_name(duty.booking.station)}"
+    helpers.push(match plan.errands_of(helper).first() {
+      some(errand) => "[ ] {person.name}, at {show.place_name(errand.booking().station)}"
       none => "{person.name} isn't needed"
     })
   }
@@ -65,7 +65,8 @@ pub fn running_order(show: Show, needs: Needs, plan: Plan) -> Text {
   }
 
   for helper: HelperId, person in show.helpers {
-    lines = duties_of(show, plan, helper).map(duty => "{span(duty.booking)}  {duty.text}")
+    lines =
+      plan.errands_of(helper).map(errand => "{span(errand.booking())}  {instruction(show, errand)}")
     text.add(section("{person.name}'s duties", lines))
   }
 
@@ -107,20 +108,13 @@ fn garments_going(visit: Visit, direction: Direction) -> List<GarmentId> {
   visit.actions.filter(action => action.direction == direction).map(action => action.garment)
 }
 
-data Duty { booking: Booking, text: Text }
-
-fn duties_of(show: Show, plan: Plan, helper: HelperId) -> List<Duty> {
-  changes = plan.visits.filter(visit => visit.booking.helper == helper).map(visit => {
-    station = show.place_name(visit.booking.station)
-    Duty { booking: visit.booking, text: "Change {show.actors[visit.actor].name} at {station}" }
-  })
-
-  trips = plan.trips.filter(trip => trip.booking.helper == helper).map(trip => {
-    route = "from {show.place_name(trip.booking.station)} to {show.place_name(trip.to)}"
-    Duty { booking: trip.booking, text: "Carry {route}: {show.garment_names(trip.garments)}" }
-  })
-
-  (changes + trips).sorted_by(duty => duty.booking.number)
+fn instruction(show: Show, errand: Errand) -> Text {
+  station = show.place_name(errand.booking().station)
+  match errand {
+    :visit(visit) => "Change {show.actors[visit.actor].name} at {station}"
+    :trip(trip) =>
+      "Carry from {station} to {show.place_name(trip.to)}: {show.garment_names(trip.garments)}"
+  }
 }
 
 fn span(booking: Booking) -> Text { "{clock.text(booking.start)}-{clock.text(booking.end)}" }
