@@ -4,8 +4,10 @@
 import cli
 import io
 import system
+import ./cast { Playback }
 import ./lateness
 import ./needs
+import ./picture
 import ./reader
 import ./search
 import ./sheets
@@ -40,6 +42,7 @@ fn run(options: Options) -> Outcome {
   plan = search.best_plan(show, demands, options.tries)
 
   files: List<(Text, Text)> = [
+    ("floor-plan.svg", picture.draw(show, plan, Playback {})),
     ("set-out.txt", sheets.set_out_list(show, plan)),
     ("running-order.txt", sheets.running_order(show, demands, plan)),
   ]

@@ -103,23 +103,24 @@ pub fn Reel.moving(self, stops: [(Int, Pixel)], content: Html) -> Html {
   "<g transform='translate({start.x} {start.y})'>{animation}{content}</g>"
 }
 
-// Text that changes from frame to frame, and ends at the origin. Each character is drawn just once
-// for each column that it's ever in, which keeps a clock small.
+// Text that changes from frame to frame, centred on the origin. Each character is drawn just once
+// for each place that it's ever in, which keeps a clock small.
 pub fn Reel.readout(self, column_width: Int, text_at: fn(Int) -> Text) -> Html {
   var periods = Map<(Int, Char), List<Period>>()
   for time in @frames {
-    for column, character in text_at(time).char_list().reversed() {
-      periods.get_or_insert((column, character), []).push(Period { from: time, until: time + 1 })
+    characters = text_at(time).char_list()
+    for column, character in characters {
+      x = (2 * column + 1 - characters.size) * column_width / 2
+      periods.get_or_insert((x, character), []).push(Period { from: time, until: time + 1 })
     }
   }
 
-  characters = periods.map(((column, character), shown) => {
-    x = -column * column_width - column_width / 2
+  glyphs = periods.map(((x, character), shown) => {
     glyph: Text = "{character}"
     @during(shown, "<text x='{x}'>{glyph}</text>")
   })
 
-  "<g class='readout'>{characters}</g>"
+  "<g class='readout'>{glyphs}</g>"
 }
 
 // The first frame that isn't before `time`.

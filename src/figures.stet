@@ -1,0 +1,104 @@
+// Paper dolls and their clothes. A doll stands on the origin, and is 46 units tall.
+import markup
+import ./custody
+import ./plan { Plan }
+import ./reel { Period, Reel }
+import ./show { ActorId, BodyPart, Garment, GarmentId, HelperId, Show }
+
+table extent(body_part: BodyPart) -> (Int, Int) {
+  :head  => (-51, -41)
+  :torso => (-33, -17)
+  :hands => (-23, -15)
+  :legs  => (-18, -3)
+  :feet  => (-7, 1)
+}
+
+const body: Html = """
+  <ellipse rx='11' ry='3' opacity='0.3'/><path class='skin' d='M-6-33h12l7 13l-3 2l-4-7v25h-5v-15h-2v15h-5v-25l-4 7l-3-2z'/><circle class='skin' cy='-39' r='6'/>
+  """
+
+// The more layers that a top is worn over, the lower its neckline, so that they all show.
+fn shape(garment: Garment, layers_under: Int) -> Html {
+  neck = min(2 + 5 * layers_under, 15)
+  is_dress = garment.covers.has(:torso)
+  pieces: List<Html> = BodyPart.all.filter(each => garment.covers.has(each)).map(body_part => {
+    piece: Html = match body_part {
+      :head => "<path d='M-9-41v-3h3l1-7h10l1 7h3v3z'/>"
+      :torso => "<path d='M-4-33l4 {neck}l4 -{neck}h3l6 10l-4 2l-2-4v8h-14v-8l-2 4l-4-2l6-10z'/>"
+      :hands => "<circle cx='-12' cy='-19' r='3.2'/><circle cx='12' cy='-19' r='3.2'/>"
+      :legs if is_dress => "<path d='M-7-17h14l5 13h-24z'/>"
+      :legs => "<path d='M-7-18h14v14h-6l-1-9l-1 9h-6z'/>"
+      :feet => "<path d='M-1-6v7h-9v-3l3-1v-3zM1-6v7h9v-3l-3-1v-3z'/>"
+    }
+
+    piece
+  })
+
+  style: Literal = if garment.color == :black { "garment dark" } else { "garment" }
+  "<g class='{style}' fill='{garment.color.hex}'><title>{garment.name}</title>{pieces}</g>"
+}
+
+// The garment by itself, centred on the origin and about 20 units across.
+pub fn icon(garment: Garment) -> Html {
+  top = garment.covers.map(body_part => extent(body_part).0).min() else panic("it covers something")
+  bottom =
+    garment.covers.map(body_part => extent(body_part).1).max() else panic("it covers something")
+  percent = min(2000 / (bottom - top), 80)
+  "<g transform='scale({F64(percent) / 100.0}) translate(0 {-(top + bottom) / 2})'>{shape(garment, 0)}</g>"
+}
+
+// A garment's time with one holder.
+pub data Holding { garment: GarmentId, period: Period }
+
+// In order of when they start.
+pub fn holdings(plan: Plan, holder: custody.Holder) -> List<Holding> {
+  var found = List<Holding>()
+  for index, history in plan.custody.items {
+    for stay in history.stays() {
+      if stay.holder != holder or stay.until == stay.from { continue }
+      found.push(Holding {
+        garment: GarmentId(index),
+        period: Period { from: stay.from, until: stay.until },
+      })
+    }
+  }
+
+  found.sorted_by(holding => holding.period.from)
+}
+
+// Each garment is drawn over those that went on before it.
+pub fn actor(show: Show, plan: Plan, reel: Reel, id: ActorId) -> Html {
+  var worn = holdings(plan, :actor(id))
+  worn.sort_by(holding => (holding.period.from, depth_in_costume(show, id, holding)))
+
+  var clothes = List<Html>()
+  for index, holding in worn {
+    tops_under = worn[..index].count(inner => {
+      inner.period.includes(holding.period.from) and show.garments[inner.garment].covers.has(:torso)
+    })
+
+    clothes.push(reel.during([holding.period], shape(show.garments[holding.garment], tops_under)))
+  }
+
+  "{body}{clothes}"
+}
+
+// This orders garments that go on in the same second, as a whole first costume does.
+fn depth_in_costume(show: Show, actor_id: ActorId, holding: Holding) -> Int {
+  next = show.actors[actor_id].appearances.first_where(each => each.exit.time > holding.period.from)
+  next.map(appearance => show.roles[appearance.role].costume.find(holding.garment) else 0) else 0
+}
+
+// A helper is all in one colour, with whatever they're carrying piled up in their arms.
+pub fn helper(show: Show, plan: Plan, reel: Reel, id: HelperId) -> Html {
+  carried = holdings(plan, :helper(id))
+  var pile = List<Html>()
+  for index, holding in carried {
+    height = carried[..index].count(lower => lower.period == holding.period)
+    item: Html =
+      "<g transform='translate(12 {-20 - 9 * height})'>{icon(show.garments[holding.garment])}</g>"
+    pile.push(reel.during([holding.period], item))
+  }
+
+  "<g class='crew'>{body}</g>{pile}"
+}

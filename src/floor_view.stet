@@ -1,0 +1,219 @@
+// Draws the floor from above, with everyone moving about on it.
+import markup
+import unicode
+import ./cast { Cast, Person }
+import ./figures
+import ./floor { Place, PlaceId, Point }
+import ./itinerary { Position }
+import ./plan { Plan }
+import ./reel { Period, Pixel, Reel }
+import ./show { Show }
+import ./slots
+
+pub const width = 900
+pub const height = 480
+
+// Room around the outermost places, for people and rails.
+const margin = 84
+
+const shoulder_room = 38
+const head_room = 88
+const hooks_per_row = 6
+const hook_spacing = 22
+
+// Fits the floor into the view, with one scale for both directions.
+type Projection { centre: Point, pixels_per_centimetre: F64 }
+
+fn Projection.new(show: Show) -> Projection {
+  points = show.floor.places.map(place => place.point)
+    + show.scenery.flat_map(line => line)
+    + [show.stage.0, show.stage.1]
+  xs = points.map(point => Int(point.x)).sorted()
+  ys = points.map(point => Int(point.y)).sorted()
+  (left, right, top, bottom) = (xs[0], xs[xs.size - 1], ys[0], ys[ys.size - 1])
+  Projection {
+    centre: Point { x: (left + right) / 2, y: (top + bottom) / 2 },
+    pixels_per_centimetre: min(
+      F64(width - 2 * margin) / F64(max(right - left, 1)),
+      F64(height - 2 * margin) / F64(max(bottom - top, 1)),
+    ),
+  }
+}
+
+fn Projection.of(self, point: Point) -> Pixel {
+  x = F64(width / 2) + F64(point.x - @centre.x) * @pixels_per_centimetre
+  y = F64(height / 2) + F64(point.y - @centre.y) * @pixels_per_centimetre
+  Pixel { x: x.to_int_clamped(0, width), y: y.to_int_clamped(0, height) }
+}
+
+// Where the floor's features are in the view.
+type Layout { places: SideTable<PlaceId, Pixel>, stage_corner: Pixel, stage_size: Pixel }
+
+pub fn draw(show: Show, plan: Plan, cast: Cast) -> Html {
+  projection = Projection(show)
+  (a, b) = (projection.of(show.stage.0), projection.of(show.stage.1))
+  layout = Layout {
+    places: SideTable.filled_by(show.floor.places, place => projection.of(place.point)),
+    stage_corner: Pixel { x: min(a.x, b.x), y: min(a.y, b.y) },
+    stage_size: Pixel { x: (a.x - b.x).abs(), y: (a.y - b.y).abs() },
+  }
+
+  var parts: List<Html> = [ground(show, projection, layout)]
+  for id: PlaceId, place in show.floor.places {
+    at = layout.places[id]
+    match place.kind {
+      :door => parts.push(door(place, at, layout.outwards(at)))
+      :station => parts.push(station(show, plan, cast.reel, id, at))
+      :corner => {}
+    }
+  }
+
+  stops = stops_of(show, layout, cast.people)
+  for index, person in reverse cast.people {
+    if not stops[index].is_empty() {
+      parts.push(cast.reel.moving(stops[index], token(cast.reel, person)))
+    }
+  }
+
+  "<g id='floor'>{parts}</g>"
+}
+
+fn ground(show: Show, projection: Projection, layout: Layout) -> Html {
+  var parts: List<Html> = ["<rect class='panel' width='{width}' height='{height}' rx='10'/>"]
+  for walkway in show.floor.walkways {
+    (from, to) = (layout.places[walkway.from], layout.places[walkway.to])
+    parts.push("<path class='walkway' d='M{from.x} {from.y}L{to.x} {to.y}'/>")
+  }
+
+  (corner, size) = (layout.stage_corner, layout.stage_size)
+  parts.push("""
+    <rect class='stage' x='{corner.x}' y='{corner.y}' width='{size.x}' height='{size.y}'/>
+    <text class='stage-name' x='{corner.x + size.x / 2}' y='{corner.y + size.y - 14}'>STAGE</text>
+    """)
+  for line in show.scenery {
+    points = line.map(point => projection.of(point)).map(at => "{at.x},{at.y}").join(" ")
+    parts.push("<polyline class='scenery' points='{points}'/>")
+  }
+
+  "{parts}"
+}
+
+// One step away from the stage, across whichever of its edges is nearest.
+fn Layout.outwards(self, at: Pixel) -> Pixel {
+  (x, y) = (at.x - @stage_corner.x, at.y - @stage_corner.y)
+  edges = [
+    (x, Pixel { x: -1, y: 0 }),
+    (@stage_size.x - x, Pixel { x: 1, y: 0 }),
+    (y, Pixel { x: 0, y: -1 }),
+    (@stage_size.y - y, Pixel { x: 0, y: 1 }),
+  ]
+  edges.sorted_by(edge => edge.0)[0].1
+}
+
+// The name goes on the stage side, since people wait on the other.
+fn door(place: Place, at: Pixel, outwards: Pixel) -> Html {
+  anchor: Literal = if outwards.x < 0 { "start" } else if outwards.x > 0 { "end" } else { "middle" }
+  (x, y) = (at.x - 10 * outwards.x, at.y + 4 - 15 * outwards.y)
+  """
+    <circle class='door' cx='{at.x}' cy='{at.y}' r='5'/>
+    <text class='door-name' x='{x}' y='{y}' text-anchor='{anchor}'>{place.name}</text>
+    """
+}
+
+fn station(show: Show, plan: Plan, reel: Reel, id: PlaceId, at: Pixel) -> Html {
+  waiting = figures.holdings(plan, :station(id))
+  hooks = slots.assign(waiting.map(holding => holding.period))
+  var rail = List<Html>()
+  for index, holding in waiting {
+    x = (hooks[index] % hooks_per_row) * hook_spacing - (hooks_per_row - 1) * hook_spacing / 2
+    y = 53 + (hooks[index] / hooks_per_row) * hook_spacing
+    icon = figures.icon(show.garments[holding.garment])
+    rail.push(reel.during([holding.period], "<g transform='translate({x} {y})'>{icon}</g>"))
+  }
+
+  visits = plan.visits.filter(visit => visit.booking.station == id)
+  in_use = visits.map(visit => Period { from: visit.booking.start, until: visit.booking.end })
+  lamp = reel.during(in_use, "<rect class='lit' x='-70' y='-52' width='140' height='74' rx='10'/>")
+  name = unicode.truncate(show.place_name(id), 20)
+  """
+    <g transform='translate({at.x} {at.y})'><rect class='booth' x='-70' y='-52' width='140' height='74' rx='10'/>
+    {lamp}<text class='station-name' y='37'>{name}</text>{rail}</g>
+    """
+}
+
+// A person with their name under them, and their countdown over them.
+fn token(reel: Reel, person: Person) -> Html {
+  var bubbles = List<Html>()
+  for is_late in [false, true] {
+    style: Literal = if is_late { "late" } else { "on-time" }
+    bubble: Html = "<rect class='{style}' x='-19' y='-70' width='38' height='16' rx='8'/>"
+    bubbles.push(reel.during(person.counting(is_late), bubble))
+  }
+
+  digits = reel.readout(7, time => person.countdown_at(time))
+  name = unicode.truncate(person.name, 10)
+  """
+    {person.figure}<text class='person-name' y='15'>{name}</text>
+    {bubbles}<g class='bubble' transform='translate(0 -58)'>{digits}</g>
+    """
+}
+
+// A run of a person's marks that are all in one position.
+data Stand { person: Int, first_mark: Int, last_mark: Int, period: Period }
+
+// Each person's way through the view. People who stand in one place are given a spot each.
+fn stops_of(show: Show, layout: Layout, people: [Person]) -> List<List<(Int, Pixel)>> {
+  var stops = List<List<(Int, Pixel)>>(), stands = Map<Position, List<Stand>>()
+  for index, person in people {
+    marks = person.itinerary.marks
+    stops.push(marks.map(mark => (mark.time, layout.spot(show, mark.position, 0))))
+
+    var first_mark = 0
+    for run in marks.chunks_by(mark => mark.position) {
+      last_mark = first_mark + run.size - 1
+      until: Int? = if last_mark == marks.size - 1 { none } else { marks[last_mark].time }
+      if until != run[0].time {
+        period = Period { from: run[0].time, until }
+        stands.get_or_insert(run[0].position, [])
+          .push(Stand { person: index, first_mark, last_mark, period })
+      }
+
+      first_mark = last_mark + 1
+    }
+  }
+
+  for position, unsorted in stands {
+    crowd = unsorted.sorted_by(stand => stand.period.from)
+    for index, slot in slots.assign(crowd.map(stand => stand.period)) {
+      stand = crowd[index]
+      for mark in stand.first_mark..=stand.last_mark {
+        stops[stand.person][mark].1 = layout.spot(show, position, slot)
+      }
+    }
+  }
+
+  stops
+}
+
+fn Layout.spot(self, show: Show, position: Position, slot: Int) -> Pixel {
+  // Slots go to either side in turn: 0, 1, -1, 2, -2 and so on.
+  aside = if slot % 2 == 1 { (slot + 1) / 2 } else { -slot / 2 }
+  :at(place) = position else {
+    spacing = @stage_size.x / (show.actors.size + 3)
+    x = @stage_corner.x + @stage_size.x / 2 + aside * spacing
+    return Pixel { x, y: @stage_corner.y + @stage_size.y * 2 / 3 }
+  }
+
+  at = @places[place]
+  if show.floor.places[place].kind != :door {
+    return Pixel { x: at.x + aside * shoulder_room, y: at.y }
+  }
+
+  // At a side door, people queue in pairs, to keep clear of any station in the wings.
+  outwards = @outwards(at)
+  if outwards.x == 0 {
+    return Pixel { x: at.x + aside * shoulder_room, y: at.y + 20 * outwards.y }
+  }
+
+  Pixel { x: at.x + outwards.x * (22 + slot % 2 * shoulder_room), y: at.y + slot / 2 * head_room }
+}
