@@ -13,13 +13,7 @@ const final_count_seconds = 5
 // The wait for an entrance, from the exit before it until the actor goes on.
 pub data Countdown { period: Period, entrance: Entrance }
 
-pub data Person {
-  name: Text,
-  is_helper: Bool,
-  itinerary: Itinerary,
-  countdowns: List<Countdown>,
-  figure: Html,
-}
+pub data Person { name: Text, itinerary: Itinerary, countdowns: List<Countdown>, figure: Html }
 
 // The actors and then the helpers, and the reel that shows them.
 pub data Cast { people: List<Person>, reel: Reel }
@@ -37,7 +31,6 @@ pub fn of(show: Show, plan: Plan, playback: Playback) -> Cast {
   for id: ActorId, actor in show.actors {
     people.push(Person {
       name: actor.name,
-      is_helper: false,
       itinerary: actors[Int(id)],
       countdowns: countdowns_of(show, plan, id),
       figure: figures.actor(show, plan, reel, id),
@@ -47,7 +40,6 @@ pub fn of(show: Show, plan: Plan, playback: Playback) -> Cast {
   for id: HelperId, helper in show.helpers {
     people.push(Person {
       name: helper.name,
-      is_helper: true,
       itinerary: helpers[Int(id)],
       countdowns: [],
       figure: figures.helper(show, plan, reel, id),
@@ -70,7 +62,7 @@ fn reel_for(plan: Plan, itineraries: [Itinerary], playback: Playback) -> Reel {
 
   for visit in plan.visits { busy.push((visit.booking.start, visit.booking.end)) }
   for entrance in plan.entrances {
-    busy.push((entrance.cue - final_count_seconds, entrance.cue + entrance.seconds_missing()))
+    busy.push((entrance.cue - final_count_seconds, entrance.goes_on()))
   }
 
   last = playback.until else max(beats.max() else 0, playback.from)
@@ -80,7 +72,7 @@ fn reel_for(plan: Plan, itineraries: [Itinerary], playback: Playback) -> Reel {
 fn countdowns_of(show: Show, plan: Plan, actor: ActorId) -> List<Countdown> {
   var countdowns = List<Countdown>(), off_since = 0
   for entrance in plan.entrances.filter(entrance => entrance.actor == actor) {
-    goes_on = entrance.cue + entrance.seconds_missing()
+    goes_on = entrance.goes_on()
     countdowns.push(Countdown { period: Period { from: off_since, until: goes_on }, entrance })
     off_since = max(show.actors[actor].appearances[entrance.index].exit.time, goes_on)
   }

@@ -11,7 +11,7 @@ import ./show { Show }
 import ./slots
 
 pub const width = 900
-pub const height = 480
+pub const height = 520
 
 // Room around the outermost places, for people and rails.
 const margin = 84

@@ -39,6 +39,9 @@ pub fn Entrance.seconds_missing(self) -> Int {
   max(@arrival - @cue, 0)
 }
 
+// The show's clock doesn't wait, so a late actor goes on as soon as they arrive.
+pub fn Entrance.goes_on(self) -> Int { max(@cue, @arrival) }
+
 pub data Plan {
   visits: List<Visit>,
   trips: List<Trip>,

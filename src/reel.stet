@@ -82,7 +82,8 @@ pub fn Reel.during(self, periods: [Period], content: Html) -> Html {
   }
 }
 
-// Moves `content` in a straight line from each stop to the next. The first stop is at time 0.
+// Moves `content` in a straight line from each stop to the next. The first frame can't be before
+// the first stop.
 pub fn Reel.moving(self, stops: [(Int, Pixel)], content: Html) -> Html {
   (first, last) = (@frames[0], @frames[@frames.size - 1])
   (start, end) = (position_at(stops, first), position_at(stops, last))

@@ -21,6 +21,16 @@ text { font-family: "Liberation Sans", Helvetica, Arial, sans-serif; font-size: 
 .person-name { font-size: 12px; text-anchor: middle; stroke: #161522; stroke-width: 3; stroke-linejoin: round; paint-order: stroke }
 .bubble text { font-size: 11px; fill: #fff }
 
+.heading { font-size: 15px; font-weight: bold }
+.busy { fill: #ffd866 }
+.verdict { text-anchor: end }
+.countdown text { font-size: 15px; fill: #fff }
+.tick { font-size: 11px; text-anchor: middle; fill: #a9abc4 }
+.scene { fill: #d9b27c }
+.fitting { fill: #7f86d8 }
+.bar-label { font-size: 11px; fill: #3d2810 }
+.playhead { stroke: #fff; stroke-width: 2 }
+
 .skin { fill: #e3b491; stroke: #161522; stroke-width: 0.6 }
 .crew .skin { fill: #6fdcf0 }
 .garment { stroke: #0d0c14; stroke-width: 0.7; stroke-linejoin: round }

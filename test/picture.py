@@ -63,3 +63,8 @@ assert garments(ada, frames["5:00"]) == ["shift", "rags", "apron", "clogs"]
 assert garments(ada, frames["5:45"]) == ["shift", "ball gown", "glass slippers", "tiara"]
 countdowns = [readout(ada, frames[time]) for time in ["5:00", "5:39", "5:40", "5:44", "5:45"]]
 assert countdowns == ["0:40", "0:01", "0:00", "+0:04", ""], countdowns
+
+adas_card = svg.find(".//*[@id='cards']")[0]
+words = [each.text for each in visible(adas_card, frames["5:20"]) if each.tag == SVG + "text"]
+assert words[:3] == ["Ada", "puts on the ball gown", "5 s late"], words
+assert readout(adas_card, frames["5:20"]) == "0:20"
