@@ -19,7 +19,7 @@ pub data Person { name: Text, itinerary: Itinerary, countdowns: List<Countdown>,
 pub data Cast { people: List<Person>, reel: Reel }
 
 // Which part of the show to play, and how fast. With no `until`, it plays to the end.
-pub data Playback { from: Int = 0, until: Int? = none, speed: Speed = 5 }
+pub data Playback { from: Int, until: Int?, speed: Speed }
 
 pub fn of(show: Show, plan: Plan, playback: Playback) -> Cast {
   actors = List.filled_by(show.actors.size, index => itinerary.of_actor(show, plan, ActorId(index)))

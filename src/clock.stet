@@ -18,6 +18,18 @@ pub fn parse(text: Str) -> Seconds? {
 
 pub fn text(time: Int) -> Text { "{time / 60}:{(time % 60).zero_pad(2)}" }
 
+// A time on the command line.
+pub data Time { seconds: Seconds }
+
+pub Time is Shown {
+  fn text(self) -> Text { text(@seconds) }
+}
+
+pub Time is FromText {
+  misfit = "must be a time such as 12:30"
+  fn read(written: Str) -> Time? { Time { seconds: try parse(written) } }
+}
+
 expect parse("1:15:05") == 4505 and parse("75:05") == 4505 and text(4505) == "75:05"
 expect parse(each("90", "1:5", "1:60", "-1:00", "24:00:01", "1:00:00:00", ":00", "")) is none
 

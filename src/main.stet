@@ -5,10 +5,12 @@ import cli
 import io
 import system
 import ./cast { Playback }
+import ./clock
 import ./lateness
 import ./needs
 import ./picture
 import ./reader
+import ./reel { Speed }
 import ./search
 import ./sheets
 import ./show { Mistake }
@@ -18,10 +20,15 @@ import ./show { Mistake }
 data Options {
   show: cli.File,
   folder: cli.File,
-  tries: Size = 200_000,  // how many plans to try
-}
+  tries: Size = 200_000,                         // how many plans to try
+  from: clock.Time = clock.Time { seconds: 0 },  // where in the show the animation starts
+  until: clock.Time?,                            // where it stops, if not at the end
+  speed: Speed = 5,                              // how many times faster than life it plays
+} where (until?.seconds else from.seconds) >= from.seconds, "--until is before --from"
 
-Options is cli.Cli { show as "SHOW", folder as "FOLDER" }
+Options is cli.Cli {
+  show as "SHOW", folder as "FOLDER", from as "--from TIME", until as "--until TIME"
+}
 
 table Outcome  | exit_code: u8 {
   on_time      | 0
@@ -41,8 +48,14 @@ fn run(options: Options) -> Outcome {
   demands = needs.of(show) catch mistake { fail refusal(options.show, mistake) }
   plan = search.best_plan(show, demands, options.tries)
 
+  playback = Playback {
+    from: options.from.seconds,
+    until: options.until.map(time => Int(time.seconds)),
+    speed: options.speed,
+  }
+
   files: List<(Text, Text)> = [
-    ("floor-plan.svg", picture.draw(show, plan, Playback {})),
+    ("floor-plan.svg", picture.draw(show, plan, playback)),
     ("set-out.txt", sheets.set_out_list(show, plan)),
     ("running-order.txt", sheets.running_order(show, demands, plan)),
   ]

@@ -48,3 +48,15 @@ test "a folder that can't be made exits with 3" with scenarios {
     expect run_command("play play/out").exit_code == 3
   })
 }
+
+test "one change can be played in real time" with scenarios {
+  with_show("{hall}\n{fixtures.swap}", () => {
+    expect run_command("play out --tries 0 --from 1:00 --until 1:20 --speed 1").exit_code == 1
+
+    // That's a frame for each of 21 seconds, and a pause of 3 s.
+    expect read_file("out/floor-plan.svg") is some(svg) and svg.contains("dur='24.000s'")
+    expect run_command("play out --from 2:00 --until 1:00").stderr
+      .contains("--until is before --from")
+    expect run_command("play out --from 90").stderr.contains("must be a time such as 12:30")
+  })
+}
