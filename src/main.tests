@@ -1,5 +1,6 @@
 // These tests run the real main on a simulated machine.
 import server/scenarios { CommandResult, read_file, run_command, write_file }
+import ./audit
 import ./fixtures { hall }
 
 fn with_show(text: Str, scene: fn()) {
@@ -58,5 +59,37 @@ test "one change can be played in real time" with scenarios {
     expect run_command("play out --from 2:00 --until 1:00").stderr
       .contains("--until is before --from")
     expect run_command("play out --from 90").stderr.contains("must be a time such as 12:30")
+  })
+}
+
+// Changes one byte of the example, or cuts it short there.
+test "a damaged show is either planned or refused" (position: u16, new_byte: u8?) {
+  var bytes = copy fixtures.cinderella.bytes
+  index = Int(position) % bytes.size
+  if new_byte is some(byte) { bytes[index] = byte } else { bytes.truncate(index) }
+  show = reader.read(bytes.utf8_lossy()) catch _ { return }
+  demands = needs.of(show) catch _ { return }
+  audit.check(show, search.best_plan(show, demands, 0))
+}
+
+test "the longest times and distances are planned and drawn" with scenarios {
+  text = """
+    pace: 0.01
+    stage: 0 0, 0 0
+    door D: -10000 -10000
+    station S: 10000 10000
+    path: D, S
+    helper Sam
+    garment armour: on 86400, off 86400
+    garment smock: on 86400, off 0
+    role Knight: armour
+    role Serf: smock
+    actor Ada
+    plays Knight: enters 0:00 D, exits 23:59:58 D
+    plays Serf: enters 23:59:59 D, exits 24:00:00 D
+    """
+  with_show(text, () => {
+    // Each way takes 2,828,428 s, and the change takes 172,800 s.
+    expect run_command("play out --tries 80").stdout.contains("Ada is 5829655 s late")
   })
 }
