@@ -8,13 +8,16 @@ import ./show { ActorId, BodyPart, Garment, GarmentId, HelperId, Show }
 table extent(body_part: BodyPart) -> (Int, Int) {
   :head  => (-51, -41)
   :torso => (-33, -17)
-  :hands => (-23, -15)
+  :hands => (-26, -13)
   :legs  => (-18, -3)
   :feet  => (-7, 1)
 }
 
+// Under their costumes, everyone is in plain rehearsal clothes.
 const body: Html = """
-  <ellipse rx='11' ry='3' opacity='0.3'/><path class='skin' d='M-6-33h12l7 13l-3 2l-4-7v25h-5v-15h-2v15h-5v-25l-4 7l-3-2z'/><circle class='skin' cy='-39' r='6'/>
+  <ellipse rx='11' ry='3' opacity='0.3'/>
+  <path class='rehearsal' d='M-6-33h12l7 13l-3 2l-4-7v25h-5v-15h-2v15h-5v-25l-4 7l-3-2z'/>
+  <g class='skin'><circle cy='-39' r='6'/><circle cx='-12' cy='-19' r='2'/><circle cx='12' cy='-19' r='2'/></g>
   """
 
 // The more layers that a top is worn over, the lower its neckline, so that they all show.
@@ -25,7 +28,8 @@ fn shape(garment: Garment, layers_under: Int) -> Html {
     piece: Html = match body_part {
       :head => "<path d='M-9-41v-3h3l1-7h10l1 7h3v3z'/>"
       :torso => "<path d='M-4-33l4 {neck}l4 -{neck}h3l6 10l-4 2l-2-4v8h-14v-8l-2 4l-4-2l6-10z'/>"
-      :hands => "<circle cx='-12' cy='-19' r='3.2'/><circle cx='12' cy='-19' r='3.2'/>"
+      :hands =>
+        "<path d='M-11-26l5 3l-2 4l2 2l-3 1l-1 3l-5-1l-1-4zM11-26l-5 3l2 4l-2 2l3 1l1 3l5-1l1-4z'/>"
       :legs if is_dress => "<path d='M-7-17h14l5 13h-24z'/>"
       :legs => "<path d='M-7-18h14v14h-6l-1-9l-1 9h-6z'/>"
       :feet => "<path d='M-1-6v7h-9v-3l3-1v-3zM1-6v7h9v-3l-3-1v-3z'/>"
@@ -89,7 +93,7 @@ fn depth_in_costume(show: Show, actor_id: ActorId, holding: Holding) -> Int {
   next.map(appearance => show.roles[appearance.role].costume.find(holding.garment) else 0) else 0
 }
 
-// A helper is all in one colour, with whatever they're carrying piled up in their arms.
+// A helper wears the crew's colour, and has whatever they're carrying piled up in their arms.
 pub fn helper(show: Show, plan: Plan, reel: Reel, id: HelperId) -> Html {
   carried = holdings(plan, :helper(id))
   var pile = List<Html>()

@@ -32,7 +32,8 @@ text { font-family: "Liberation Sans", Helvetica, Arial, sans-serif; font-size: 
 .playhead { stroke: #fff; stroke-width: 2 }
 
 .skin { fill: #e3b491; stroke: #161522; stroke-width: 0.6 }
-.crew .skin { fill: #6fdcf0 }
+.rehearsal { fill: #9298ad; stroke: #161522; stroke-width: 0.6 }
+.crew .rehearsal { fill: #6fdcf0 }
 .garment { stroke: #0d0c14; stroke-width: 0.7; stroke-linejoin: round }
 .dark { stroke: #b9bcd6 }
 </style>
