@@ -15,12 +15,15 @@ import ./search
 import ./sheets
 import ./show { Mistake }
 
+// The search keeps some memory for each try, and a billion take an hour or more.
+type Tries = Int where 0 <= it <= 1_000_000_000
+
 // Plans the costume changes of the play in SHOW, and saves the plan in FOLDER. Exits with 1 if an
 // entrance is late.
 data Options {
   show: cli.File,
   folder: cli.File,
-  tries: Size = 200_000,                         // how many plans to try
+  tries: Tries = 200_000,                        // how many plans to try
   from: clock.Time = clock.Time { seconds: 0 },  // where in the show the animation starts
   until: clock.Time?,                            // where it stops, if not at the end
   speed: Speed = 5,                              // how many times faster than life it plays

@@ -8,3 +8,7 @@ code=0
 test "$code" = 1
 grep -qF '1 late entrance, with 5 s missing.' report
 grep -qF '5:40  Ada is 5 s late as Princess, at Arch.' report
+
+# The search runs on several cores, but its result mustn't depend on which finishes first.
+"$PROGRAM" "$example" again > report || test $? = 1
+diff -r plan again
