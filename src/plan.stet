@@ -52,6 +52,7 @@ pub data Plan {
 // In order of their cues.
 pub fn Plan.late_entrances(self) -> List<Entrance> {
   claim every entrance in @entrances { result.has(entrance) == (entrance.arrival > entrance.cue) }
+  claim every entrance in result { @entrances.has(entrance) }
 
   @entrances.filter(entrance => entrance.arrival > entrance.cue).sorted_by(entrance => entrance.cue)
 }
