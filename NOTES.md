@@ -6,7 +6,9 @@
 - **Can an actor change without a helper?** Taken as no. Every change has exactly one helper, and a
   garment's times are those with that help.
 - **Are "the exact seconds missing" those of this plan, or of the best plan possible?** Taken as
-  this plan's.
+  this plan's. The report also says how many of them no plan could save.
+- **What if the two wings have no backstage path between them?** The show is refused, since every
+  place has to be reachable. A long way round can be given as a `passage`.
 
 ## Rules that must always hold
 1. Every garment is on one person, in one helper's arms or at one station.
@@ -16,3 +18,22 @@
 5. An actor goes on in exactly the role's costume, and takes off nothing that could have stayed on.
 6. Whatever a change needs is waiting at its station when it starts, and nobody gets anywhere
    faster than they can walk.
+
+## Other rules that a user would notice
+- The best plan has the fewest seconds late in total. Ties go to the plan with the least bother,
+  which counts entrances with under 10 s to spare, extra visits to stations, and walking.
+- A garment's first wearer has it on before the show, or finds it set out where they'll put it on.
+  So helpers only carry garments that have already been worn. One that nobody wears is left at the
+  first station.
+- A change may be split into two visits, undressing and dressing, perhaps at different stations.
+  This lets an actor give up a garment before their own next one is free.
+- An actor changes before their first scene if it needs a garment that someone else wears earlier,
+  and after their last if someone else needs one later.
+- Only helpers carry. A trip goes from one station to one other, holds any number of garments, and
+  takes just the walking time.
+- Each straight stretch of a path is rounded up to a whole second. Nobody crosses the stage to get
+  somewhere, and people don't block each other's way.
+- A wait is put down to whichever was ready last: a garment, the station or the helper.
+- A script that has two actors on stage in one garment is refused.
+- Names match whatever their capitals. An actor and a helper can't have the same name.
+- Times and durations go up to 24 hours, and points up to 10 km from the origin.
