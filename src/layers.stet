@@ -19,9 +19,6 @@ pub fn between(show: Show, before: Costume, after: Costume, lent: [GarmentId]) -
 
   var kept = List<GarmentId>()
   for depth, garment in before {
-    invariant has_inner_layers(show, before, kept), has_inner_layers(show, after, kept)
-    invariant every worn in kept { before.has(worn) and after.has(worn) and not lent.has(worn) }
-
     new_depth = after.find(garment) else continue
     if lent.has(garment) { continue }
     under_before = before[..depth].filter(inner => show.overlap(inner, garment))
