@@ -32,3 +32,45 @@ test "a walk takes the fewest whole seconds that cover it" (a: Point, b: Point, 
   expect (seconds * pace).pow(2) >= squared
   expect seconds == 0 or ((seconds - 1) * pace).pow(2) < squared
 }
+
+type Corner = u8 where it < 5
+
+// The model tries every corner as a short cut between every two others.
+test "a walk is the quickest that the paths allow, and its route keeps to them" (
+  ring: [u8; 5],
+  short_cuts: [(Corner, Corner, u8)],
+) {
+  paths = List.filled_by(5, from => walkway(u32(from), u32((from + 1) % 5), u32(ring[from])))
+    + short_cuts.map(((from, to, seconds)) => walkway(from, to, u32(seconds)))
+  floor = Floor(List.filled(5, place("corner", 0, 0)), paths, 100)
+
+  var direct = List.filled(5, List.filled(5, 9999))
+  for path in paths {
+    (from, to) = (Int(path.from), Int(path.to))
+    direct[from][to] = min(direct[from][to], Int(path.seconds else panic("it was given")))
+    direct[to][from] = direct[from][to]
+  }
+
+  var quickest = copy direct
+  for via in 0..5 {
+    quickest[via][via] = 0
+    for from in 0..5 {
+      for to in 0..5 {
+        quickest[from][to] = min(quickest[from][to], quickest[from][via] + quickest[via][to])
+      }
+    }
+  }
+
+  for from in 0..5 {
+    for to in 0..5 {
+      expect floor.walk(PlaceId(from), PlaceId(to)) == quickest[from][to]
+      route = floor.route(PlaceId(from), PlaceId(to))
+      expect route.first() == Waypoint { place: PlaceId(from), seconds: 0 }
+      expect route.last() == Waypoint { place: PlaceId(to), seconds: quickest[from][to] }
+      for step in 1..route.size {
+        (a, b) = (route[step - 1], route[step])
+        expect b.seconds - a.seconds == direct[Int(a.place)][Int(b.place)]
+      }
+    }
+  }
+}
