@@ -50,7 +50,16 @@ pub fn Floor.new(take places: List<Place>, take walkways: List<Walkway>, pace: P
 
 // The seconds that the quickest route takes.
 pub fn Floor.walk(self, from: PlaceId, to: PlaceId) -> Size {
+  claim result == @walking_time(from, to)
+
   Size(@routes[from].cost(Int(to)) else panic("`new` checked that every place can be reached"))
+}
+
+// The same for claims, which need a value even for a place that isn't on this floor.
+pub spec fn Floor.walking_time(self, from: PlaceId, to: PlaceId) -> Int {
+  opaque
+  routes = @routes.items.get(Int(from)) else return 0
+  routes.cost(Int(to)) else 0
 }
 
 // The places along the quickest route, including both ends.

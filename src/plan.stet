@@ -101,7 +101,7 @@ pub fn make(show: Show, needs: Needs, choices: Choices) -> Plan {
     show,
     needs,
     choices,
-    rota: Rota(show.helpers.size, show.floor.places.size),
+    rota: Rota(show.floor, show.helpers.size),
     actors: SideTable.filled(show.actors, Progress {}),
     plan: Plan { visits: [], trips: [], entrances: [], custody: SideTable { items: custody } },
   }
@@ -184,9 +184,9 @@ fn RunThrough.fit(edit self, id: ChangeId, portion: Portion, station: PlaceId, c
     holdup = :station
   }
 
-  helper = chosen else @rota.handiest(@show.floor, station, ready)
+  helper = chosen else @rota.handiest(station, ready)
   seconds = @show.seconds_to_change(off, on)
-  booking = @rota.book(@show.floor, helper, station, :fit, ready, seconds)
+  booking = @rota.book(helper, station, :fit, ready, seconds)
   if booking.start > ready { holdup = :helper }
 
   actions = timed_actions(@show, off, on, booking.start)
@@ -256,8 +256,8 @@ fn RunThrough.trip_for(
     if @plan.trips[index].booking.start >= ready { return index }
   }
 
-  helper = chosen else @rota.handiest(@show.floor, from, ready)
-  booking = @rota.book(@show.floor, helper, from, :carry(to), ready, @show.floor.walk(from, to))
+  helper = chosen else @rota.handiest(from, ready)
+  booking = @rota.book(helper, from, :carry(to), ready, @rota.floor.walk(from, to))
   @latest_trips[(from, to)] = @plan.trips.size
   @plan.trips.push(Trip { booking, to, garments: [] })
   @plan.trips.size - 1

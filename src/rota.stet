@@ -27,42 +27,84 @@ pub fn Whereabouts.arrival_at(self, floor: Floor, to: PlaceId) -> Int {
 }
 
 pub type Rota {
+  pub readonly floor: read Floor,
   pub readonly bookings: List<Booking>,
   pub readonly helpers: List<Whereabouts>,
   pub readonly station_free_at: List<Int>,
 }
-  // No helper has two duties at once, and no station has two fittings at once.
-  claim every later in 0..@bookings.size {
-    every earlier in 0..later {
-      if compete(@bookings[earlier], @bookings[later]) {
-        @bookings[earlier].end <= @bookings[later].start
-      }
-    }
-  }
+  claim is_workable(@floor, @bookings)
   claim every booking in @bookings {
-    booking.start <= booking.end
-      and Int(booking.helper) < @helpers.size
+    Int(booking.helper) < @helpers.size
       and booking.end <= @helpers[Int(booking.helper)].free_at
       and Int(booking.station) < @station_free_at.size
       and (booking.duty is :carry(_) or booking.end <= @station_free_at[Int(booking.station)])
   }
+  // A helper sets off from wherever their latest duty ended.
+  claim every number, booking in @bookings {
+    if is_latest(@bookings, number, @bookings.size) {
+      @helpers.get(Int(booking.helper))?.place == booking.ends_at()
+    }
+  }
 
-spec fn compete(a: Booking, b: Booking) -> Bool {
+pub spec fn is_workable(floor: Floor, bookings: [Booking]) -> Bool {
+  has_no_clash(bookings)
+    and leaves_time_to_walk(floor, bookings)
+    and every number, booking in bookings {
+      booking.number == number and booking.start <= booking.end
+    }
+}
+
+// No helper has two duties at once, and no station has two fittings at once.
+spec fn has_no_clash(bookings: [Booking]) -> Bool {
+  every later in 0..bookings.size {
+    every earlier in 0..later {
+      if compete(bookings[earlier], bookings[later]) {
+        bookings[earlier].end <= bookings[later].start
+      }
+    }
+  }
+}
+
+pub spec fn compete(a: Booking, b: Booking) -> Bool {
   a.helper == b.helper or (a.station == b.station and a.duty is :fit and b.duty is :fit)
 }
 
-pub fn Rota.new(helper_count: Size, place_count: Size) -> Rota {
+// A helper has time to walk through each duty, and from where it ends to where their next starts.
+spec fn leaves_time_to_walk(floor: Floor, bookings: [Booking]) -> Bool {
+  every later, next in bookings {
+    (next.duty is :fit or next.start + floor.walking_time(next.station, next.ends_at()) <= next.end)
+      and every earlier in 0..later {
+        if bookings[earlier].helper == next.helper and is_latest(bookings, earlier, later) {
+          bookings[earlier].end + floor.walking_time(bookings[earlier].ends_at(), next.station)
+            <= next.start
+        }
+      }
+  }
+}
+
+// The helper of booking `number` has no other between it and booking `until`.
+spec fn is_latest(bookings: [Booking], number: Int, until: Int) -> Bool {
+  0 <= number < until <= bookings.size
+    and every other in number + 1..until { bookings[other].helper != bookings[number].helper }
+}
+
+spec fn Booking.ends_at(self) -> PlaceId {
+  if @duty is :carry(to) { to } else { @station }
+}
+
+pub fn Rota.new(floor: Floor, helper_count: Size) -> Rota {
   Rota {
+    floor,
     bookings: [],
     helpers: List.filled(helper_count, Whereabouts {}),
-    station_free_at: List.filled(place_count, 0),
+    station_free_at: List.filled(floor.places.size, 0),
   }
 }
 
 // The helper who could start soonest, and of those, the one with least far to walk.
-pub fn Rota.handiest(self, floor: Floor, station: PlaceId, not_before: Int) -> HelperId {
+pub fn Rota.handiest(self, station: PlaceId, not_before: Int) -> HelperId {
   best = @helpers.find_min_by(helper => {
-    (max(helper.arrival_at(floor, station), not_before), helper.walk_to(floor, station))
+    (max(helper.arrival_at(@floor, station), not_before), helper.walk_to(@floor, station))
   })
 
   HelperId(best else panic("a show has a helper"))
@@ -71,7 +113,6 @@ pub fn Rota.handiest(self, floor: Floor, station: PlaceId, not_before: Int) -> H
 // Books the duty after the helper's others, as early as it can be done.
 pub fn Rota.book(
   edit self,
-  floor: Floor,
   helper: HelperId,
   station: PlaceId,
   duty: Duty,
@@ -79,12 +120,14 @@ pub fn Rota.book(
   seconds: Size,
 ) -> Booking {
   require Int(helper) < @helpers.size, Int(station) < @station_free_at.size
+  proved require if duty is :carry(to) { seconds >= @floor.walking_time(station, to) }
+  claim identical(@floor, old @floor)
   claim @bookings == old @bookings + [result]
   claim result.helper == helper, result.station == station, result.duty == duty
   claim result.start >= not_before, result.end == result.start + seconds
 
   edit whereabouts = @helpers[Int(helper)]
-  var start = max(not_before, whereabouts.arrival_at(floor, station))
+  var start = max(not_before, whereabouts.arrival_at(@floor, station))
   match duty {
     :fit => {
       start = max(start, @station_free_at[Int(station)])
