@@ -5,6 +5,7 @@ import ./custody { Custody, Holder }
 import ./floor { PlaceId }
 import ./needs { Change, ChangeId, Needs }
 import ./rota { Booking, Rota, Whereabouts }
+import ./rules
 import ./show { ActorId, GarmentId, HelperId, Show }
 
 pub type Direction = off | on
@@ -47,6 +48,7 @@ pub data Plan {
   trips: List<Trip>,
   entrances: List<Entrance>,  // each actor's are in order
   custody: SideTable<GarmentId, Custody>,
+  rota: ProofOnly<List<Booking>> = proof_only([]),
 }
 
 // In order of their cues.
@@ -87,8 +89,12 @@ type RunThrough {
   latest_trips: Map<(PlaceId, PlaceId), Size> = Map(),
   plan: Plan,
 }
+  claim identical(@rota.floor, @show.floor)
+  claim rules.follows_rota(@plan, @rota.bookings)
 
 pub fn make(show: Show, needs: Needs, choices: Choices) -> Plan {
+  claim rules.are_kept(show, result)
+
   custody = needs.first_uses.items.map(first_use => {
     Custody(match first_use {
       :worn_by(actor) => :actor(actor)
@@ -109,6 +115,7 @@ pub fn make(show: Show, needs: Needs, choices: Choices) -> Plan {
   var at = 0
   while at < choices.order.size { at += run.do_next(choices.order[at..]) }
   for actor: ActorId, person in show.actors { run.perform_until(actor, person.appearances.size) }
+  run.plan.rota = proof_only(run.rota.bookings)
   take run.plan
 }
 
@@ -257,7 +264,7 @@ fn RunThrough.trip_for(
   }
 
   helper = chosen else @rota.handiest(from, ready)
-  booking = @rota.book(helper, from, :carry(to), ready, @rota.floor.walk(from, to))
+  booking = @rota.book(helper, from, :carry(to), ready, @show.floor.walk(from, to))
   @latest_trips[(from, to)] = @plan.trips.size
   @plan.trips.push(Trip { booking, to, garments: [] })
   @plan.trips.size - 1

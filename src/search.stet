@@ -4,6 +4,7 @@ import random
 import ./choices { Choices, Job, Stations }
 import ./needs { ChangeId, Needs }
 import ./plan { Entrance, Plan }
+import ./rules
 import ./show { HelperId, Show }
 
 // One climb can end in a dead end, and several short ones do better than a long one.
@@ -40,6 +41,8 @@ fn assess(show: Show, needs: Needs, take choices: Choices) -> Candidate {
 
 // The same show always gives the same plan.
 pub fn best_plan(show: Show, needs: Needs, tries: Size) -> Plan {
+  claim rules.are_kept(show, result)
+
   first = assess(show, needs, Choices(show, needs))
   var results = List.filled(climb_count, first)
   if not needs.changes.is_empty() {
