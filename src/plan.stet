@@ -56,6 +56,10 @@ pub fn Plan.late_entrances(self) -> List<Entrance> {
   claim every entrance in @entrances { result.has(entrance) == (entrance.arrival > entrance.cue) }
   claim every entrance in result { @entrances.has(entrance) }
 
+  // None is listed twice.
+  claim is_permutation(result, @entrances.filter(entrance => entrance.arrival > entrance.cue))
+  claim every later in 1..result.size { result[later - 1].cue <= result[later].cue }
+
   @entrances.filter(entrance => entrance.arrival > entrance.cue).sorted_by(entrance => entrance.cue)
 }
 
@@ -91,6 +95,11 @@ type RunThrough {
 }
   claim identical(@rota.floor, @show.floor)
   claim rules.follows_rota(@plan, @rota.bookings)
+  claim rules.follows_script(@show, @plan.entrances)
+  claim @actors.items.size == @show.actors.size
+  claim every actor, progress in @actors.items {
+    rules.has_entered(@plan.entrances, actor, progress.appearances_done)
+  }
 
 pub fn make(show: Show, needs: Needs, choices: Choices) -> Plan {
   claim rules.are_kept(show, result)
@@ -113,8 +122,21 @@ pub fn make(show: Show, needs: Needs, choices: Choices) -> Plan {
   }
 
   var at = 0
-  while at < choices.order.size { at += run.do_next(choices.order[at..]) }
-  for actor: ActorId, person in show.actors { run.perform_until(actor, person.appearances.size) }
+  while at < choices.order.size {
+    invariant identical(run.show, show)
+
+    at += run.do_next(choices.order[at..])
+  }
+
+  for actor: ActorId, person in show.actors {
+    invariant identical(run.show, show)
+    invariant every done in 0..Int(actor) {
+      run.actors.items[done].appearances_done == show.actors[done].appearances.size
+    }
+
+    run.perform_until(actor, person.appearances.size)
+  }
+
   run.plan.rota = proof_only(run.rota.bookings)
   take run.plan
 }
@@ -153,19 +175,27 @@ fn RunThrough.do_next(edit self, jobs: [Job]) -> Int {
 
 // Plays the actor's appearances, up to but not including number `next`.
 fn RunThrough.perform_until(edit self, actor: ActorId, next: Size) {
-  edit progress = @actors[actor]
-  for index in progress.appearances_done..next {
-    appearance = @show.actors[actor].appearances[index]
-    walked = progress.whereabouts.walk_to(@show.floor, appearance.entrance.door)
-    arrival = progress.whereabouts.free_at + walked
-    @plan.entrances.push(Entrance { actor, index, cue: appearance.entrance.time, walked, arrival })
-    progress.whereabouts = Whereabouts {
-      free_at: max(appearance.exit.time, arrival),
-      place: appearance.exit.door,
-    }
+  require @actors[actor].appearances_done <= next
+  claim @actors[actor].appearances_done == next
+  claim every other, progress in @actors.items {
+    other == Int(actor) or progress == (old @actors.items)[other]
   }
 
-  progress.appearances_done = next
+  while @actors[actor].appearances_done < next { @perform_next(actor) }
+}
+
+fn RunThrough.perform_next(edit self, actor: ActorId) {
+  edit progress = @actors[actor]
+  index = progress.appearances_done
+  appearance = @show.actors[actor].appearances[index]
+  walked = progress.whereabouts.walk_to(@show.floor, appearance.entrance.door)
+  arrival = progress.whereabouts.free_at + walked
+  @plan.entrances.push(Entrance { actor, index, cue: appearance.entrance.time, walked, arrival })
+  progress.appearances_done += 1
+  progress.whereabouts = Whereabouts {
+    free_at: max(appearance.exit.time, arrival),
+    place: appearance.exit.door,
+  }
 }
 
 fn RunThrough.fit(edit self, id: ChangeId, portion: Portion, station: PlaceId, chosen: HelperId?) {
