@@ -100,6 +100,20 @@ type RunThrough {
   claim every actor, progress in @actors.items {
     rules.has_entered(@plan.entrances, actor, progress.appearances_done)
   }
+  claim every entrance in @plan.entrances {
+    @actors.get(entrance.actor) is some(progress) and entrance.index < progress.appearances_done
+  }
+  claim every visit in @plan.visits {
+    @actors.get(visit.actor) is some(progress) and visit.next <= progress.appearances_done
+  }
+  claim every actor: ActorId {
+    if @actors.get(actor) is some(progress) {
+      from = rules.departure(@show, @plan.entrances, @plan.visits, actor, progress.appearances_done)
+      progress.whereabouts.free_at == from.time and progress.whereabouts.place == from.place
+    }
+  }
+  claim rules.times_entrances(@show, @plan.entrances, @plan.visits)
+  claim rules.times_visits(@show, @plan.entrances, @plan.visits)
 
 pub fn make(show: Show, needs: Needs, choices: Choices) -> Plan {
   claim rules.are_kept(show, result)

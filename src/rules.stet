@@ -1,12 +1,15 @@
 // The rules that every plan is proved to keep. `plan.make` claims them, and none of this is built.
-import ./plan { Entrance, Plan }
+import ./floor { PlaceId }
+import ./plan { Entrance, Plan, Visit }
 import ./rota { Booking }
-import ./show { Show }
+import ./show { ActorId, Appearance, Show }
 
 pub spec fn are_kept(show: Show, plan: Plan) -> Bool {
   rota.is_workable(show.floor, plan.rota)
     and follows_rota(plan, plan.rota)
     and follows_script(show, plan.entrances)
+    and times_entrances(show, plan.entrances, plan.visits)
+    and times_visits(show, plan.entrances, plan.visits)
     and every actor, person in show.actors {
       has_entered(plan.entrances, actor, person.appearances.size)
     }
@@ -24,16 +27,81 @@ pub spec fn follows_rota(plan: Plan, bookings: [Booking]) -> Bool {
 // Each entrance is one of the script's, and has its cue.
 pub spec fn follows_script(show: Show, entrances: [Entrance]) -> Bool {
   every entrance in entrances {
-    show.actors.get(Int(entrance.actor)) is some(actor)
-      and actor.appearances.get(entrance.index) is some(appearance)
+    scripted(show, entrance.actor, entrance.index) is some(appearance)
       and entrance.cue == appearance.entrance.time
   }
+}
+
+spec fn scripted(show: Show, actor: ActorId, index: Int) -> Appearance? {
+  (try show.actors.get(Int(actor))).appearances.get(index)
 }
 
 // The actor has exactly one entrance for each of their first `count` appearances, in order.
 pub spec fn has_entered(entrances: [Entrance], actor: Int, count: Int) -> Bool {
   entrances.filter(entrance => Int(entrance.actor) == actor).map(entrance => Int(entrance.index))
     == range_list(0, count)
+}
+
+// An actor gets to the door in just the time that it takes to walk from whatever they did last.
+pub spec fn times_entrances(show: Show, entrances: [Entrance], visits: [Visit]) -> Bool {
+  every entrance in entrances {
+    from = departure(show, entrances, visits, entrance.actor, entrance.index)
+    scripted(show, entrance.actor, entrance.index) is some(appearance)
+      and entrance.walked == from.walk_to(show, appearance.entrance.door)
+      and entrance.arrival == from.time + entrance.walked
+  }
+}
+
+// They get to a station in the same way, and their change doesn't start without them.
+pub spec fn times_visits(show: Show, entrances: [Entrance], visits: [Visit]) -> Bool {
+  every position, visit in visits {
+    from = departure(show, entrances, visits[..position], visit.actor, visit.next)
+    visit.walked == from.walk_to(show, visit.booking.station)
+      and visit.arrival == from.time + visit.walked
+      and visit.arrival <= visit.booking.start
+  }
+}
+
+pub spec data Departure { time: Int, place: PlaceId? }
+
+spec fn Departure.walk_to(self, show: Show, to: PlaceId) -> Int {
+  if @place is some(from) { show.floor.walking_time(from, to) } else { 0 }
+}
+
+// When and where an actor sets off, on the way to their appearance number `next`. That's the end of
+// their latest visit for it, or else their exit. A late actor exits on cue, or at once if they
+// missed the whole scene. Before all of those, they're wherever they're first needed.
+pub spec fn departure(
+  show: Show,
+  entrances: [Entrance],
+  visits: [Visit],
+  actor: ActorId,
+  next: Int,
+) -> Departure {
+  if latest_visit(visits, actor, next) is some(visit) {
+    Departure { time: visit.booking.end, place: visit.booking.station }
+  } else if entrance_for(entrances, actor, next - 1) is some(entrance)
+      and scripted(show, actor, next - 1) is some(scene) {
+    Departure { time: max(scene.exit.time, entrance.arrival), place: scene.exit.door }
+  } else {
+    Departure { time: 0, place: none }
+  }
+}
+
+spec fn latest_visit(visits: [Visit], actor: ActorId, next: Int) -> Visit? {
+  claim if result is some(visit) {
+    visits.has(visit) and visit.actor == actor and visit.next == next
+  }
+
+  last = try visits.last()
+  if last.actor == actor and last.next == next { return last }
+  latest_visit(visits[..visits.size - 1], actor, next)
+}
+
+spec fn entrance_for(entrances: [Entrance], actor: ActorId, index: Int) -> Entrance? {
+  last = try entrances.last()
+  if last.actor == actor and last.index == index { return last }
+  entrance_for(entrances[..entrances.size - 1], actor, index)
 }
 
 // What the rota means backstage: two changes that overlap have different helpers and different
