@@ -18,6 +18,7 @@ pub type Holdup = garment(GarmentId) | station | helper
 
 // An actor's visit to a station.
 pub data Visit {
+  change: ChangeId,
   actor: ActorId,
   next: Size,  // the number of the appearance that it gets them ready for
   booking: Booking,
@@ -95,6 +96,7 @@ type RunThrough {
 }
   claim identical(@rota.floor, @show.floor)
   claim rules.follows_rota(@plan, @rota.bookings)
+  claim rules.serves_changes(@show, @needs, @plan.visits)
   claim rules.follows_script(@show, @plan.entrances)
   claim @actors.items.size == @show.actors.size
   claim every actor, progress in @actors.items {
@@ -116,7 +118,8 @@ type RunThrough {
   claim rules.times_visits(@show, @plan.entrances, @plan.visits)
 
 pub fn make(show: Show, needs: Needs, choices: Choices) -> Plan {
-  claim rules.are_kept(show, result)
+  require choices.change_count == needs.changes.size
+  claim rules.are_kept(show, needs, result)
 
   custody = needs.first_uses.items.map(first_use => {
     Custody(match first_use {
@@ -142,8 +145,16 @@ pub fn make(show: Show, needs: Needs, choices: Choices) -> Plan {
     at += run.do_next(choices.order[at..])
   }
 
+  spec visits = run.plan.visits
+  prove choices.order[..at] == choices.order
+  prove every id: ChangeId {
+    rules.steps_in(visits, id) == steps_for(needs, choices.order, id)
+  }
+
+  proof every_change_is_done(needs, choices)
+
   for actor: ActorId, person in show.actors {
-    invariant identical(run.show, show)
+    invariant identical(run.show, show), identical(run.needs, needs), run.plan.visits == visits
     invariant every done in 0..Int(actor) {
       run.actors.items[done].appearances_done == show.actors[done].appearances.size
     }
@@ -155,8 +166,39 @@ pub fn make(show: Show, needs: Needs, choices: Choices) -> Plan {
   take run.plan
 }
 
+// How much of a change these jobs do.
+spec fn steps_for(needs: Needs, jobs: [Job], id: ChangeId) -> [rules.Step] {
+  change = needs.changes.get(Int(id)) else return []
+  rules.steps(
+    if jobs.has(:undress(id)) { change.layers.off[..] } else { [] },
+    if jobs.has(:dress(id)) { change.layers.on[..] } else { [] },
+  )
+}
+
+proof fn every_change_is_done(needs: Needs, choices: Choices) {
+  require choices.change_count == needs.changes.size
+  claim every id: ChangeId {
+    if needs.changes.get(Int(id)) is some(change) {
+      steps_for(needs, choices.order, id) == rules.steps(change.layers.off, change.layers.on)
+    }
+  } by {
+    prove Int(id) >= needs.changes.size or choices.order.has(:dress(id))
+    if choices.order.find(:dress(id)) is some(position) {
+      prove choices.order[..position].has(:undress(id))
+      prove choices.order.has(:undress(id))
+    }
+  }
+}
+
 // Does the first job, or the first two if they make one visit, and returns how many it did.
 fn RunThrough.do_next(edit self, jobs: [Job]) -> Int {
+  claim 1 <= result <= jobs.size
+  claim result == 1 or (result == 2 and jobs[0] is :undress(id) and jobs[1] == :dress(id))
+  claim every id: ChangeId {
+    rules.steps_in(@plan.visits, id)
+      == rules.steps_in(old @plan.visits, id) + steps_for(@needs, jobs[..result], id)
+  }
+
   helper = @choices.helpers.get(jobs[0]).map(id => id)
   match jobs[0] {
     :undress(id) => {
@@ -213,6 +255,17 @@ fn RunThrough.perform_next(edit self, actor: ActorId) {
 }
 
 fn RunThrough.fit(edit self, id: ChangeId, portion: Portion, station: PlaceId, chosen: HelperId?) {
+  claim every other: ChangeId {
+    other == id or rules.steps_in(@plan.visits, other) == rules.steps_in(old @plan.visits, other)
+  }
+
+  claim @needs.changes.get(Int(id)) is some(change)
+    and rules.steps_in(@plan.visits, id)
+      == rules.steps_in(old @plan.visits, id) + rules.steps(
+        if portion == :dressing { [] } else { change.layers.off[..] },
+        if portion == :undressing { [] } else { change.layers.on[..] },
+      )
+
   change = @needs.changes[id]
   off = if portion == :dressing { change.layers.off[..0] } else { change.layers.off[..] }
   on = if portion == :undressing { change.layers.on[..0] } else { change.layers.on[..] }
@@ -224,6 +277,8 @@ fn RunThrough.fit(edit self, id: ChangeId, portion: Portion, station: PlaceId, c
 
   var ready = arrival, holdup: Holdup? = none
   for garment in on {
+    invariant ready >= arrival
+
     if @plan.custody[garment].since > ready {
       ready = @plan.custody[garment].since
       holdup = :garment(garment)
@@ -251,6 +306,7 @@ fn RunThrough.fit(edit self, id: ChangeId, portion: Portion, station: PlaceId, c
 
   @actors[change.actor].whereabouts = Whereabouts { free_at: booking.end, place: station }
   @plan.visits.push(Visit {
+    change: id,
     actor: change.actor,
     next: change.next,
     booking,
@@ -262,14 +318,25 @@ fn RunThrough.fit(edit self, id: ChangeId, portion: Portion, station: PlaceId, c
 }
 
 fn timed_actions(show: Show, off: [GarmentId], on: [GarmentId], start: Int) -> List<Action> {
+  claim rules.steps_of(result) == rules.steps(off, on)
+  claim rules.fill(show, result, start, start + show.time_to_change(off, on))
+
   var actions = List<Action>(), now = start
-  for garment in off {
+  for done, garment in off {
+    invariant rules.steps_of(actions) == rules.steps(off[..done], [])
+    invariant rules.fill(show, actions, start, now)
+    invariant now == start + show.time_to_change(off[..done], [])
+
     end = now + show.garments[garment].seconds_off
     actions.push(Action { garment, direction: :off, start: now, end })
     now = end
   }
 
-  for garment in on {
+  for done, garment in on {
+    invariant rules.steps_of(actions) == rules.steps(off, on[..done])
+    invariant rules.fill(show, actions, start, now)
+    invariant now == start + show.time_to_change(off, on[..done])
+
     end = now + show.garments[garment].seconds_on
     actions.push(Action { garment, direction: :on, start: now, end })
     now = end

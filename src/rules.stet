@@ -1,12 +1,19 @@
 // The rules that every plan is proved to keep. `plan.make` claims them, and none of this is built.
 import ./floor { PlaceId }
-import ./plan { Entrance, Plan, Visit }
+import ./needs { ChangeId, Needs }
+import ./plan { Action, Direction, Entrance, Plan, Visit }
 import ./rota { Booking }
-import ./show { ActorId, Appearance, Show }
+import ./show { ActorId, Appearance, GarmentId, Show }
 
-pub spec fn are_kept(show: Show, plan: Plan) -> Bool {
+pub spec fn are_kept(show: Show, needs: Needs, plan: Plan) -> Bool {
   rota.is_workable(show.floor, plan.rota)
     and follows_rota(plan, plan.rota)
+    and serves_changes(show, needs, plan.visits)
+    and (every id: ChangeId {
+      if needs.changes.get(Int(id)) is some(change) {
+        steps_in(plan.visits, id) == steps(change.layers.off, change.layers.on)
+      }
+    })
     and follows_script(show, plan.entrances)
     and times_entrances(show, plan.entrances, plan.visits)
     and times_visits(show, plan.entrances, plan.visits)
@@ -22,6 +29,45 @@ pub spec fn follows_rota(plan: Plan, bookings: [Booking]) -> Bool {
     and plan.trips.map(trip => trip.booking)
       == bookings.filter(booking => booking.duty is :carry(_))
     and every trip in plan.trips { trip.booking.duty == :carry(trip.to) }
+}
+
+// Each visit is for one of the actor's own changes, and lasts for just as long as its steps.
+pub spec fn serves_changes(show: Show, needs: Needs, visits: [Visit]) -> Bool {
+  every visit in visits {
+    needs.changes.get(Int(visit.change)) is some(change)
+      and visit.actor == change.actor
+      and visit.next == change.next
+      and fill(show, visit.actions, visit.booking.start, visit.booking.end)
+  }
+}
+
+// The actions follow on from each other from `start` to `end`, and each takes its garment's time.
+pub spec fn fill(show: Show, actions: [Action], start: Int, end: Int) -> Bool {
+  end == (actions.last()?.end else start) and every position, action in actions {
+    show.garments.get(Int(action.garment)) is some(garment)
+      and action.start == (if position == 0 { start } else { actions[position - 1].end })
+      and action.end - action.start
+        == if action.direction == :off { garment.seconds_off } else { garment.seconds_on }
+  }
+}
+
+pub spec data Step { direction: Direction, garment: GarmentId }
+
+// Taking off one list of garments, and then putting on another.
+pub spec fn steps(off: [GarmentId], on: [GarmentId]) -> [Step] {
+  off.map(garment => Step { direction: :off, garment })
+    + on.map(garment => Step { direction: :on, garment })
+}
+
+pub spec fn steps_of(actions: [Action]) -> [Step] {
+  actions.map(action => Step { direction: action.direction, garment: action.garment })
+}
+
+// All that's done for a change, over its one or two visits.
+pub spec fn steps_in(visits: [Visit], id: ChangeId) -> [Step] {
+  last = visits.last() else return []
+  earlier = steps_in(visits[..visits.size - 1], id)
+  if last.change == id { earlier + steps_of(last.actions) } else { earlier }
 }
 
 // Each entrance is one of the script's, and has its cue.
@@ -106,8 +152,8 @@ spec fn entrance_for(entrances: [Entrance], actor: ActorId, index: Int) -> Entra
 
 // What the rota means backstage: two changes that overlap have different helpers and different
 // stations, and nobody helps with a change while they're out on a trip.
-pub proof fn nobody_is_needed_twice(show: Show, plan: Plan) {
-  require are_kept(show, plan)
+pub proof fn nobody_is_needed_twice(show: Show, needs: Needs, plan: Plan) {
+  require are_kept(show, needs, plan)
   claim every later, b in plan.visits {
     every a in plan.visits[..later] {
       if overlap(a.booking, b.booking) {

@@ -41,7 +41,7 @@ fn assess(show: Show, needs: Needs, take choices: Choices) -> Candidate {
 
 // The same show always gives the same plan.
 pub fn best_plan(show: Show, needs: Needs, tries: Size) -> Plan {
-  claim rules.are_kept(show, result)
+  claim rules.are_kept(show, needs, result)
 
   first = assess(show, needs, Choices(show, needs))
   var results = List.filled(climb_count, first)

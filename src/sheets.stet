@@ -74,7 +74,7 @@ pub fn running_order(show: Show, needs: Needs, plan: Plan) -> Text {
 }
 
 fn steps_of(show: Show, needs: Needs, plan: Plan, visit: Visit) -> List<Text> {
-  change = needs.change_before(visit.actor, visit.next) else panic("a visit is part of a change")
+  change = needs.changes[visit.change]
   steps = [
     ("Keep on: ", change.layers.kept[..]),
     ("Take off:", garments_going(visit, :off)[..]),

@@ -78,8 +78,15 @@ pub fn Show.garment_names(self, garments: [GarmentId]) -> Text {
 }
 
 pub fn Show.seconds_to_change(self, off: [GarmentId], on: [GarmentId]) -> Size {
+  claim result == @time_to_change(off, on)
+
   off.sum(garment => Int(@garments[garment].seconds_off))
     + on.sum(garment => Int(@garments[garment].seconds_on))
+}
+
+pub spec fn Show.time_to_change(self, off: [GarmentId], on: [GarmentId]) -> Int {
+  off.sum(garment => Int(@garments.get(Int(garment))?.seconds_off else 0))
+    + on.sum(garment => Int(@garments.get(Int(garment))?.seconds_on else 0))
 }
 
 // Two garments are layers of each other only if they overlap. A hat is no obstacle to boots.
