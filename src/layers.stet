@@ -60,7 +60,7 @@ pub fn between(show: Show, before: Costume, after: Costume, lent: [GarmentId]) -
   Layers { kept, off, on }
 }
 
-spec fn can_stay_on(
+pub spec fn can_stay_on(
   show: Show,
   before: [GarmentId],
   after: [GarmentId],

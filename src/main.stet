@@ -7,13 +7,15 @@ import system
 import ./cast { Playback }
 import ./clock
 import ./lateness
-import ./needs
+import ./needs { Needs }
 import ./picture
+import ./plan { Plan }
 import ./reader
 import ./reel { Speed }
+import ./rules
 import ./search
 import ./sheets
-import ./show { Mistake }
+import ./show { Mistake, Show }
 
 // The search keeps some memory for each try, and a billion take an hour or more.
 type Tries = Int where 0 <= it <= 1_000_000_000
@@ -50,6 +52,13 @@ fn run(options: Options) -> Outcome {
   show = reader.read(text) catch mistake { fail refusal(options.show, mistake) }
   demands = needs.of(show) catch mistake { fail refusal(options.show, mistake) }
   plan = search.best_plan(show, demands, options.tries)
+  publish(options, show, demands, plan)
+  if plan.late_entrances().is_empty() { :on_time } else { :late }
+}
+
+// All that's saved or printed about a plan goes through here.
+fn publish(options: Options, show: Show, demands: Needs, plan: Plan) {
+  proved require needs.cover_script(show, demands.changes), rules.are_kept(show, demands, plan)
 
   playback = Playback {
     from: options.from.seconds,
@@ -68,8 +77,6 @@ fn run(options: Options) -> Outcome {
   } catch io.Error(e) {
     fail Failure { outcome: :write_failed, message: "{e}" }
   }
-
-  if plan.late_entrances().is_empty() { :on_time } else { :late }
 }
 
 fn save(options: Options, files: [(Text, Text)]) {

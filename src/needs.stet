@@ -2,7 +2,7 @@
 import ./clock
 import ./floor { PlaceId }
 import ./layers
-import ./show { ActorId, Appearance, Cue, GarmentId, Mistake, Show }
+import ./show { ActorId, Appearance, Costume, Cue, GarmentId, Mistake, Show }
 
 pub type ChangeId = index of Needs.changes
 pub type HandoverId = index of Needs.handovers
@@ -36,18 +36,11 @@ type Gap = (ActorId, Size)
 
 // Fails if the script has two actors on stage in one garment.
 pub fn of(show: Show) -> Needs {
-  wearings = wearings_of(show)
-  lent = lent_garments(wearings)
+  claim if succeeds { cover_script(show, result.changes) }
 
-  var changes = List<Change>(), change_in = Map<Gap, ChangeId>()
-  for actor: ActorId, person in show.actors {
-    for next in 0..=person.appearances.size {
-      work = layers_in(show, person.appearances, next, lent.get((actor, next)) else [])
-      if work.off.is_empty() and work.on.is_empty() { continue }
-      change_in[(actor, next)] = ChangeId(changes.size)
-      changes.push(Change { actor, next, layers: work })
-    }
-  }
+  wearings = wearings_of(show)
+  var changes = changes_in(show, lent_garments(wearings)), change_in = Map<Gap, ChangeId>()
+  for index, change in changes { change_in[(change.actor, change.next)] = ChangeId(index) }
 
   var first_uses = SideTable<GarmentId, FirstUse>.filled(show.garments, :spare)
   var handed = Map<(ChangeId, ChangeId), List<GarmentId>>()
@@ -69,9 +62,99 @@ pub fn of(show: Show) -> Needs {
   }
 
   handovers = handed.map((ends, garments) => Handover { from: ends.0, to: ends.1, garments })
-  for index, handover in handovers { changes[Int(handover.to)].incoming.push(HandoverId(index)) }
+  for index, handover in handovers {
+    invariant cover_script(show, changes)
+
+    changes[Int(handover.to)].incoming.push(HandoverId(index))
+  }
 
   Needs { changes, handovers, first_uses }
+}
+
+fn changes_in(show: Show, lent: Map<Gap, List<GarmentId>>) -> List<Change> {
+  claim cover_script(show, result)
+
+  var changes = List<Change>()
+  for actor: ActorId, person in show.actors {
+    invariant cover_script_until(show, changes, Int(actor), 0)
+
+    for next in 0..person.appearances.size + 1 {
+      invariant cover_script_until(show, changes, Int(actor), next)
+
+      work = layers_in(show, person.appearances, next, lent.get((actor, next)) else [])
+      if work.off.is_empty() and work.on.is_empty() { continue }
+      changes.push(Change { actor, next, layers: work })
+    }
+  }
+
+  changes
+}
+
+// Each gap before, between or after an actor's appearances has one change that suits it, or needs
+// none.
+pub spec fn cover_script(show: Show, changes: [Change]) -> Bool {
+  cover_script_until(show, changes, show.actors.size, 0)
+}
+
+// The same, for the gaps that come before this one.
+spec fn cover_script_until(show: Show, changes: [Change], last_actor: Int, last_next: Int) -> Bool {
+  (every later, change in changes {
+    is_before(Int(change.actor), change.next, last_actor, last_next)
+      and show.actors.get(Int(change.actor)) is some(person)
+      and suits(show, person.appearances, change.next, change.layers)
+      and every earlier in 0..later {
+        is_before(
+          Int(changes[earlier].actor),
+          changes[earlier].next,
+          Int(change.actor),
+          change.next,
+        )
+      }
+  })
+    and every actor, person in show.actors {
+      every next in 0..person.appearances.size + 1 {
+        if is_before(actor, next, last_actor, last_next) {
+          needs_no_change(show, person.appearances, next)
+            or any change in changes { Int(change.actor) == actor and change.next == next }
+        }
+      }
+    }
+}
+
+spec fn is_before(actor: Int, next: Int, other_actor: Int, other_next: Int) -> Bool {
+  actor < other_actor or (actor == other_actor and next < other_next)
+}
+
+// What's kept can stay on. The rest of the old costume comes off from the outside in, and the rest
+// of the new one goes on from the inside out. There's no old one before the first appearance, and
+// no new one after the last.
+spec fn suits(show: Show, appearances: [Appearance], next: Int, work: layers.Layers) -> Bool {
+  opaque
+  0 <= next <= appearances.size
+    and costume_in(show, appearances, max(next - 1, 0)) is some(before)
+    and costume_in(show, appearances, min(next, appearances.size - 1)) is some(after)
+    and layers.can_stay_on(show, before, after, [], work.kept)
+    and (if next == 0 {
+      work.off.is_empty()
+    } else {
+      work.off == before.filter(garment => not work.kept.has(garment)).reversed()
+    })
+    and (if next == appearances.size {
+      work.on.is_empty()
+    } else {
+      work.on == after.filter(garment => not work.kept.has(garment))
+    })
+}
+
+spec fn needs_no_change(show: Show, appearances: [Appearance], next: Int) -> Bool {
+  opaque
+  any work: layers.Layers {
+    work.off.is_empty() and work.on.is_empty() and suits(show, appearances, next, work)
+  }
+}
+
+spec fn costume_in(show: Show, appearances: [Appearance], index: Int) -> Costume? {
+  show.roles.get(Int((try appearances.get(index)).role))?.costume
 }
 
 pub fn Needs.change_before(self, actor: ActorId, next: Size) -> read Change? {
@@ -150,6 +233,12 @@ fn layers_in(
   next: Size,
   lent: [GarmentId],
 ) -> layers.Layers {
+  require next <= appearances.size
+  claim suits(show, appearances, next, result)
+  claim if result.off.is_empty() and result.on.is_empty() {
+    needs_no_change(show, appearances, next)
+  }
+
   // At either end of the show, an actor wears as much of the nearest costume as they can.
   before = show.roles[appearances[max(next - 1, 0)].role].costume
   after = show.roles[appearances[min(next, appearances.size - 1)].role].costume
