@@ -1,8 +1,11 @@
 // Shows that several modules' tests use.
 import random
+import ./choices { Choices }
 import ./clock
+import ./needs { Needs }
+import ./plan { Plan }
 import ./reader
-import ./show { BodyPart, Show }
+import ./show { BodyPart, HelperId, Show }
 
 pub const cinderella: Str = embed "../examples/cinderella.show"
 
@@ -42,7 +45,7 @@ pub const swap = """
   """
 
 // A small, hectic show, with many shared garments, ties, and steps that take no time.
-pub fn random_show(seed: Int) -> Show {
+pub fn random_script(seed: Int) -> Text {
   var rng = random.new(seed)
   var lines: List<Text> = ["stage: 0 0, 9 9"]
   doors = rng.between(1, 3)
@@ -82,5 +85,26 @@ pub fn random_show(seed: Int) -> Show {
     if not script.is_empty() { lines.push("actor a{actor}{script}") }
   }
 
-  reader.read(lines.join("\n"))
+  lines.join("\n")
+}
+
+pub fn random_show(seed: Int) -> Show { reader.read(random_script(seed)) }
+
+// A plan with its order, helpers and stations drawn by lot, so it has many split changes and trips.
+pub fn random_plan(show: Show, needs: Needs, seed: Int) -> Plan {
+  var choices = Choices(show, needs), rng = random.new(seed)
+  for job in copy choices.order {
+    choices.move(needs, Size(rng.below(choices.order.size)), Size(rng.below(choices.order.size)))
+    if rng.chance(0.5) {
+      choices.helpers[job] = HelperId(rng.below(show.helpers.size))
+    }
+  }
+
+  stations = show.floor.stations
+  for edit chosen in choices.stations.items {
+    chosen.undress = stations[rng.below(stations.size)]
+    chosen.dress = stations[rng.below(stations.size)]
+  }
+
+  plan.make(show, needs, choices)
 }

@@ -1,4 +1,3 @@
-import random
 import ./audit
 import ./choices { Stations }
 import ./fixtures { in_hall }
@@ -87,23 +86,8 @@ test "garments from two changes share a trip" {
 test "whatever is chosen, a plan keeps every rule" (seed: u32) {
   show = fixtures.random_show(seed)
   needs = demands.of(show)
-  var choices = Choices(show, needs), rng = random.new(seed)
-  audit.check(show, make(show, needs, choices))
-
-  for job in copy choices.order {
-    choices.move(needs, Size(rng.below(choices.order.size)), Size(rng.below(choices.order.size)))
-    if rng.chance(0.5) {
-      choices.helpers[job] = HelperId(rng.below(show.helpers.size))
-    }
-  }
-
-  stations = show.floor.stations
-  for edit chosen in choices.stations.items {
-    chosen.undress = stations[rng.below(stations.size)]
-    chosen.dress = stations[rng.below(stations.size)]
-  }
-
-  audit.check(show, make(show, needs, choices))
+  audit.check(show, first_plan(show))
+  audit.check(show, fixtures.random_plan(show, needs, seed))
 }
 
 test "a veil that came off for a lent crown is brought to where the crown comes back" {

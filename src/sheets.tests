@@ -1,5 +1,8 @@
 import ./fixtures { in_hall }
+import ./lateness
 import ./needs as demands
+import ./reader
+import ./rehearsal
 import ./search
 
 const play = """
@@ -62,4 +65,72 @@ test "the running order gives each change, and then each helper's duties" {
       1:21-1:24  Change Ben at East
 
     """
+}
+
+test "a split change is given as two visits, and only the second sends the actor on" {
+  show = in_hall(fixtures.swap)
+  needs = demands.of(show)
+  expect running_order(show, needs, search.best_plan(show, needs, 0)) == """
+    Quick changes: during the show
+
+    1:02-1:04  Ben at East, with Sam
+      Take off: rags
+      Dresses later
+
+    1:14-1:24  Ada at West, with Sam
+      Take off: robe
+      Put on:   rags
+      To L for 1:40 as Pauper, 14 s to spare
+
+    1:34-1:42  Ben at East, with Sam
+      Put on:   robe
+      To R for 1:40 as Prince, 4 s LATE
+
+    Sam's duties
+      1:02-1:04  Change Ben at East
+      1:04-1:14  Carry from East to West: rags
+      1:14-1:24  Change Ada at West
+      1:24-1:34  Carry from West to East: robe
+      1:34-1:42  Change Ben at East
+
+    """
+}
+
+fn rehearse(show: Show, needs: Needs, plan: Plan) {
+  rehearsal.check(
+    show,
+    set_out_list(show, plan),
+    running_order(show, needs, plan),
+    lateness.report(show, needs, plan),
+  )
+}
+
+test "a crew that works from the sheets alone keeps every rule" (seed: u32) {
+  show = fixtures.random_show(seed)
+  needs = demands.of(show)
+  rehearse(show, needs, search.best_plan(show, needs, 80))
+  rehearse(show, needs, fixtures.random_plan(show, needs, seed))
+}
+
+// Its costumes have more layers, and keep more of them on, than a random show's.
+test "the example can be run from its sheets, whatever is chosen" (seed: u32) {
+  show = reader.read(fixtures.cinderella)
+  needs = demands.of(show)
+  rehearse(show, needs, fixtures.random_plan(show, needs, seed))
+}
+
+test "random shows have every kind of line that the sheets can" {
+  var text = ""
+  for seed in 0..20 {
+    show = fixtures.random_show(seed)
+    needs = demands.of(show)
+    plan = fixtures.random_plan(show, needs, seed)
+    text += set_out_list(show, plan) + running_order(show, needs, plan)
+  }
+
+  phrases = [
+    "Keep on", "Dresses later", "Carry from", "LATE", "to spare", "nobody wears", "no costume yet",
+    "isn't needed",
+  ]
+  for phrase in phrases { expect text.contains(phrase) }
 }

@@ -1,0 +1,225 @@
+// Runs a show from its printed sheets, and checks the rules in NOTES.md and the report of late
+// entrances. It never sees the plan, so whatever the sheets leave out or get wrong goes wrong here.
+import ./clock
+import ./custody { Holder }
+import ./floor { PlaceId }
+import ./papers { Delivery, Fitting, Papers }
+import ./show { ActorId, Appearance, GarmentId, HelperId, Show }
+
+pub fn check(show: Show, set_out: Str, running_order: Str, report: Str) {
+  sheets = papers.read(show, set_out, running_order)
+  check_stations(show, sheets)
+  for helper: HelperId, _ in show.helpers { check_helper(show, sheets, helper) }
+  for garment: GarmentId, _ in show.garments { check_garment(show, sheets, garment) }
+
+  var late = List<Late>()
+  for actor: ActorId, _ in show.actors { late += rehearse_actor(show, sheets, actor) }
+  check_report(report, late)
+}
+
+// The changes are in order of time, one at a time at each station. So is what's set out there.
+fn check_stations(show: Show, sheets: Papers) {
+  expect sheets.fittings.map(fitting => fitting.at.start).is_sorted()
+  for place: PlaceId, _ in show.floor.places {
+    here = sheets.fittings.filter(fitting => fitting.at.station == place)
+    expect here.is_empty() or show.floor.places[place].kind == :station
+    for index in 1..here.size { expect here[index - 1].at.end <= here[index].at.start }
+
+    needed_by = sheets.set_out.filter(item => item.station == place).map(item => {
+      item.note.cut_text(" by ").1.map(time => papers.read_time(time)) else Int.max_value()
+    })
+
+    expect needed_by.is_sorted()
+  }
+}
+
+// A helper starts at their post, and has time to walk through their list of duties.
+fn check_helper(show: Show, sheets: Papers, helper: HelperId) {
+  duties = sheets.duties[helper]
+  expect duties.filter_map(duty => if duty is :change(at) { at } else { none })
+    == sheets.fittings.filter(fitting => fitting.helper == helper).map(fitting => fitting.at)
+  expect (sheets.posts[helper] is none) == duties.is_empty()
+
+  var place = sheets.posts[helper] else return
+  var now = 0
+  for duty in duties {
+    (start, end, from, to) = match duty {
+      :change(at) => (at.start, at.end, at.station, at.station)
+      :carry(trip) => (trip.start, trip.end, trip.from, trip.to)
+    }
+
+    expect start >= now + show.floor.walk(place, from)
+    expect duty is :change(_) or end == start + show.floor.walk(from, to)
+    now = end
+    place = to
+  }
+}
+
+// A garment starts in one place, and is always there when a line of the sheets calls for it.
+fn check_garment(show: Show, sheets: Papers, garment: GarmentId) {
+  listed = sheets.set_out.filter(item => item.garment == garment)
+  starts = listed.map(item => Holder.station(item.station))
+    + sheets.actors.filter_map((actor, dressed) => if dressed.garments.has(garment) {
+      Holder.actor(actor)
+    } else {
+      none
+    })
+
+  expect starts.size == 1
+
+  var trips = sheets.duties.values()
+    .flat_map(duties => duties)
+    .filter_map(duty => if duty is :carry(trip) and trip.garments.has(garment) {
+      trip
+    } else {
+      none
+    })
+    .sorted_by(trip => (trip.start, trip.end))
+  var holder = starts[0], since = 0, first_use: Text? = none
+  for fitting in sheets.fittings {
+    (person, rail) = (Holder.actor(fitting.at.actor), Holder.station(fitting.at.station))
+    if fitting.off.find(garment) is some(step) {
+      expect holder == person
+      holder = rail
+      since = fitting.at.start + seconds_for(show, fitting.off[..=step], [])
+    }
+
+    step = fitting.on.find(garment) else continue
+    if holder != rail {
+      trip = trips.remove(
+        trips.find_where(each => holder == :station(each.from) and each.to == fitting.at.station)
+          else panic("nobody brings {show.garments[garment].name}")
+      )
+      expect trip.start >= since and trip.garments.count(each => each == garment) == 1
+      since = trip.end
+    }
+
+    expect since <= fitting.at.start or fitting.off.has(garment)
+    holder = person
+    since = fitting.at.start + seconds_for(show, fitting.off, fitting.on[..=step])
+    if first_use is none {
+      first_use = "on {show.actors[fitting.at.actor].name} by {clock.text(since)}"
+    }
+  }
+
+  expect trips.is_empty()
+  for item in listed { expect item.note == (first_use else "which nobody wears") }
+}
+
+fn seconds_for(show: Show, off: [GarmentId], on: [GarmentId]) -> Int {
+  var seconds = 0
+  for garment in off { seconds += show.garments[garment].seconds_off }
+  for garment in on { seconds += show.garments[garment].seconds_on }
+  seconds
+}
+
+data Late { cue: Int, missing: Int, line: Text }
+
+// Follows an actor through the show with a stopwatch, and returns their late entrances.
+fn rehearse_actor(show: Show, sheets: Papers, actor: ActorId) -> List<Late> {
+  person = show.actors[actor]
+  var to_do = sheets.fittings.filter(fitting => fitting.at.actor == actor), late = List<Late>()
+  var worn = copy sheets.actors[actor].garments, place = sheets.actors[actor].place, now = 0
+  for next in 0..=person.appearances.size {
+    upcoming = person.appearances.get(next)
+    fittings = take_fittings_before(upcoming, edit to_do)
+    kept = worn.filter(garment => not fittings.any(fitting => fitting.off.has(garment)))
+    check_kept(show, actor, next, kept)
+    for index, fitting in fittings {
+      expect fitting.at.start >= now + show.floor.walk(place, fitting.at.station)
+      expect fitting.kept.sorted() == kept.sorted()
+      expect (fitting.afterwards == "Dresses later") == (index < fittings.size - 1)
+      change_clothes(show, fitting, edit worn)
+      now = fitting.at.end
+      place = fitting.at.station
+    }
+
+    appearance = upcoming else {
+      expect fittings.all(fitting => fitting.afterwards is none and fitting.on.is_empty())
+      break
+    }
+
+    role = show.roles[appearance.role]
+    expect worn.sorted() == role.costume.sorted()
+    for garment in worn {
+      expect under(show, worn, garment) == under(show, role.costume, garment)
+    }
+
+    (cue, door) = (appearance.entrance.time, show.floor.places[appearance.entrance.door].name)
+    now += show.floor.walk(place, appearance.entrance.door)
+    if fittings.last() is some(fitting) {
+      margin = if now > cue { "{now - cue} s LATE" } else { "{cue - now} s to spare" }
+      expect fitting.afterwards == "To {door} for {clock.text(cue)} as {role.name}, {margin}"
+    }
+
+    if now > cue {
+      line = "{clock.text(cue)}  {person.name} is {now - cue} s late as {role.name}, at {door}."
+      late.push(Late { cue, missing: now - cue, line })
+    }
+
+    now = max(now, appearance.exit.time)
+    place = appearance.exit.door
+  }
+
+  late
+}
+
+// The first fitting that sends the actor to a door says which cue it's for.
+fn take_fittings_before(appearance: Appearance?, edit to_do: List<Fitting>) -> List<Fitting> {
+  cue = appearance?.entrance.time else return replace(edit to_do, [])
+  last = to_do.find_where(fitting => fitting.afterwards != "Dresses later") else return []
+  if not (to_do[last].afterwards else "").contains(" for {clock.text(cue)} as ") { return [] }
+  rest = to_do.split_off(last + 1)
+  replace(edit to_do, rest)
+}
+
+// Only a garment with nothing over it comes off, and the steps fill the time that's given.
+fn change_clothes(show: Show, fitting: Fitting, edit worn: List<GarmentId>) {
+  expect fitting.off.size + fitting.on.size > 0
+  expect fitting.at.end == fitting.at.start + seconds_for(show, fitting.off, fitting.on)
+  for garment in fitting.off {
+    expect worn.has(garment) and worn.all(other => not under(show, worn, other).has(garment))
+    worn.retain(other => other != garment)
+  }
+
+  worn += fitting.on
+}
+
+// A garment stays on just if both costumes have it, nobody else goes on in it meanwhile, and all
+// that's under it stays on too. At either end of the show, the nearest costume counts as both.
+fn check_kept(show: Show, actor: ActorId, next: Int, kept: [GarmentId]) {
+  appearances = show.actors[actor].appearances
+  before = show.roles[appearances[max(next - 1, 0)].role].costume
+  after = show.roles[appearances[min(next, appearances.size - 1)].role].costume
+  from: Int = appearances.get(next - 1)?.exit.time else 0
+  until = appearances.get(next).map(each => Int(each.entrance.time)) else Int.max_value()
+  meanwhile = show.actors
+    .flat_map(person => person.appearances)
+    .filter(each => from <= each.entrance.time < until)
+  for garment in before {
+    can_stay = after.has(garment)
+      and not meanwhile.any(each => show.roles[each.role].costume.has(garment))
+      and (under(show, before, garment) + under(show, after, garment)).all(inner => kept.has(inner))
+    expect kept.has(garment) == can_stay
+  }
+}
+
+// What went on before the garment and covers some of the same parts, in no particular order.
+fn under(show: Show, worn: [GarmentId], garment: GarmentId) -> List<GarmentId> {
+  covers = show.garments[garment].covers
+  worn[..worn.find(garment) else panic("it's worn")]
+    .filter(inner => show.garments[inner].covers.any(covered => covers.has(covered)))
+    .sorted()
+}
+
+// The report has a line for each late entrance and no others, in order of their cues.
+fn check_report(report: Str, late: [Late]) {
+  lines = report.lines().filter(line => line.contains(" s late as ")).map(line => "{line}")
+  expect lines.sorted() == late.map(each => each.line).sorted()
+  expect lines.map(line => papers.read_time(line.cut(' ').0)) == late.map(each => each.cue).sorted()
+  expect report.lines()[1] == match late.size {
+    0 => "Every entrance is on time."
+    1 => "1 late entrance, with {late[0].missing} s missing."
+    else => "{late.size} late entrances, with {late.sum(each => each.missing)} s missing."
+  }
+}
