@@ -1,7 +1,7 @@
 // Paper dolls and their clothes. A doll stands on the origin, and is 46 units tall.
 import markup
 import ./custody
-import ./plan { Plan }
+import ./plan { Action, Plan }
 import ./reel { Period, Reel }
 import ./show { ActorId, BodyPart, Garment, GarmentId, HelperId, Show }
 
@@ -73,7 +73,9 @@ pub fn holdings(plan: Plan, holder: custody.Holder) -> List<Holding> {
 // Each garment is drawn over those that went on before it.
 pub fn actor(show: Show, plan: Plan, reel: Reel, id: ActorId) -> Html {
   var worn = holdings(plan, :actor(id))
-  worn.sort_by(holding => (holding.period.from, depth_in_costume(show, id, holding)))
+  actions = plan.visits.filter(visit => visit.actor == id).flat_map(visit => visit.actions)
+  first_costume = show.roles[show.actors[id].appearances[0].role].costume
+  worn.sort_by(holding => dressing_order(first_costume, actions, holding))
 
   var clothes = List<Html>()
   for index, holding in worn {
@@ -87,10 +89,16 @@ pub fn actor(show: Show, plan: Plan, reel: Reel, id: ActorId) -> Html {
   "{body}{clothes}"
 }
 
-// This orders garments that go on in the same second, as a whole first costume does.
-fn depth_in_costume(show: Show, actor_id: ActorId, holding: Holding) -> Int {
-  next = show.actors[actor_id].appearances.first_where(each => each.exit.time > holding.period.from)
-  next.map(appearance => show.roles[appearance.role].costume.find(holding.garment) else 0) else 0
+// Times aren't enough, since several garments can go on in one second.
+fn dressing_order(first_costume: [GarmentId], actions: [Action], holding: Holding) -> Int {
+  step = actions.find_last_where(action => {
+    action.garment == holding.garment
+      and action.direction == :on
+      and action.end == holding.period.from
+  })
+
+  if step is some(index) { return first_costume.size + index }
+  first_costume.find(holding.garment) else panic("it was on before the show")
 }
 
 // A helper wears the crew's colour, and has whatever they're carrying piled up in their arms.

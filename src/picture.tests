@@ -2,6 +2,7 @@ import ./fixtures
 import ./needs
 import ./reel { Speed }
 import ./search
+import ./viewer
 
 fn drawn(show: Show, playback: Playback = Playback { from: 0, until: none, speed: 5 }) -> Text {
   draw(show, search.best_plan(show, needs.of(show), 0), playback)
@@ -17,4 +18,42 @@ test "names can't add markup" {
 test "any part of any show can be drawn" (seed: u32, from: u8, length: u8?, speed: Speed) {
   playback = Playback { from, until: length.map(seconds => Int(from) + seconds), speed }
   expect drawn(fixtures.random_show(seed), playback).ends_with("</svg>\n")
+}
+
+fn watch(seed: Int, playback: Playback) {
+  show = fixtures.random_show(seed)
+  plan = fixtures.random_plan(show, needs.of(show), seed)
+  viewer.check(show, plan, playback, draw(show, plan, playback))
+}
+
+test "every frame of a whole show agrees with its plan" (seed: u32, speed: Speed) {
+  watch(seed, Playback { from: 0, until: none, speed })
+}
+
+// A random show is usually over by then.
+type Start = Int where 0 <= it <= 600
+
+test "so does every frame of any part of a show" (
+  seed: u32,
+  from: Start,
+  length: u8?,
+  speed: Speed,
+) {
+  watch(seed, Playback { from, until: length.map(seconds => from + seconds), speed })
+}
+
+test "layers that go on in one second are drawn in order, even after the scene is over" {
+  show = fixtures.in_hall("""
+    garment cape: on 0, off 1
+    garment gown: on 30, off 1
+    garment smock: on 1, off 1
+    role Maid: smock
+    role Queen: gown, cape
+    actor Ada
+    plays Maid: enters 0:00 L, exits 1:00 L
+    plays Queen: enters 1:10 L, exits 1:20 L
+    """)
+  plan = search.best_plan(show, needs.of(show), 0)
+  playback = Playback { from: 0, until: none, speed: 5 }
+  viewer.check(show, plan, playback, draw(show, plan, playback))
 }

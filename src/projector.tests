@@ -1,0 +1,148 @@
+// Plays an SVG's animations as a browser would, and says what can be seen at any moment.
+import html
+
+data Key { fraction: F64, value: Text }
+
+data Element {
+  tag: html.Tag,
+  text: Text = "",
+  children: List<Element> = [],
+  display: List<Key> = [],
+  motion: List<Key> = [],
+}
+
+// `seconds` is how long it takes to play once.
+pub type Film { root: Element, pub readonly seconds: F64 }
+
+pub fn load(svg: Str) -> Film {
+  var open = [Element { tag: html.Tag { name: "document" } }][..].map(element => element)
+  var durations = Set<Text>()
+  for token in html.tokens(svg) {
+    edit current = open[open.size - 1]
+    match token {
+      :start(tag) => if tag.get("dur") is some(duration) {
+        durations.add("{duration}")
+        current.animate(tag)
+      } else if not tag.is_self_closing {
+        open.push(Element { tag })
+      } else if tag.name != "path" {
+        current.children.push(Element { tag })
+      }
+      :end(name) => {
+        closed = open.pop() else panic("the document is open")
+        expect closed.tag.name == name
+        open[open.size - 1].children.push(closed)
+      }
+      :text(text) => current.text += text
+      :comment(_) => {}
+    }
+  }
+
+  // Animations that took different times would drift apart.
+  expect open.size == 1 and durations.size == 1
+  Film { root: open[0], seconds: number(durations.keys()[0].trim_suffix("s")) }
+}
+
+fn Element.animate(edit self, tag: html.Tag) {
+  fractions = (tag.get("keytimes") else "").split(';').map(text => number(text))
+  values = (tag.get("values") else "").split(';').list()
+
+  // A browser ignores an animation that breaks any of these.
+  expect fractions.size == values.size
+    and fractions[0] == 0.0
+    and fractions[fractions.size - 1] <= 1.0
+  for index in 1..fractions.size { expect fractions[index - 1] <= fractions[index] }
+  expect tag.get("repeatcount") == "indefinite"
+
+  keys =
+    List.filled_by(values.size, index => Key { fraction: fractions[index], value: values[index] })
+  if tag.name == "animate" {
+    expect tag.get("attributename") == "display" and tag.get("calcmode") == "discrete"
+    @display = keys
+  } else {
+    expect tag.get("attributename") == "transform" and tag.get("type") == "translate"
+    expect fractions.last() == 1.0
+    @motion = keys
+  }
+}
+
+fn number(text: Str) -> F64 { text.to_float() else panic("{text} isn't a number") }
+
+// An element that's showing, and where it is on the page. Any scaling is left out.
+pub data Sight { id: Text, class: Text, text: Text, x: F64, y: F64, children: List<Sight> }
+
+pub fn Film.at(self, seconds: F64) -> Sight { @root.seen(seconds / @seconds, 0.0, 0.0) }
+
+fn Element.seen(self, fraction: F64, left: F64, top: F64) -> Sight {
+  (across, down) = @offset(fraction)
+  (x, y) = (left + across, top + down)
+  Sight {
+    id: @tag.get("id") else "",
+    class: @tag.get("class") else "",
+    text: @text,
+    x,
+    y,
+    children: @children.filter_map(child => if child.is_shown(fraction) {
+      child.seen(fraction, x, y)
+    } else {
+      none
+    }),
+  }
+}
+
+fn Element.is_shown(self, fraction: F64) -> Bool {
+  key = @display.last_where(each => each.fraction <= fraction)
+    else return @tag.get("display") != "none"
+  key.value != "none"
+}
+
+fn Element.offset(self, fraction: F64) -> (F64, F64) {
+  if @motion.find_last_where(key => key.fraction <= fraction) is some(index) {
+    (from, to) = (@motion[index], @motion[index + 1])
+    (a, b) = (point(from.value), point(to.value))
+    share = (fraction - from.fraction) / (to.fraction - from.fraction)
+    return (a.0 + (b.0 - a.0) * share, a.1 + (b.1 - a.1) * share)
+  }
+
+  if (@tag.get("transform") else "").strip_prefix("translate(") is some(rest) {
+    return point(rest.cut(')').0)
+  }
+
+  (number(@tag.get("x") else "0"), number(@tag.get("y") else "0"))
+}
+
+fn point(text: Str) -> (F64, F64) {
+  (x, y) = text.cut(' ')
+  (number(x), number(y else ""))
+}
+
+// In the order that they're painted.
+pub fn Sight.all(self, class: Str) -> List<Sight> {
+  if @class.words().has(class) { return [self] }
+  @children.flat_map(child => child.all(class))
+}
+
+// The element that has this id, or that's labeled by a child with this text.
+pub fn Sight.find(self, name: Str) -> Sight? {
+  if @id == name or @children.any(child => child.text == name) { return self }
+  for child in @children {
+    if child.find(name) is some(found) { return found }
+  }
+
+  none
+}
+
+pub fn Sight.texts(self) -> List<Text> {
+  own: List<Text> = if @text.is_blank() { [] } else { [@text] }
+  own + @children.flat_map(child => child.texts())
+}
+
+// The characters of its one readout, from left to right.
+pub fn Sight.readout(self) -> Text {
+  [readout] = @all("readout") else panic("it has one readout")
+  readout.glyphs().sorted_by(glyph => glyph.x).map(glyph => glyph.text).join("")
+}
+
+fn Sight.glyphs(self) -> List<Sight> {
+  if @text.is_blank() { @children.flat_map(child => child.glyphs()) } else { [self] }
+}

@@ -1,0 +1,169 @@
+// Watches the picture frame by frame, and compares what it shows with the plan. It learns the time
+// from the picture's own clock, and shares no logic with the drawing.
+import ./cast { Playback }
+import ./clock
+import ./custody { Holder }
+import ./floor { PlaceId }
+import ./papers
+import ./plan { Entrance, Plan }
+import ./projector { Sight }
+import ./rota { Booking }
+import ./show { ActorId, BodyPart, GarmentId, HelperId, Show }
+
+const closing_seconds = 3.0
+
+pub fn check(show: Show, plan: Plan, playback: Playback, svg: Str) {
+  film = projector.load(svg)
+  speed = F64(playback.speed)
+  frame_count =
+    ((film.seconds - closing_seconds) * speed).round().to_int() else panic("it's a number")
+
+  var times = List<Int>()
+  for index in 0..frame_count {
+    frame = read_frame(film.at((F64(index) + 0.5) / speed))
+    times.push(frame.time)
+    for actor: ActorId, _ in show.actors { check_actor(show, plan, frame, actor) }
+    for helper: HelperId, _ in show.helpers { check_helper(show, plan, frame, helper) }
+    for station in show.floor.stations { check_station(show, plan, frame, station) }
+    expect frame.floor.all("garment").size == show.garments.size
+  }
+
+  check_times(show, plan, playback, times)
+  expect read_frame(film.at(film.seconds - 0.01)).time == times.last()
+}
+
+data Frame { time: Int, page: Sight, floor: Sight, cards: Sight }
+
+fn read_frame(page: Sight) -> Frame {
+  time = papers.read_time(part(page, "clock").readout())
+  Frame { time, page, floor: part(page, "floor"), cards: part(page, "cards") }
+}
+
+fn part(sight: Sight, name: Str) -> Sight { sight.find(name) else panic("{name} isn't shown") }
+
+// It plays just the part that was asked for, and skips no second of a change, a trip or a final
+// count.
+fn check_times(show: Show, plan: Plan, playback: Playback, times: [Int]) {
+  var watched = plan.entrances.map(entrance => (entrance.cue - 5, entrance.cue))
+  for booking in plan.visits.map(visit => visit.booking) + plan.trips.map(trip => trip.booking) {
+    watched.push((booking.start, booking.end))
+  }
+
+  ends = watched.map(span => span.1) + plan.entrances.map(entrance => leaves(show, entrance))
+  last = playback.until else max(playback.from, ends.max() else 0)
+  expect times.first() == playback.from and times.last() == last
+  for index in 1..times.size { expect times[index - 1] < times[index] }
+  for (from, until) in watched {
+    for time in max(from, playback.from)..=min(until, last) { expect times.has(time) }
+  }
+}
+
+fn leaves(show: Show, entrance: Entrance) -> Int {
+  max(show.actors[entrance.actor].appearances[entrance.index].exit.time, entrance.arrival)
+}
+
+fn check_actor(show: Show, plan: Plan, frame: Frame, actor: ActorId) {
+  name = show.actors[actor].name
+  (figure, card) = (part(frame.floor, name), part(frame.cards, name))
+  worn = stacks(show, worn_at(show, plan, actor, frame.time))
+  expect stacks(show, garments(show, figure)) == worn and stacks(show, garments(show, card)) == worn
+
+  // A countdown runs whenever the actor is off stage and has an entrance to come.
+  var countdown = "", colors = List<Text>()
+  next = plan.entrances.first_where(each => each.actor == actor and frame.time < leaves(show, each))
+  if next is some(entrance) and frame.time < max(entrance.cue, entrance.arrival) {
+    (left, missing) = (entrance.cue - frame.time, entrance.arrival - entrance.cue)
+    countdown = (if left < 0 { "+" } else { "" }) + clock.text(left.abs())
+    colors.push(if missing > 0 { "late" } else { "on-time" })
+    expect card.all("verdict").map(verdict => verdict.text)
+      == [if missing > 0 { "{missing} s late" } else { "on in" }]
+  } else {
+    expect card.all("verdict").is_empty()
+  }
+
+  for sight in [figure, card] {
+    expect sight.readout() == countdown
+    expect (sight.all("late") + sight.all("on-time")).map(badge => badge.class) == colors
+  }
+
+  for visit in plan.visits.filter(
+    each => each.actor == actor and is_under_way(each.booking, frame.time)
+  ) {
+    check_is_at(show, frame, figure, visit.booking.station)
+    action = visit.actions.first_where(each => frame.time < each.end) else panic("it's under way")
+    verb = if action.direction == :off { "takes off" } else { "puts on" }
+    expect card.all("busy").map(caption => caption.text)
+      == ["{verb} the {show.garments[action.garment].name}"]
+  }
+}
+
+// In the order that they went on.
+fn worn_at(show: Show, plan: Plan, actor: ActorId, time: Int) -> List<GarmentId> {
+  var worn = show.roles[show.actors[actor].appearances[0].role].costume.filter(garment => {
+    plan.custody[garment].stays()[0].holder == :actor(actor)
+  })
+
+  for visit in plan.visits.filter(each => each.actor == actor) {
+    for action in visit.actions.filter(each => each.end <= time) {
+      worn.retain(garment => garment != action.garment)
+      if action.direction == :on { worn.push(action.garment) }
+    }
+  }
+
+  worn
+}
+
+// The layers on each part of the body, from the inside out.
+fn stacks(show: Show, worn: [GarmentId]) -> List<List<GarmentId>> {
+  BodyPart.all.map(covered => worn.filter(garment => show.garments[garment].covers.has(covered)))
+}
+
+fn check_helper(show: Show, plan: Plan, frame: Frame, helper: HelperId) {
+  name = show.helpers[helper].name
+  carried = held_by(show, plan, :helper(helper), frame.time)
+  expect garments(show, part(frame.cards, name)).sorted() == carried
+  if not carried.is_empty() {
+    expect garments(show, part(frame.floor, name)).sorted() == carried
+  }
+
+  for visit in plan.visits {
+    if visit.booking.helper == helper and is_under_way(visit.booking, frame.time) {
+      check_is_at(show, frame, part(frame.floor, name), visit.booking.station)
+    }
+  }
+}
+
+fn check_station(show: Show, plan: Plan, frame: Frame, station: PlaceId) {
+  name = show.floor.places[station].name
+  booth = part(frame.floor, name)
+  for sight in [booth, part(frame.page, "At {name}")] {
+    expect garments(show, sight).sorted() == held_by(show, plan, :station(station), frame.time)
+
+    // None hides another.
+    icons = sight.all("garment")
+    for index, a in icons { expect icons[..index].all(b => a.x != b.x or a.y != b.y) }
+  }
+
+  expect booth.all("lit").size == plan.visits.count(
+    visit => visit.booking.station == station and is_under_way(visit.booking, frame.time)
+  )
+}
+
+// People at a station stand in a row, 38 pixels apart.
+fn check_is_at(show: Show, frame: Frame, figure: Sight, station: PlaceId) {
+  booth = part(frame.floor, show.floor.places[station].name)
+  reach = 38 * ((show.actors.size + show.helpers.size) / 2)
+  expect figure.y == booth.y and (figure.x - booth.x).abs() <= F64(reach)
+}
+
+fn is_under_way(booking: Booking, time: Int) -> Bool { booking.start <= time < booking.end }
+
+fn held_by(show: Show, plan: Plan, holder: Holder, time: Int) -> List<GarmentId> {
+  List.filled_by(show.garments.size, index => GarmentId(index)).filter(garment => {
+    plan.custody[garment].stays().last_where(stay => stay.from <= time)?.holder == holder
+  })
+}
+
+fn garments(show: Show, sight: Sight) -> List<GarmentId> {
+  sight.all("garment").map(garment => papers.garment_named(show, garment.texts()[0]))
+}
