@@ -2,6 +2,8 @@
 import server/scenarios { CommandResult, read_file, run_command, write_file }
 import ./audit
 import ./fixtures { hall }
+import ./rehearsal
+import ./viewer
 
 fn with_show(text: Str, scene: fn()) {
   scenarios.run(main, autostart: false, files: [("play", text)], scene)
@@ -59,6 +61,40 @@ test "one change can be played in real time" with scenarios {
     expect run_command("play out --from 2:00 --until 1:00").stderr
       .contains("--until is before --from")
     expect run_command("play out --from 90").stderr.contains("must be a time such as 12:30")
+  })
+}
+
+fn saved(name: Str) -> Text { read_file("out/{name}") else panic("{name} wasn't saved") }
+
+test "what's saved, what's printed and the exit code all describe one sound plan" (
+  seed: u32,
+  from: u8?,
+  length: u8?,
+  speed: Speed?,
+) with scenarios {
+  start = Int(from else 0)
+  playback = Playback {
+    from: start,
+    until: length.map(seconds => start + seconds),
+    speed: speed else 5,
+  }
+
+  var command = "play out --tries 80"
+  if from is not none { command.add(" --from {clock.text(start)}") }
+  if playback.until is some(until) { command.add(" --until {clock.text(until)}") }
+  if speed is some(times) { command.add(" --speed {times}") }
+
+  show = fixtures.random_show(seed)
+  with_show(fixtures.random_script(seed), () => {
+    result = run_command(command)
+    rehearsal.check(show, saved("set-out.txt"), saved("running-order.txt"), result.stdout)
+    expect result.exit_code == if result.stdout.contains(" s late as ") { 1 } else { 0 }
+    viewer.check(
+      show,
+      search.best_plan(show, needs.of(show), 80),
+      playback,
+      saved("floor-plan.svg"),
+    )
   })
 }
 
