@@ -9,6 +9,7 @@ pub fn check(show: Show, plan: Plan) {
   for helper: HelperId, _ in show.helpers { check_helper(show, plan, helper) }
   for actor: ActorId, _ in show.actors { check_actor(show, plan, actor) }
   for garment: GarmentId, _ in show.garments { check_garment(plan, garment) }
+  for visit in plan.visits { check_holdup(show, plan, visit) }
   for index, a in plan.visits {
     for b in plan.visits[..index] {
       expect a.booking.station != b.booking.station
@@ -102,6 +103,29 @@ fn check_visit(show: Show, visit: Visit, edit worn: List<GarmentId>) {
   }
 
   expect visit.booking.end == now
+}
+
+// A wait has a cause, and the change starts the moment that the cause is out of the way.
+fn check_holdup(show: Show, plan: Plan, visit: Visit) {
+  at = visit.booking
+  expect match visit.holdup {
+    none => at.start == visit.arrival
+    some(_) if at.start == visit.arrival => false
+    some(:garment(garment)) => visit.actions.any(action => action.garment == garment)
+      and plan.custody[garment].stays()
+        .any(stay => stay.holder == :station(at.station) and stay.from == at.start)
+    some(:station) => plan.visits.any(
+      other => other.booking.station == at.station and other.booking.end == at.start
+    )
+    some(:helper) => {
+      ends = plan.visits.map(other => (other.booking, other.booking.station))
+        + plan.trips.map(trip => (trip.booking, trip.to))
+      ends.any(
+        ((other, place)) => other.helper == at.helper
+          and other.end + show.floor.walk(place, at.station) == at.start
+      )
+    }
+  }
 }
 
 // A garment moves exactly when a visit or a trip moves it, from whoever really has it.
