@@ -11,6 +11,7 @@ import ./rota { Booking }
 import ./show { ActorId, BodyPart, GarmentId, HelperId, Show }
 
 const closing_seconds = 3.0
+const crossing_seconds = 3
 
 pub fn check(show: Show, plan: Plan, playback: Playback, svg: Str) {
   film = projector.load(svg)
@@ -79,6 +80,13 @@ fn check_actor(show: Show, plan: Plan, frame: Frame, actor: ActorId) {
       == [if missing > 0 { "{missing} s late" } else { "on in" }]
   } else {
     expect card.all("verdict").is_empty()
+  }
+
+  if next is some(entrance) {
+    goes_on = max(entrance.cue, entrance.arrival)
+    if goes_on + crossing_seconds <= frame.time < leaves(show, entrance) - crossing_seconds {
+      check_is_on_stage(frame, figure)
+    }
   }
 
   for sight in [figure, card] {
@@ -154,6 +162,12 @@ fn check_is_at(show: Show, frame: Frame, figure: Sight, station: PlaceId) {
   booth = part(frame.floor, show.floor.places[station].name)
   reach = 38 * ((show.actors.size + show.helpers.size) / 2)
   expect figure.y == booth.y and (figure.x - booth.x).abs() <= F64(reach)
+}
+
+// The stage's name is at the middle of its front edge.
+fn check_is_on_stage(frame: Frame, figure: Sight) {
+  (corner, front) = (frame.floor.all("stage")[0], frame.floor.all("stage-name")[0])
+  expect corner.y <= figure.y <= front.y and (figure.x - front.x).abs() <= front.x - corner.x
 }
 
 fn is_under_way(booking: Booking, time: Int) -> Bool { booking.start <= time < booking.end }
