@@ -42,13 +42,13 @@ fn check_helper(show: Show, sheets: Papers, helper: HelperId) {
 
   var place = sheets.posts[helper] else return
   var now = 0
-  for duty in duties {
+  for index, duty in duties {
     (start, end, from, to) = match duty {
       :change(at) => (at.start, at.end, at.station, at.station)
       :carry(trip) => (trip.start, trip.end, trip.from, trip.to)
     }
 
-    expect start >= now + show.floor.walk(place, from)
+    expect if index == 0 { place == from } else { start >= now + show.floor.walk(place, from) }
     expect duty is :change(_) or end == start + show.floor.walk(from, to)
     now = end
     place = to
@@ -125,6 +125,10 @@ fn rehearse_actor(show: Show, sheets: Papers, actor: ActorId) -> List<Late> {
     fittings = take_fittings_before(upcoming, edit to_do)
     kept = worn.filter(garment => not fittings.any(fitting => fitting.off.has(garment)))
     check_kept(show, actor, next, kept)
+    if next == 0 {
+      expect place == (fittings.first()?.at.station else person.appearances[0].entrance.door)
+    }
+
     for index, fitting in fittings {
       expect fitting.at.start >= now + show.floor.walk(place, fitting.at.station)
       expect fitting.kept.sorted() == kept.sorted()
