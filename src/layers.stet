@@ -103,13 +103,5 @@ proof fn kept_layers_are_in_one_order(
   require show.share_a_part(inner, before[depth])
   claim worn.has(inner) and before[..depth].has(inner)
 
-  prove show.share_a_part(before[depth], inner)
-
-  if worn.find(before[depth]) is some(outer_at) {
-    prove worn[..outer_at].has(inner)
-    if worn.find(inner) is some(inner_at) and before.find(inner) is some(was_at) {
-      prove inner_at < outer_at
-      prove if depth < was_at { worn[..inner_at].has(before[depth]) }
-    }
-  }
+  if worn.find(before[depth]) is some(outer_at) { prove worn[..outer_at].has(inner) }
 }

@@ -62,11 +62,7 @@ pub fn of(show: Show) -> Needs {
   }
 
   handovers = handed.map((ends, garments) => Handover { from: ends.0, to: ends.1, garments })
-  for index, handover in handovers {
-    invariant cover_script(show, changes)
-
-    changes[Int(handover.to)].incoming.push(HandoverId(index))
-  }
+  for index, handover in handovers { changes[Int(handover.to)].incoming.push(HandoverId(index)) }
 
   Needs { changes, handovers, first_uses }
 }
@@ -76,8 +72,6 @@ fn changes_in(show: Show, lent: Map<Gap, List<GarmentId>>) -> List<Change> {
 
   var changes = List<Change>()
   for actor: ActorId, person in show.actors {
-    invariant cover_script_until(show, changes, Int(actor), 0)
-
     for next in 0..person.appearances.size + 1 {
       invariant cover_script_until(show, changes, Int(actor), next)
 

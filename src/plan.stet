@@ -181,12 +181,6 @@ proof fn every_change_is_done(needs: Needs, choices: Choices) {
     if needs.changes.get(Int(id)) is some(change) {
       steps_for(needs, choices.order, id) == rules.steps(change.layers.off, change.layers.on)
     }
-  } by {
-    prove Int(id) >= needs.changes.size or choices.order.has(:dress(id))
-    if choices.order.find(:dress(id)) is some(position) {
-      prove choices.order[..position].has(:undress(id))
-      prove choices.order.has(:undress(id))
-    }
   }
 }
 
@@ -334,7 +328,6 @@ fn timed_actions(show: Show, off: [GarmentId], on: [GarmentId], start: Int) -> L
 
   for done, garment in on {
     invariant rules.steps_of(actions) == rules.steps(off, on[..done])
-    invariant rules.fill(show, actions, start, now)
     invariant now == start + show.time_to_change(off, on[..done])
 
     end = now + show.garments[garment].seconds_on
