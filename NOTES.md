@@ -34,6 +34,8 @@
 - Each straight stretch of a path is rounded up to a whole second. Nobody crosses the stage to get
   somewhere, and people don't block each other's way.
 - A wait is put down to whichever was ready last: a garment, the station or the helper.
+- An actor's countdown runs whenever they're off stage with an entrance to come. It's red if they'll
+  be late, and counts up with a plus sign once the cue has passed.
 - A script that has two actors on stage in one garment is refused.
 - Names match whatever their capitals. An actor and a helper can't have the same name.
 - Times and durations go up to 24 hours, and points up to 10 km from the origin.

@@ -84,20 +84,44 @@ black.
 
 ## How sure it is
 
-**Proved:**
+**Proved** of the plan that's saved and reported, whatever the search chose (src/rules.stet, and
+`cover_script` in src/needs.stet):
 
-- In the steps worked out between two costumes, outer layers come off before inner ones and go on
-  after them, nothing stays on over a layer that changes, and the result is the new costume.
-- The rota never gives a helper two duties at once, or a station two changes at once.
-- A garment's record has it with exactly one actor, helper or station at every moment.
-- Given when the actors reach their doors, every entrance that's after its cue is listed as late, no
-  other is, and the seconds missing are the exact difference.
+- Between two scenes, an actor's visits take off the old costume from the outside in, and then put
+  on the new one from the inside out, apart from what stays on. Nothing stays on over a layer that
+  changes. No step is missed or repeated, and each takes its garment's time.
+- No helper has two changes or trips at once, and no station has two changes at once. A helper has
+  time to walk each trip, and from each duty to their next.
+- Each appearance in the script has exactly one entrance, with the script's cue.
+- An actor reaches a station or a door in just the time that it takes to walk from their last exit
+  or visit, and a change doesn't start before they're there.
+- The list of late entrances has each one that's after its cue once, and no others. The seconds
+  missing are the exact difference.
 
-**Checked on every run:** a garment is only passed on by whoever has it, and not before they got it.
+Two more proofs stop short of the plan:
 
-**Only tested:** that the plan follows those steps and that rota, the times at which people arrive,
-that clothes are waiting when a change starts, and that nothing comes off needlessly. Plans for
-random shows are acted out by a separate checker (src/audit.tests), and the layers are compared with
-a simple model. Reading the input, the quality of the search, the wording of the lists and the
-picture are also only tested. A script plays the example's SVG, and finds each garment on the floor
-exactly once in every frame.
+- Given which garments somebody else needs meanwhile, all that could stay on does. Finding those
+  garments is only tested.
+- A garment's record has it with exactly one actor, helper or station at every moment. That the
+  record agrees with the visits and trips is only tested.
+
+The proofs take the walking times as given, and end at the plan's data, before it becomes text or a
+picture. They say nothing of a run that stops with a panic.
+
+**Checked on every run,** which panics before saving anything if one fails: a garment is only passed
+on by whoever has it, and not before they got it, and an actor's changes come in the script's order.
+
+**Only tested:**
+
+- Where each garment starts, what each trip carries, that changes happen at stations with their
+  clothes waiting, and what a wait is put down to. A separate checker acts out plans for random shows
+  (src/audit.tests).
+- The two sheets, the report's late entrances and the exit code. Random shows are run from the
+  printed text, with no sight of the plan (src/rehearsal.tests).
+- The picture. For random shows, with any `--from`, `--until` and `--speed`, each frame's clock,
+  garments, layers and countdowns are compared with the plan, and so is where people stand during a
+  change or a scene (src/viewer.tests). That plays the SVG by its own rules, and not in a browser.
+- The walking times, against a plain model on random floors.
+- Reading the input, the report's account of where the time goes, and the quality of the search.
+
+Nothing checks the bars of the picture's timeline, or how the picture looks.
