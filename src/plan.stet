@@ -49,7 +49,7 @@ pub data Plan {
   trips: List<Trip>,
   entrances: List<Entrance>,  // each actor's are in order
   custody: SideTable<GarmentId, Custody>,
-  rota: ProofOnly<List<Booking>> = proof_only([]),
+  rota: ProofOnly<List<Booking>> = proof_only([]),  // only the claims need it
 }
 
 // In order of their cues.
@@ -94,6 +94,7 @@ type RunThrough {
   latest_trips: Map<(PlaceId, PlaceId), Size> = Map(),
   plan: Plan,
 }
+  // After each job, the plan so far keeps the rules, and each actor's progress agrees with it.
   claim identical(@rota.floor, @show.floor)
   claim rules.follows_rota(@plan, @rota.bookings)
   claim rules.serves_changes(@show, @needs, @plan.visits)
