@@ -1,6 +1,8 @@
+import ./choices { Choices }
 import ./fixtures { in_hall }
 import ./lateness
 import ./needs as demands
+import ./plan as planner
 import ./reader
 import ./rehearsal
 import ./search
@@ -94,6 +96,33 @@ test "a split change is given as two visits, and only the second sends the actor
       1:34-1:42  Change Ben at East
 
     """
+}
+
+test "a helper takes a garment off before carrying it, even if both are in one second" {
+  show = in_hall("""
+    station Hook: 0 0
+    path: West, Hook
+    garment hat: on 1, off 0, covers head
+    garment cape: on 1, off 0, covers torso
+    role Page: hat
+    role Monk: cape
+    role Prince: hat, cape
+    actor Cy
+    plays Prince: enters 2:00 L, exits 3:00 L
+    actor Ada
+    plays Page: enters 0:00 L, exits 1:00 L
+    actor Ben
+    plays Monk: enters 0:00 L, exits 1:00 L
+    """)
+  needs = demands.of(show)
+  var choices = Choices(show, needs)
+  hook = show.floor.stations[2]
+  choices.stations.items[0].dress = hook
+  duties = running_order(show, needs, planner.make(show, needs, choices)).lines().filter(line => {
+    line.contains("Change Ben") or (line.contains("Carry") and line.contains("cape"))
+  })
+
+  expect duties.size == 2 and duties[0] == "  1:02-1:02  Change Ben at West"
 }
 
 fn rehearse(show: Show, needs: Needs, plan: Plan) {
