@@ -44,8 +44,14 @@ pub const swap = """
   plays Prince: enters 1:40 R, exits 3:00 R
   """
 
+// The most seconds that each thing in a random show takes. Every cue is on a multiple of `beat`.
+pub data Limits { walk: Int = 11, on: Int = 8, off: Int = 4, beat: Int = 10 }
+
+// Many duties fall in one second, so only their order on the page tells them apart.
+pub const instant = Limits { walk: 0, on: 1, off: 0, beat: 1 }
+
 // A small, hectic show, with many shared garments, ties, and steps that take no time.
-pub fn random_script(seed: Int) -> Text {
+pub fn random_script(seed: Int, limits: Limits = Limits {}) -> Text {
   var rng = random.new(seed)
   var lines: List<Text> = ["stage: 0 0, 9 9"]
   doors = rng.between(1, 3)
@@ -55,7 +61,7 @@ pub fn random_script(seed: Int) -> Text {
       "{if place < doors { "door" } else { "station" }} p{place}: {rng.below(9)} {rng.below(9)}"
     )
     for _ in 0..min(place, 2) {
-      lines.push("passage: p{place}, p{rng.below(place)}, {rng.below(12)}")
+      lines.push("passage: p{place}, p{rng.below(place)}, {rng.below(limits.walk + 1)}")
     }
   }
 
@@ -65,7 +71,8 @@ pub fn random_script(seed: Int) -> Text {
   for garment, _ in free_at {
     covers =
       rng.sample(BodyPart.all, Size(rng.between(1, 3))).map(covered => covered.name).join(" ")
-    lines.push("garment g{garment}: on {rng.below(9)}, off {rng.below(5)}, covers {covers}")
+    (on, off) = (rng.below(limits.on + 1), rng.below(limits.off + 1))
+    lines.push("garment g{garment}: on {on}, off {off}, covers {covers}")
   }
 
   var scripts = List.filled(rng.between(1, 4), Text()), exits = List.filled(scripts.size, 0)
@@ -73,8 +80,8 @@ pub fn random_script(seed: Int) -> Text {
     actor = rng.below(scripts.size)
     costume = rng.sample(List.filled_by(free_at.size, garment => garment), Size(rng.between(1, 3)))
     possible_at = max(exits[actor], costume.map(garment => free_at[garment]).max() else 0)
-    entrance = possible_at + 10 * rng.below(5)
-    exits[actor] = entrance + 10 * rng.between(1, 4)
+    entrance = possible_at + limits.beat * rng.below(5)
+    exits[actor] = entrance + limits.beat * rng.between(1, 4)
     for garment in costume { free_at[garment] = exits[actor] }
     lines.push("role r{role}: {costume.map(garment => "g{garment}").join(", ")}")
     scripts[actor] += "\nplays r{role}: enters {clock.text(entrance)} p{rng.below(doors)}, "
@@ -88,7 +95,9 @@ pub fn random_script(seed: Int) -> Text {
   lines.join("\n")
 }
 
-pub fn random_show(seed: Int) -> Show { reader.read(random_script(seed)) }
+pub fn random_show(seed: Int, limits: Limits = Limits {}) -> Show {
+  reader.read(random_script(seed, limits))
+}
 
 // A plan with its order, helpers and stations drawn by lot, so it has many split changes and trips.
 pub fn random_plan(show: Show, needs: Needs, seed: Int) -> Plan {

@@ -84,7 +84,7 @@ test "garments from two changes share a trip" {
 }
 
 test "whatever is chosen, a plan keeps every rule" (seed: u32) {
-  show = fixtures.random_show(seed)
+  show = fixtures.random_show(seed, each(fixtures.Limits {}, fixtures.instant))
   needs = demands.of(show)
   audit.check(show, first_plan(show))
   audit.check(show, fixtures.random_plan(show, needs, seed))

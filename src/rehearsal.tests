@@ -55,6 +55,31 @@ fn check_helper(show: Show, sheets: Papers, helper: HelperId) {
   }
 }
 
+// A helper does a delivery `after` one of the running order's changes and `before` another, which
+// are given by their positions in it. Times can't say that, since many duties may share a second.
+data Trip { delivery: Delivery, after: Int, before: Int }
+
+fn trips_in(sheets: Papers) -> List<Trip> {
+  var trips = List<Trip>()
+  for helper, duties in sheets.duties {
+    var bounds: List<Int> = [-1], done = 0
+    for position, fitting in sheets.fittings {
+      if fitting.helper == helper { bounds.push(position) }
+    }
+
+    bounds.push(sheets.fittings.size)
+    for duty in duties {
+      match duty {
+        :change(_) => done += 1
+        :carry(delivery) =>
+          trips.push(Trip { delivery, after: bounds[done], before: bounds[done + 1] })
+      }
+    }
+  }
+
+  trips
+}
+
 // A garment starts in one place, and is always there when a line of the sheets calls for it.
 fn check_garment(show: Show, sheets: Papers, garment: GarmentId) {
   listed = sheets.set_out.filter(item => item.garment == garment)
@@ -67,29 +92,29 @@ fn check_garment(show: Show, sheets: Papers, garment: GarmentId) {
 
   expect starts.size == 1
 
-  var trips = sheets.duties.values()
-    .flat_map(duties => duties)
-    .filter_map(duty => if duty is :carry(trip) and trip.garments.has(garment) {
-      trip
-    } else {
-      none
-    })
-    .sorted_by(trip => (trip.start, trip.end))
-  var holder = starts[0], since = 0, first_use: Text? = none
-  for fitting in sheets.fittings {
+  var trips = trips_in(sheets)
+    .filter(trip => trip.delivery.garments.has(garment))
+    .sorted_by(trip => (trip.delivery.start, trip.delivery.end, trip.before))
+  var holder = starts[0], since = 0, came_off_in = 0, first_use: Text? = none
+  for position, fitting in sheets.fittings {
     (person, rail) = (Holder.actor(fitting.at.actor), Holder.station(fitting.at.station))
     if fitting.off.find(garment) is some(step) {
       expect holder == person
       holder = rail
+      came_off_in = position
       since = fitting.at.start + seconds_for(show, fitting.off[..=step], [])
     }
 
     step = fitting.on.find(garment) else continue
     if holder != rail {
-      trip = trips.remove(
-        trips.find_where(each => holder == :station(each.from) and each.to == fitting.at.station)
-          else panic("nobody brings {show.garments[garment].name}")
-      )
+      found = trips.find_where(each => {
+        holder == :station(each.delivery.from)
+          and each.delivery.to == fitting.at.station
+          and came_off_in < each.before
+          and each.after < position
+      })
+
+      trip = trips.remove(found else panic("nobody brings {show.garments[garment].name}")).delivery
       expect trip.start >= since and trip.garments.count(each => each == garment) == 1
       since = trip.end
     }
