@@ -365,7 +365,9 @@ fn RunThrough.trip_for(
   chosen: HelperId?,
 ) -> Size {
   if chosen is none and @latest_trips.get((from, to)) is some(index) {
-    if @plan.trips[index].booking.start >= ready { return index }
+    // A trip that takes no time may be over by the second that it starts in.
+    booked = @plan.trips[index].booking
+    if ready <= booked.start and ready < booked.end { return index }
   }
 
   helper = chosen else @rota.handiest(from, ready)

@@ -90,6 +90,12 @@ test "whatever is chosen, a plan keeps every rule" (seed: u32) {
   audit.check(show, fixtures.random_plan(show, needs, seed))
 }
 
+test "a garment that goes the same way twice in one second makes two trips" {
+  seed = 2362924257
+  show = fixtures.random_show(seed, fixtures.instant)
+  audit.check(show, fixtures.random_plan(show, demands.of(show), seed))
+}
+
 test "a veil that came off for a lent crown is brought to where the crown comes back" {
   show = in_hall("""
     garment crown: on 3, off 2
