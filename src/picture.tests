@@ -1,5 +1,7 @@
 import ./fixtures
 import ./needs
+import ./projector
+import ./reader
 import ./reel { Speed }
 import ./search
 import ./viewer
@@ -56,4 +58,47 @@ test "layers that go on in one second are drawn in order, even after the scene i
   plan = search.best_plan(show, needs.of(show), 0)
   playback = Playback { from: 0, until: none, speed: 5 }
   viewer.check(show, plan, playback, draw(show, plan, playback))
+}
+
+// The whole cast changes at one station, and then waits at one door, both near the front.
+fn curtain_call() -> Show {
+  var text = """
+    stage: 4 3, 14 9
+    door Right: 14 8.5
+    station Rail: 17 9
+    corner Back left: 1 1
+    path: Back left, Rail, Right
+    helper Sam
+    """
+  for name in ["Ada", "Ben", "Cleo", "Dev", "Esme", "Finn"] {
+    for act in 1..=2 {
+      text.add("""
+
+        garment {name}'s hat {act}: on 4, off 2, covers head
+        garment {name}'s coat {act}: on 4, off 2, covers torso
+        role {name} {act}: {name}'s hat {act}, {name}'s coat {act}
+        """)
+    }
+
+    text.add("""
+
+      actor {name}
+      plays {name} 1: enters 0:20 Right, exits 1:00 Right
+      plays {name} 2: enters 3:00 Right, exits 4:00 Right
+      """)
+  }
+
+  reader.read(text)
+}
+
+fn floor_at(show: Show, time: Int) -> projector.Sight {
+  film = projector.load(drawn(show, Playback { from: time, until: time, speed: 1 }))
+  film.at(0.5).find("floor") else panic("it has a floor")
+}
+
+test "a whole cast and its clothes fit on the floor plan" {
+  floor = floor_at(curtain_call(), each(65, 170))
+  for sight in floor.all("person-name") + floor.all("garment") {
+    expect floor.all("panel")[0].contains(sight.x, sight.y)
+  }
 }

@@ -69,7 +69,17 @@ fn Element.animate(edit self, tag: html.Tag) {
 fn number(text: Str) -> F64 { text.to_float() else panic("{text} isn't a number") }
 
 // An element that's showing, and where it is on the page. Any scaling is left out.
-pub data Sight { id: Text, class: Text, text: Text, x: F64, y: F64, children: List<Sight> }
+// Only a rectangle has a width and a height.
+pub data Sight {
+  id: Text,
+  class: Text,
+  text: Text,
+  x: F64,
+  y: F64,
+  width: F64,
+  height: F64,
+  children: List<Sight>,
+}
 
 pub fn Film.at(self, seconds: F64) -> Sight { @root.seen(seconds / @seconds, 0.0, 0.0) }
 
@@ -82,6 +92,8 @@ fn Element.seen(self, fraction: F64, left: F64, top: F64) -> Sight {
     text: @text,
     x,
     y,
+    width: number(@tag.get("width") else "0"),
+    height: number(@tag.get("height") else "0"),
     children: @children.filter_map(child => if child.is_shown(fraction) {
       child.seen(fraction, x, y)
     } else {
@@ -120,6 +132,10 @@ fn point(text: Str) -> (F64, F64) {
 pub fn Sight.all(self, class: Str) -> List<Sight> {
   if @class.words().has(class) { return [self] }
   @children.flat_map(child => child.all(class))
+}
+
+pub fn Sight.contains(self, x: F64, y: F64) -> Bool {
+  @x <= x <= @x + @width and @y <= y <= @y + @height
 }
 
 // The element that has this id, or that's labeled by a child with this text.
