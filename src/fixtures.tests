@@ -44,8 +44,20 @@ pub const swap = """
   plays Prince: enters 1:40 R, exits 3:00 R
   """
 
-// The most seconds that each thing in a random show takes. Every cue is on a multiple of `beat`.
-pub data Limits { walk: Int = 11, on: Int = 8, off: Int = 4, beat: Int = 10 }
+// The most that a random show has of each thing. Every cue is on a multiple of `beat` seconds.
+pub data Limits {
+  actors: Int = 4,
+  roles: Int = 14,
+  garments: Int = 10,
+  layers: Int = 3,
+  walk: Int = 11,
+  on: Int = 8,
+  off: Int = 4,
+  beat: Int = 10,
+}
+
+// Long queues, full rails and big armfuls.
+pub const crowded = Limits { actors: 12, roles: 24, garments: 50, layers: 20 }
 
 // Many duties fall in one second, so only their order on the page tells them apart.
 pub const instant = Limits { walk: 0, on: 1, off: 0, beat: 1 }
@@ -67,7 +79,7 @@ pub fn random_script(seed: Int, limits: Limits = Limits {}) -> Text {
 
   for helper in 0..rng.between(1, 3) { lines.push("helper h{helper}") }
 
-  var free_at = List.filled(rng.between(3, 10), 0)
+  var free_at = List.filled(rng.between(3, limits.garments), 0)
   for garment, _ in free_at {
     covers =
       rng.sample(BodyPart.all, Size(rng.between(1, 3))).map(covered => covered.name).join(" ")
@@ -75,10 +87,12 @@ pub fn random_script(seed: Int, limits: Limits = Limits {}) -> Text {
     lines.push("garment g{garment}: on {on}, off {off}, covers {covers}")
   }
 
-  var scripts = List.filled(rng.between(1, 4), Text()), exits = List.filled(scripts.size, 0)
-  for role in 0..rng.between(1, 14) {
+  var scripts = List.filled(rng.between(1, limits.actors), Text())
+  var exits = List.filled(scripts.size, 0)
+  for role in 0..rng.between(1, limits.roles) {
     actor = rng.below(scripts.size)
-    costume = rng.sample(List.filled_by(free_at.size, garment => garment), Size(rng.between(1, 3)))
+    layers = Size(rng.between(1, min(limits.layers, free_at.size)))
+    costume = rng.sample(List.filled_by(free_at.size, garment => garment), layers)
     possible_at = max(exits[actor], costume.map(garment => free_at[garment]).max() else 0)
     entrance = possible_at + limits.beat * rng.below(5)
     exits[actor] = entrance + limits.beat * rng.between(1, 4)

@@ -22,8 +22,8 @@ test "any part of any show can be drawn" (seed: u32, from: u8, length: u8?, spee
   expect drawn(fixtures.random_show(seed), playback).ends_with("</svg>\n")
 }
 
-fn watch(seed: Int, playback: Playback) {
-  show = fixtures.random_show(seed)
+fn watch(seed: Int, playback: Playback, limits: fixtures.Limits = fixtures.Limits {}) {
+  show = fixtures.random_show(seed, limits)
   plan = fixtures.random_plan(show, needs.of(show), seed)
   viewer.check(show, plan, playback, draw(show, plan, playback))
 }
@@ -42,6 +42,10 @@ test "so does every frame of any part of a show" (
   speed: Speed,
 ) {
   watch(seed, Playback { from, until: length.map(seconds => from + seconds), speed })
+}
+
+test "so does a moment of a crowded show" (seed: u32, from: Start) {
+  watch(seed, Playback { from, until: from + 3, speed: 1 }, fixtures.crowded)
 }
 
 test "layers that go on in one second are drawn in order, even after the scene is over" {

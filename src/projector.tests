@@ -138,6 +138,10 @@ pub fn Sight.contains(self, x: F64, y: F64) -> Bool {
   @x <= x <= @x + @width and @y <= y <= @y + @height
 }
 
+pub fn Sight.encloses(self, box: Sight) -> Bool {
+  @contains(box.x, box.y) and @contains(box.x + box.width, box.y + box.height)
+}
+
 // The element that has this id, or that's labeled by a child with this text.
 pub fn Sight.find(self, name: Str) -> Sight? {
   if @id == name or @children.any(child => child.text == name) { return self }

@@ -27,8 +27,10 @@ pub fn check(show: Show, plan: Plan, playback: Playback, svg: Str) {
     for helper: HelperId, _ in show.helpers { check_helper(show, plan, frame, helper) }
     for station in show.floor.stations { check_station(show, plan, frame, station) }
     expect frame.floor.all("garment").size == show.garments.size
+    check_in_view(frame)
   }
 
+  check_panels(film.at(0.0))
   check_times(show, plan, playback, times)
   expect read_frame(film.at(film.seconds - 0.01)).time == times.last()
 }
@@ -41,6 +43,35 @@ fn read_frame(page: Sight) -> Frame {
 }
 
 fn part(sight: Sight, name: Str) -> Sight { sight.find(name) else panic("{name} isn't shown") }
+
+// Every panel is on the page, and none is over another.
+fn check_panels(page: Sight) {
+  panels = page.all("panel")
+  for index, a in panels {
+    expect page.all("backdrop")[0].encloses(a)
+    for b in panels[..index] {
+      expect a.x >= b.x + b.width
+        or b.x >= a.x + a.width
+        or a.y >= b.y + b.height
+        or b.y >= a.y + a.height
+    }
+  }
+}
+
+// Whatever belongs on the floor plan is on its panel, and not just at the edge.
+fn check_in_view(frame: Frame) {
+  panel = frame.floor.all("panel")[0]
+  for class in ["booth", "late", "on-time"] {
+    for box in frame.floor.all(class) { expect panel.encloses(box) }
+  }
+
+  for class in ["garment", "person-name", "station-name"] {
+    for sight in frame.floor.all(class) {
+      expect panel.contains(sight.x - 10.0, sight.y - 10.0)
+        and panel.contains(sight.x + 10.0, sight.y + 4.0)
+    }
+  }
+}
 
 // It plays just the part that was asked for, and skips no second of a change, a trip or a final
 // count.
