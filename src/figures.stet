@@ -101,14 +101,21 @@ fn dressing_order(first_costume: [GarmentId], actions: [Action], holding: Holdin
   first_costume.find(holding.garment) else panic("it was on before the show")
 }
 
+// How far above a helper's feet the middle of a garment is, with this many under it in their arms.
+fn pile_height(under: Int) -> Int { 20 + 9 * under }
+
+// No helper's armful reaches higher than this.
+pub fn tallest_pile(plan: Plan) -> Int {
+  pile_height((plan.trips.map(trip => trip.garments.size).max() else 0) + 1)
+}
+
 // A helper wears the crew's colour, and has whatever they're carrying piled up in their arms.
 pub fn helper(show: Show, plan: Plan, reel: Reel, id: HelperId) -> Html {
   carried = holdings(plan, :helper(id))
   var pile = List<Html>()
   for index, holding in carried {
-    height = carried[..index].count(lower => lower.period == holding.period)
-    item: Html =
-      "<g transform='translate(12 {-20 - 9 * height})'>{icon(show.garments[holding.garment])}</g>"
+    height = pile_height(carried[..index].count(lower => lower.period == holding.period))
+    item: Html = "<g transform='translate(12 {-height})'>{icon(show.garments[holding.garment])}</g>"
     pile.push(reel.during([holding.period], item))
   }
 

@@ -10,8 +10,9 @@ import ./reel { Period, Pixel, Reel }
 import ./show { Show }
 import ./slots
 
-pub const width = 900
-pub const height = 520
+// The floor is scaled to fit this. The view is larger only if a queue or a rail needs the room.
+const width = 900
+const height = 520
 
 // Room around the outermost places, for people and rails.
 const margin = 84
@@ -20,6 +21,11 @@ const shoulder_room = 38
 const head_room = 88
 const hooks_per_row = 6
 const hook_spacing = 22
+
+// How far a person's name and countdown reach from where they stand.
+const token_side = 36
+const token_top = 72
+const token_bottom = 20
 
 // Fits the floor into the view, with one scale for both directions.
 type Projection { centre: Point, pixels_per_centimetre: F64 }
@@ -49,7 +55,20 @@ fn Projection.of(self, point: Point) -> Pixel {
 // Where the floor's features are in the view.
 type Layout { places: SideTable<PlaceId, Pixel>, stage_corner: Pixel, stage_size: Pixel }
 
-pub fn draw(show: Show, plan: Plan, cast: Cast) -> Html {
+// The edges of all that's drawn.
+type Bounds { left: Int = 0, top: Int = 0, right: Int = width, bottom: Int = height }
+
+fn Bounds.include(edit self, x: Int, y: Int) {
+  @left = min(@left, x)
+  @top = min(@top, y)
+  @right = max(@right, x)
+  @bottom = max(@bottom, y)
+}
+
+// The content's top left corner is at the origin.
+pub data View { width: Int, height: Int, content: Html }
+
+pub fn draw(show: Show, plan: Plan, cast: Cast) -> View {
   projection = Projection(show)
   (a, b) = (projection.of(show.stage.0), projection.of(show.stage.1))
   layout = Layout {
@@ -58,28 +77,42 @@ pub fn draw(show: Show, plan: Plan, cast: Cast) -> Html {
     stage_size: Pixel { x: (a.x - b.x).abs(), y: (a.y - b.y).abs() },
   }
 
-  var parts: List<Html> = [ground(show, projection, layout)]
+  var parts: List<Html> = [ground(show, projection, layout)], bounds = Bounds {}
   for id: PlaceId, place in show.floor.places {
     at = layout.places[id]
     match place.kind {
       :door => parts.push(door(place, at, layout.outwards(at)))
-      :station => parts.push(station(show, plan, cast.reel, id, at))
+      :station => parts.push(station(show, plan, cast.reel, id, at, edit bounds))
       :corner => {}
     }
   }
 
   stops = stops_of(show, layout, cast.people)
+  tallest = max(token_top, figures.tallest_pile(plan))
   for index, person in reverse cast.people {
+    for (_, at) in stops[index] {
+      bounds.include(at.x - token_side, at.y - tallest)
+      bounds.include(at.x + token_side, at.y + token_bottom)
+    }
+
     if not stops[index].is_empty() {
       parts.push(cast.reel.moving(stops[index], token(cast.reel, person)))
     }
   }
 
-  "<g id='floor'>{parts}</g>"
+  (across, down) = (bounds.right - bounds.left, bounds.bottom - bounds.top)
+  View {
+    width: across,
+    height: down,
+    content: """
+      <g id='floor' transform='translate({-bounds.left} {-bounds.top})'>
+      <rect class='panel' x='{bounds.left}' y='{bounds.top}' width='{across}' height='{down}' rx='10'/>{parts}</g>
+      """,
+  }
 }
 
 fn ground(show: Show, projection: Projection, layout: Layout) -> Html {
-  var parts: List<Html> = ["<rect class='panel' width='{width}' height='{height}' rx='10'/>"]
+  var parts = List<Html>()
   for walkway in show.floor.walkways {
     (from, to) = (layout.places[walkway.from], layout.places[walkway.to])
     parts.push("<path class='walkway' d='M{from.x} {from.y}L{to.x} {to.y}'/>")
@@ -120,13 +153,21 @@ fn door(place: Place, at: Pixel, outwards: Pixel) -> Html {
     """
 }
 
-fn station(show: Show, plan: Plan, reel: Reel, id: PlaceId, at: Pixel) -> Html {
+fn station(
+  show: Show,
+  plan: Plan,
+  reel: Reel,
+  id: PlaceId,
+  at: Pixel,
+  edit bounds: Bounds,
+) -> Html {
   waiting = figures.holdings(plan, :station(id))
   hooks = slots.assign(waiting.map(holding => holding.period))
   var rail = List<Html>()
   for index, holding in waiting {
     x = (hooks[index] % hooks_per_row) * hook_spacing - (hooks_per_row - 1) * hook_spacing / 2
     y = 53 + (hooks[index] / hooks_per_row) * hook_spacing
+    bounds.include(at.x + x, at.y + y + hook_spacing)
     icon = figures.icon(show.garments[holding.garment])
     rail.push(reel.during([holding.period], "<g transform='translate({x} {y})'>{icon}</g>"))
   }

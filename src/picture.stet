@@ -11,16 +11,17 @@ import ./show { Show }
 
 const style: Html = embed "style.html"
 
-const content_width = floor_view.width + gap + panels.card_width
 const header_height = 72
 
 pub fn draw(show: Show, plan: Plan, playback: Playback) -> Text {
   company = cast.of(show, plan, playback)
+  floor = floor_view.draw(show, plan, company)
   cards = panels.cards(company)
+  content_width = floor.width + gap + panels.card_width
   timeline = panels.timeline(show, plan, company.reel, content_width)
   rails = panels.rails(show, plan, company.reel, content_width)
 
-  timeline_top = header_height + max(floor_view.height, cards.height) + gap
+  timeline_top = header_height + max(floor.height, cards.height) + gap
   rails_top = timeline_top + timeline.height + gap
   (width, height) = (content_width + 2 * gap, rails_top + rails.height + gap)
   clock_face = company.reel.readout(19, time => clock.text(time))
@@ -31,7 +32,7 @@ pub fn draw(show: Show, plan: Plan, playback: Playback) -> Text {
     <text class='title' x='{gap}' y='38'>{unicode.truncate(show.title, 50)}</text>
     <text class='faint' x='{gap}' y='59'>{lateness.headline(plan)}</text>
     <g id='clock' class='clock' transform='translate({width - gap - panels.card_width / 2} 52)'>{clock_face}</g>
-    <g transform='translate({gap} {header_height})'>{floor_view.draw(show, plan, company)}</g>
+    <g transform='translate({gap} {header_height})'>{floor.content}</g>
     <g transform='translate({width - gap - panels.card_width} {header_height})'>{cards.content}</g>
     <g transform='translate({gap} {timeline_top})'>{timeline.content}</g>
     <g transform='translate({gap} {rails_top})'>{rails.content}</g>
