@@ -106,3 +106,17 @@ test "a whole cast and its clothes fit on the floor plan" {
     expect floor.all("panel")[0].contains(sight.x, sight.y)
   }
 }
+
+test "a station doesn't hide the clothes of one that's just behind it" {
+  show = fixtures.in_hall("""
+    station Nook: 0 1.5
+    path: West, Nook
+    garment spare: on 1, off 1
+    {fixtures.one_scene}
+    """)
+  painted = floor_at(show, 0).painted()
+  spare = painted.find_where(sight => sight.text == "spare") else panic("it's drawn")
+  for sight in painted[spare..] {
+    expect sight.class != "booth" or not sight.contains(painted[spare].x, painted[spare].y)
+  }
+}

@@ -134,6 +134,11 @@ pub fn Sight.all(self, class: Str) -> List<Sight> {
   @children.flat_map(child => child.all(class))
 }
 
+// It and all that's in it, in the order that they're painted.
+pub fn Sight.painted(self) -> List<Sight> {
+  [self] + @children.flat_map(child => child.painted())
+}
+
 pub fn Sight.contains(self, x: F64, y: F64) -> Bool {
   @x <= x <= @x + @width and @y <= y <= @y + @height
 }
