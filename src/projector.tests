@@ -135,9 +135,7 @@ pub fn Sight.all(self, class: Str) -> List<Sight> {
 }
 
 // It and all that's in it, in the order that they're painted.
-pub fn Sight.painted(self) -> List<Sight> {
-  [self] + @children.flat_map(child => child.painted())
-}
+pub fn Sight.painted(self) -> List<Sight> { [self] + @children.flat_map(child => child.painted()) }
 
 pub fn Sight.contains(self, x: F64, y: F64) -> Bool {
   @x <= x <= @x + @width and @y <= y <= @y + @height

@@ -28,6 +28,7 @@ pub fn check(show: Show, plan: Plan, playback: Playback, svg: Str) {
     for station in show.floor.stations { check_station(show, plan, frame, station) }
     expect frame.floor.all("garment").size == show.garments.size
     check_in_view(frame)
+    check_uncovered(frame)
   }
 
   check_panels(film.at(0.0))
@@ -69,6 +70,18 @@ fn check_in_view(frame: Frame) {
     for sight in frame.floor.all(class) {
       expect panel.contains(sight.x - 10.0, sight.y - 10.0)
         and panel.contains(sight.x + 10.0, sight.y + 4.0)
+    }
+  }
+}
+
+// No part of the floor is painted over a garment, a person or a name.
+fn check_uncovered(frame: Frame) {
+  var points = List<(F64, F64)>()
+  for sight in frame.floor.painted() {
+    match sight.class.cut(' ').0 {
+      "garment" | "person-name" | "station-name" | "door-name" => points.push((sight.x, sight.y))
+      "panel" | "stage" | "booth" | "lit" => expect not points.any(((x, y)) => sight.contains(x, y))
+      else => {}
     }
   }
 }
