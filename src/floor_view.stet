@@ -78,13 +78,15 @@ pub fn draw(show: Show, plan: Plan, cast: Cast) -> View {
   }
 
   var parts: List<Html> = [ground(show, projection, layout)], bounds = Bounds {}
+
+  // A name and a rail are below their booth, so going up the page, no booth is painted over one.
+  for id in show.floor.stations.sorted_by(each => -layout.places[each].y) {
+    parts.push(station(show, plan, cast.reel, id, layout.places[id], edit bounds))
+  }
+
   for id: PlaceId, place in show.floor.places {
     at = layout.places[id]
-    match place.kind {
-      :door => parts.push(door(place, at, layout.outwards(at)))
-      :station => parts.push(station(show, plan, cast.reel, id, at, edit bounds))
-      :corner => {}
-    }
+    if place.kind == :door { parts.push(door(place, at, layout.outwards(at))) }
   }
 
   stops = stops_of(show, layout, cast.people)
