@@ -110,7 +110,7 @@ pub fn timeline(show: Show, plan: Plan, reel: Reel, width: Int) -> Panel {
   parts.push(
     reel.moving(reel.frames.map(time => (time, Pixel { x: axis.x(time), y: 0 })), playhead)
   )
-  Panel { height, content: "{parts}" }
+  Panel { height, content: "<g id='timeline'>{parts}</g>" }
 }
 
 fn lane(show: Show, plan: Plan, axis: Axis, actor: ActorId) -> Html {

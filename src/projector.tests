@@ -25,7 +25,7 @@ pub fn load(svg: Str) -> Film {
         current.animate(tag)
       } else if not tag.is_self_closing {
         open.push(Element { tag })
-      } else if tag.name != "path" {
+      } else if tag.name != "path" or tag.get("class") == "playhead" {
         current.children.push(Element { tag })
       }
       :end(name) => {

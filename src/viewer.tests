@@ -29,6 +29,7 @@ pub fn check(show: Show, plan: Plan, playback: Playback, svg: Str) {
     expect frame.floor.all("garment").size == show.garments.size
     check_in_view(frame)
     check_uncovered(frame)
+    if index < frame_count - 1 { check_timeline(show, plan, frame) }
   }
 
   check_panels(film.at(0.0))
@@ -146,6 +147,36 @@ fn check_actor(show: Show, plan: Plan, frame: Frame, actor: ActorId) {
     verb = if action.direction == :off { "takes off" } else { "puts on" }
     expect card.all("busy").map(caption => caption.text)
       == ["{verb} the {show.garments[action.garment].name}"]
+  }
+}
+
+// In each actor's lane, the playhead is over a bar just while the actor does what the bar means.
+fn check_timeline(show: Show, plan: Plan, frame: Frame) {
+  timeline = part(frame.page, "timeline")
+  head = timeline.all("playhead")[0].x
+  for actor: ActorId, person in show.actors {
+    entrances = plan.entrances.filter(each => each.actor == actor)
+    meanings = [
+      (
+        "scene",
+        entrances.any(each => max(each.cue, each.arrival) <= frame.time < leaves(show, each)),
+      ),
+      ("late", entrances.any(each => each.cue <= frame.time < each.arrival)),
+      (
+        "fitting",
+        plan.visits.any(each => each.actor == actor and is_under_way(each.booking, frame.time)),
+      ),
+    ]
+    for (class, is_so) in meanings {
+      bars = part(timeline, person.name).all(class)
+
+      // A bar is rounded to whole pixels, and widened to two if it's narrower.
+      expect if is_so {
+        bars.any(bar => bar.x <= head <= bar.x + bar.width)
+      } else {
+        not bars.any(bar => bar.width > 2.0 and bar.x < head < bar.x + bar.width)
+      }
+    }
   }
 }
 
