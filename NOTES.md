@@ -3,12 +3,20 @@
 ## Open questions about the spec
 - **Does the show wait for a late actor?** Taken as no. The script's clock runs on, so a late actor
   still exits on cue, or at once if the whole scene was missed.
+- **Where is an actor who missed a whole scene?** Taken as at its exit door, with no time to get
+  there from its entrance door. So their next entrance can be called on time when they couldn't
+  make it. They could walk on from the entrance door instead, but missing a scene would then be a
+  short cut in some shows, and the search would take it.
 - **Can an actor change without a helper?** Taken as no. Every change has exactly one helper, and a
   garment's times are those with that help.
 - **Are "the exact seconds missing" those of this plan, or of the best plan possible?** Taken as
-  this plan's. The report also says how many of them no plan could save.
+  this plan's. The report also says how many of them the actor's own walking and changing make
+  certain. It never counts a wait as certain, even for a garment that's still on stage.
 - **What if the two wings have no backstage path between them?** The show is refused, since every
   place has to be reachable. A long way round can be given as a `passage`.
+- **What should be left if saving fails or is killed partway?** Taken as each file whole, either old
+  or new, so the two sheets may be from different plans. Removing the old files first would prevent
+  that, but a failed run would then lose the old plan.
 
 ## Rules that must always hold
 1. Every garment is on one person, in one helper's arms or at one station.
@@ -17,11 +25,13 @@
 4. Any late entrance is reported with the exact seconds missing.
 5. An actor goes on in exactly the role's costume, and takes off nothing that could have stayed on.
 6. Whatever a change needs is waiting at its station when it starts, and nobody gets anywhere
-   faster than they can walk.
+   faster than they can walk backstage. Crossing the stage in a scene isn't timed.
+7. The sheets can be worked through from top to bottom, even where several lines share a second.
 
 ## Other rules that a user would notice
 - The best plan has the fewest seconds late in total. Ties go to the plan with the least bother,
-  which counts entrances with under 10 s to spare, extra visits to stations, and walking.
+  which counts entrances with under 10 s to spare, extra visits to stations, and the walking of
+  actors and of helpers who are carrying.
 - A garment's first wearer has it on before the show, or finds it set out where they'll put it on.
   So helpers only carry garments that have already been worn. One that nobody wears is left at the
   first station.
@@ -36,6 +46,10 @@
 - A wait is put down to whichever was ready last: a garment, the station or the helper.
 - An actor's countdown runs whenever they're off stage with an entrance to come. It's red if they'll
   be late, and counts up with a plus sign once the cue has passed.
+- The picture has at most 120 frames for one step or wait, so one that's over two minutes long plays
+  faster than `--speed` says.
+- The floor plan grows to hold its longest queue and its fullest rail. It's drawn to scale, so
+  people and clothes at places that are close together may overlap.
 - A script that has two actors on stage in one garment is refused.
 - Names match whatever their capitals. An actor and a helper can't have the same name.
 - Times and durations go up to 24 hours, and points up to 10 km from the origin.

@@ -28,7 +28,8 @@ To watch one change in real time:
     ./quickchange examples/cinderella.show plan --from 4:55 --until 5:50 --speed 1
 
 The exit code is 0 if everyone is on time, 1 if someone is late, 2 for a mistake in the input, and 3
-if the output couldn't be written.
+if the output couldn't be written. After a 3, or a run that was stopped, the folder may hold files
+from two different plans, so run it again before you use them.
 
 The plan is the best of 200,000 tries, which take about a second for a school play, and under a
 minute for 600 roles. It may not be the best possible, so if someone is late and the report doesn't
@@ -94,7 +95,8 @@ black.
   time to walk each trip, and from each duty to their next.
 - Each appearance in the script has exactly one entrance, with the script's cue.
 - An actor reaches a station or a door in just the time that it takes to walk from their last exit
-  or visit, and a change doesn't start before they're there.
+  or visit, and a change doesn't start before they're there. One who missed a whole scene counts as
+  leaving by its exit door the moment that they reach its entrance door, however far apart those are.
 - The list of late entrances has each one that's after its cue once, and no others. The seconds
   missing are the exact difference.
 
@@ -119,9 +121,10 @@ on by whoever has it, and not before they got it, and an actor's changes come in
 - The two sheets, the report's late entrances and the exit code. Random shows are run from the
   printed text, with no sight of the plan (src/rehearsal.tests).
 - The picture. For random shows, with any `--from`, `--until` and `--speed`, each frame's clock,
-  garments, layers and countdowns are compared with the plan, and so is where people stand during a
-  change or a scene (src/viewer.tests). That plays the SVG by its own rules, and not in a browser.
+  garments, layers, countdowns and timeline are compared with the plan, and so is where people stand
+  during a change or a scene. Nobody and nothing may be off the floor plan or under a booth
+  (src/viewer.tests). That plays the SVG by its own rules, and not in a browser.
 - The walking times, against a plain model on random floors.
 - Reading the input, the report's account of where the time goes, and the quality of the search.
 
-Nothing checks the bars of the picture's timeline, or how the picture looks.
+Nothing checks the timeline's labels, whether text fits its space, or how the picture looks.
