@@ -44,6 +44,24 @@ pub const swap = """
   plays Prince: enters 1:40 R, exits 3:00 R
   """
 
+// L and R are 12 s apart across the stage, and 24 s apart behind it.
+pub const palace = """
+  pace: 1
+  stage: 2 2, 14 8
+  door L: 2 4
+  door R: 14 4
+  station West: 0 4
+  station East: 16 4
+  passage: West, East, 20
+  path: L, West
+  path: R, East
+  helper Sam
+  garment gown: on 20, off 20
+  garment tabard: on 10, off 5
+  role Queen: gown
+  role Herald: tabard
+  """
+
 // The most that a random show has of each thing. Every cue is on a multiple of `beat` seconds.
 pub data Limits {
   actors: Int = 4,
