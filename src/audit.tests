@@ -4,6 +4,7 @@ import ./custody { Holder }
 import ./floor { PlaceId }
 import ./plan { Direction, Plan, Visit }
 import ./show { ActorId, GarmentId, HelperId, Show }
+import ./stopwatch
 
 pub fn check(show: Show, plan: Plan) {
   for helper: HelperId, _ in show.helpers { check_helper(show, plan, helper) }
@@ -73,7 +74,7 @@ fn check_actor(show: Show, plan: Plan, actor: ActorId) {
     missing = now - appearance.entrance.time
     expect reported.map(late => late.seconds_missing())
       == if missing > 0 { [missing] } else { List<Int>() }
-    now = max(now, appearance.exit.time)
+    now = stopwatch.exit_time(show, appearance, now)
     place = appearance.exit.door
   }
 }

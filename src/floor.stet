@@ -22,6 +22,7 @@ pub type Floor {
   pub readonly places: List<Place>,
   pub readonly walkways: List<Walkway>,
   pub readonly stations: List<PlaceId>,
+  pub readonly pace: Pace,
   routes: SideTable<PlaceId, graph.ShortestPaths>,
 }
 
@@ -45,7 +46,7 @@ pub fn Floor.new(take places: List<Place>, take walkways: List<Walkway>, pace: P
     if place.kind == :station { stations.push(PlaceId(index)) }
   }
 
-  Floor { places, walkways, stations, routes: SideTable { items: routes } }
+  Floor { places, walkways, stations, pace, routes: SideTable { items: routes } }
 }
 
 // The seconds that the quickest route takes.
@@ -62,6 +63,17 @@ pub spec fn Floor.walking_time(self, from: PlaceId, to: PlaceId) -> Int {
   routes.cost(Int(to)) else 0
 }
 
+// The seconds that it takes to walk in a straight line, as an actor can across the stage.
+pub spec fn Floor.straight_time(self, from: PlaceId, to: PlaceId) -> Int {
+  opaque
+
+  claim result >= 0, if from == to { result == 0 }
+
+  a = @places.get(Int(from)) else return 0
+  b = @places.get(Int(to)) else return 0
+  seconds_between(a.point, b.point, @pace)
+}
+
 // The places along the quickest route, including both ends.
 pub fn Floor.route(self, from: PlaceId, to: PlaceId) -> List<Waypoint> {
   path = @routes[from].path(Int(to)) else panic("`new` checked that every place can be reached")
@@ -70,8 +82,20 @@ pub fn Floor.route(self, from: PlaceId, to: PlaceId) -> List<Waypoint> {
 
 // Rounds up, so that a plan never counts on walking faster than the pace.
 fn seconds_between(a: Point, b: Point, pace: Pace) -> Int {
+  spec distance_squared = (a.x - b.x) * (a.x - b.x) + (a.y - b.y) * (a.y - b.y)
+  claim result >= 0, (result * pace) * (result * pace) >= distance_squared
+  claim result == 0 or ((result - 1) * pace) * ((result - 1) * pace) < distance_squared
+
   squared = (a.x - b.x) * (a.x - b.x) + (a.y - b.y) * (a.y - b.y)
   root = squared.isqrt()
   length = if root * root == squared { root } else { root + 1 }
-  length.ceil_div(pace)
+  seconds = length.ceil_div(pace)
+  proof squares_keep_order(length, seconds * pace)
+  proof if seconds > 0 { squares_keep_order((seconds - 1) * pace, length - 1) }
+  seconds
+}
+
+proof fn squares_keep_order(low: Int, high: Int) {
+  require 0 <= low <= high
+  claim low * low <= high * high
 }

@@ -102,6 +102,23 @@ test "whatever is chosen, a plan keeps every rule" (seed: u32) {
   audit.check(show, fixtures.random_plan(show, needs, seed))
 }
 
+// Each job keeps its helper, since whoever is handiest depends on the times.
+test "with the same choices, a slower garment gets nobody anywhere sooner" (seed: u32, extra: u8) {
+  var show = fixtures.random_show(seed, each(fixtures.Limits {}, fixtures.instant))
+  needs = demands.of(show)
+  var choices = Choices(show, needs)
+  for position, job in copy choices.order {
+    choices.helpers[job] = HelperId(position % show.helpers.size)
+  }
+
+  before = make(show, needs, choices)
+  show.garments[Int(seed) % show.garments.size].seconds_on += extra
+  after = make(show, needs, choices)
+  for index, entrance in before.entrances {
+    expect after.entrances[index].arrival >= entrance.arrival
+  }
+}
+
 test "a garment that goes the same way twice in one second makes two trips" {
   seed = 2362924257
   show = fixtures.random_show(seed, fixtures.instant)

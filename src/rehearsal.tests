@@ -5,6 +5,7 @@ import ./custody { Holder }
 import ./floor { PlaceId }
 import ./papers { Delivery, Fitting, Papers }
 import ./show { ActorId, Appearance, GarmentId, HelperId, Show }
+import ./stopwatch
 
 pub fn check(show: Show, set_out: Str, running_order: Str, report: Str) {
   sheets = papers.read(show, set_out, running_order)
@@ -186,7 +187,7 @@ fn rehearse_actor(show: Show, sheets: Papers, actor: ActorId) -> List<Late> {
       late.push(Late { cue, missing: now - cue, line })
     }
 
-    now = max(now, appearance.exit.time)
+    now = stopwatch.exit_time(show, appearance, now)
     place = appearance.exit.door
   }
 

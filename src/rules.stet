@@ -115,8 +115,8 @@ spec fn Departure.walk_to(self, show: Show, to: PlaceId) -> Int {
 }
 
 // When and where an actor sets off, on the way to their appearance number `next`. That's the end of
-// their latest visit for it, or else their exit. A late actor exits on cue, or at once if they
-// missed the whole scene. Before all of those, they're wherever they're first needed.
+// their latest visit for it, or else their exit. Before all of those, they're wherever they're
+// first needed.
 pub spec fn departure(
   show: Show,
   entrances: [Entrance],
@@ -128,10 +128,33 @@ pub spec fn departure(
     Departure { time: visit.booking.end, place: visit.booking.station }
   } else if entrance_for(entrances, actor, next - 1) is some(entrance)
       and scripted(show, actor, next - 1) is some(scene) {
-    Departure { time: max(scene.exit.time, entrance.arrival), place: scene.exit.door }
+    Departure { time: exit_time(show, scene, entrance.arrival), place: scene.exit.door }
   } else {
     Departure { time: 0, place: none }
   }
+}
+
+// When an actor leaves a scene, if they get to its entrance door at `arrival`.
+pub spec fn exit_time(show: Show, scene: Appearance, arrival: Int) -> Int {
+  crossing = min(
+    show.floor.straight_time(scene.entrance.door, scene.exit.door),
+    scene.exit.time - scene.entrance.time,
+  )
+  max(scene.exit.time, max(scene.entrance.time, arrival) + crossing)
+}
+
+// What that means on stage: being late is no short cut, and being on time costs nothing.
+pub proof fn lateness_gains_nothing(show: Show, scene: Appearance, arrival: Int, later: Int) {
+  require arrival <= later
+
+  spec exit = exit_time(show, scene, arrival)
+  spec walk = show.floor.straight_time(scene.entrance.door, scene.exit.door)
+
+  // Only the script can make an actor cross faster than they walk.
+  claim exit >= arrival + walk or scene.exit.time - scene.entrance.time < walk
+  claim exit >= scene.exit.time, exit >= arrival
+  claim if arrival <= scene.entrance.time { exit == scene.exit.time }
+  claim exit <= exit_time(show, scene, later)
 }
 
 spec fn latest_visit(visits: [Visit], actor: ActorId, next: Int) -> Visit? {

@@ -9,6 +9,7 @@ import ./plan { Entrance, Plan }
 import ./projector { Sight }
 import ./rota { Booking }
 import ./show { ActorId, BodyPart, GarmentId, HelperId, Show }
+import ./stopwatch
 
 const closing_seconds = 3.0
 const crossing_seconds = 3
@@ -105,7 +106,8 @@ fn check_times(show: Show, plan: Plan, playback: Playback, times: [Int]) {
 }
 
 fn leaves(show: Show, entrance: Entrance) -> Int {
-  max(show.actors[entrance.actor].appearances[entrance.index].exit.time, entrance.arrival)
+  scene = show.actors[entrance.actor].appearances[entrance.index]
+  stopwatch.exit_time(show, scene, entrance.arrival)
 }
 
 fn check_actor(show: Show, plan: Plan, frame: Frame, actor: ActorId) {
@@ -129,6 +131,8 @@ fn check_actor(show: Show, plan: Plan, frame: Frame, actor: ActorId) {
 
   if next is some(entrance) {
     goes_on = max(entrance.cue, entrance.arrival)
+    role = show.roles[show.actors[actor].appearances[entrance.index].role].name
+    expect card.texts().has("on stage as {role}") == (goes_on <= frame.time)
     if goes_on + crossing_seconds <= frame.time < leaves(show, entrance) - crossing_seconds {
       check_is_on_stage(frame, figure)
     }
