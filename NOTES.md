@@ -1,12 +1,7 @@
 # Notes
 
 ## Open questions about the spec
-- **Does the show wait for a late actor?** Taken as no. The script's clock runs on, so a late actor
-  still exits on cue, or at once if the whole scene was missed.
-- **Where is an actor who missed a whole scene?** Taken as at its exit door, with no time to get
-  there from its entrance door. So their next entrance can be called on time when they couldn't
-  make it. They could walk on from the entrance door instead, but missing a scene would then be a
-  short cut in some shows, and the search would take it.
+- **Does the show wait for a late actor?** Taken as no. The script's clock runs on.
 - **Can an actor change without a helper?** Taken as no. Every change has exactly one helper, and a
   garment's times are those with that help.
 - **Are "the exact seconds missing" those of this plan, or of the best plan possible?** Taken as
@@ -22,13 +17,26 @@
 1. Every garment is on one person, in one helper's arms or at one station.
 2. Outer layers come off before inner ones, and go on after them.
 3. No helper serves two changes at once, or serves one while carrying clothes somewhere else.
-4. Any late entrance is reported with the exact seconds missing.
+4. Any late entrance is reported with the exact seconds missing, including one that an earlier late
+   entrance causes.
 5. An actor goes on in exactly the role's costume, and takes off nothing that could have stayed on.
 6. Whatever a change needs is waiting at its station when it starts, and nobody gets anywhere
-   faster than they can walk backstage. Crossing the stage in a scene isn't timed.
+   faster than they can walk, on stage or off, except through a scene that the script itself makes
+   shorter than the walk.
 7. The sheets can be worked through from top to bottom, even where several lines share a second.
+8. An actor who enters on time exits on cue, and being later never gets anyone anywhere sooner.
 
 ## Other rules that a user would notice
+- A scene's crossing time is the straight line from its entrance door to its exit door, at the
+  show's pace, rounded up to a whole second. If the scene as scripted is shorter than that, it's the
+  scene's length. By the same door it's 0.
+- An actor's real exit is at the exit cue, or at the moment that they go on plus the crossing time,
+  whichever is later, whether they missed part of the scene or all of it. Their next walk and
+  change, the garments that others wait for, and the choice of the best plan all follow from it. The
+  report counts the time from the exit cue to the real exit as "still late from the scene before".
+- In the picture an actor is on stage until their real exit, on the floor plan and on the timeline,
+  and their next countdown starts then. The script doesn't say where they stand, so the figure
+  slides to a spot near the middle, and from there to the exit door, in up to 3 s each way.
 - The best plan has the fewest seconds late in total. Ties go to the plan with the least bother,
   which counts entrances with under 10 s to spare, extra visits to stations, and the walking of
   actors and of helpers who are carrying.
@@ -41,8 +49,8 @@
   and after their last if someone else needs one later.
 - Only helpers carry. A trip goes from one station to one other, holds any number of garments, and
   takes just the walking time.
-- Each straight stretch of a path is rounded up to a whole second. Nobody crosses the stage to get
-  somewhere, and people don't block each other's way.
+- Each straight stretch of a path is rounded up to a whole second. Nobody crosses the stage except
+  in a scene of their own, and people don't block each other's way.
 - A wait is put down to whichever was ready last: a garment, the station or the helper.
 - An actor's countdown runs whenever they're off stage with an entrance to come. It's red if they'll
   be late, and counts up with a plus sign once the cue has passed.

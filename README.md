@@ -95,8 +95,10 @@ black.
   time to walk each trip, and from each duty to their next.
 - Each appearance in the script has exactly one entrance, with the script's cue.
 - An actor reaches a station or a door in just the time that it takes to walk from their last exit
-  or visit, and a change doesn't start before they're there. One who missed a whole scene counts as
-  leaving by its exit door the moment that they reach its entrance door, however far apart those are.
+  or visit, and a change doesn't start before they're there.
+- An actor who enters on time exits on cue. A late one exits on cue or when they've crossed the
+  stage, whichever is later, so entering a scene later never gets them out of it sooner. Crossing
+  takes the straight walk between the doors, rounded up, or the scene's length if that's less.
 - The list of late entrances has each one that's after its cue once, and no others. The seconds
   missing are the exact difference.
 
@@ -107,7 +109,7 @@ Two more proofs stop short of the plan:
 - A garment's record has it with exactly one actor, helper or station at every moment. That the
   record agrees with the visits and trips is only tested.
 
-The proofs take the walking times as given, and end at the plan's data, before it becomes text or a
+The proofs take the backstage walking times as given, and end at the plan's data, before it becomes text or a
 picture. They say nothing of a run that stops with a panic.
 
 **Checked on every run,** which panics before saving anything if one fails: a garment is only passed
@@ -124,7 +126,8 @@ on by whoever has it, and not before they got it, and an actor's changes come in
   garments, layers, countdowns and timeline are compared with the plan, and so is where people stand
   during a change or a scene. Nobody and nothing may be off the floor plan or under a booth
   (src/viewer.tests). That plays the SVG by its own rules, and not in a browser.
-- The walking times, against a plain model on random floors.
+- That a delay gets nobody else anywhere sooner, while the stations, helpers and order stay the same.
+- The backstage walking times, against a plain model on random floors.
 - Reading the input, the report's account of where the time goes, and the quality of the search.
 
 Nothing checks the timeline's labels, whether text fits its space, or how the picture looks.

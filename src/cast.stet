@@ -32,7 +32,7 @@ pub fn of(show: Show, plan: Plan, playback: Playback) -> Cast {
     people.push(Person {
       name: actor.name,
       itinerary: actors[Int(id)],
-      countdowns: countdowns_of(show, plan, id),
+      countdowns: countdowns_of(plan, id),
       figure: figures.actor(show, plan, reel, id),
     })
   }
@@ -69,12 +69,12 @@ fn reel_for(plan: Plan, itineraries: [Itinerary], playback: Playback) -> Reel {
   Reel(playback.from, last, beats, busy, playback.speed)
 }
 
-fn countdowns_of(show: Show, plan: Plan, actor: ActorId) -> List<Countdown> {
+fn countdowns_of(plan: Plan, actor: ActorId) -> List<Countdown> {
   var countdowns = List<Countdown>(), off_since = 0
   for entrance in plan.entrances.filter(entrance => entrance.actor == actor) {
-    goes_on = entrance.goes_on()
-    countdowns.push(Countdown { period: Period { from: off_since, until: goes_on }, entrance })
-    off_since = max(show.actors[actor].appearances[entrance.index].exit.time, goes_on)
+    period = Period { from: off_since, until: entrance.goes_on() }
+    countdowns.push(Countdown { period, entrance })
+    off_since = entrance.exit
   }
 
   countdowns

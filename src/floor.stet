@@ -64,6 +64,12 @@ pub spec fn Floor.walking_time(self, from: PlaceId, to: PlaceId) -> Int {
 }
 
 // The seconds that it takes to walk in a straight line, as an actor can across the stage.
+pub fn Floor.straight_walk(self, from: PlaceId, to: PlaceId) -> Int {
+  claim result == @straight_time(from, to)
+
+  seconds_between(@places[from].point, @places[to].point, @pace)
+}
+
 pub spec fn Floor.straight_time(self, from: PlaceId, to: PlaceId) -> Int {
   opaque
 

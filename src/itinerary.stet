@@ -58,6 +58,7 @@ pub fn of_actor(show: Show, plan: Plan, actor: ActorId) -> Itinerary {
   var itinerary = Itinerary {}
   appearances = show.actors[actor].appearances
   visits = plan.visits.filter(visit => visit.actor == actor)
+  entrances = plan.entrances.filter(entrance => entrance.actor == actor)
   for next in 0..=appearances.size {
     for visit in visits {
       if visit.next != next { continue }
@@ -80,11 +81,7 @@ pub fn of_actor(show: Show, plan: Plan, actor: ActorId) -> Itinerary {
     (role, door) = (show.roles[appearance.role].name, appearance.entrance.door)
     itinerary.walk(show, door, "walks to {show.place_name(door)} as {role}")
     itinerary.stay(appearance.entrance.time, "stands by as {role}")
-    itinerary.perform(
-      max(appearance.exit.time, itinerary.end()),
-      appearance.exit.door,
-      "on stage as {role}",
-    )
+    itinerary.perform(entrances[next].exit, appearance.exit.door, "on stage as {role}")
   }
 
   itinerary.finish("has finished")

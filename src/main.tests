@@ -29,6 +29,10 @@ test "a late entrance is reported, and exits with 1" with scenarios {
 fn expect_late(text: Str, report: Str) {
   with_show(text, () => {
     expect run_command("play out --tries 800") == CommandResult { exit_code: 1, stdout: report }
+    show = reader.read(text)
+    plan = search.best_plan(show, needs.of(show), 800)
+    rehearsal.check(show, saved("set-out.txt"), saved("running-order.txt"), report)
+    viewer.check(show, plan, Playback { from: 0, until: none, speed: 5 }, saved("floor-plan.svg"))
   })
 }
 

@@ -124,8 +124,8 @@ fn lane(show: Show, plan: Plan, axis: Axis, actor: ActorId) -> Html {
     appearance = person.appearances[entrance.index]
     goes_on = entrance.goes_on()
     if goes_on > entrance.cue { bars.push(axis.bar("late", entrance.cue, goes_on)) }
-    if goes_on < appearance.exit.time {
-      bars.push(axis.bar("scene", goes_on, appearance.exit.time, show.roles[appearance.role].name))
+    if goes_on < entrance.exit {
+      bars.push(axis.bar("scene", goes_on, entrance.exit, show.roles[appearance.role].name))
     }
   }
 

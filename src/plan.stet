@@ -6,7 +6,7 @@ import ./floor { PlaceId }
 import ./needs { Change, ChangeId, Needs }
 import ./rota { Booking, Rota, Whereabouts }
 import ./rules
-import ./show { ActorId, GarmentId, HelperId, Show }
+import ./show { ActorId, Appearance, GarmentId, HelperId, Show }
 
 pub type Direction = off | on
 
@@ -31,8 +31,9 @@ pub data Visit {
 // A helper's walk from `booking.station` with an armful of clothes.
 pub data Trip { booking: Booking, to: PlaceId, garments: List<GarmentId> }
 
-// An actor gets to the door for their appearance number `index`.
-pub data Entrance { actor: ActorId, index: Size, cue: Int, walked: Int, arrival: Int }
+// An actor gets to the door for their appearance number `index`. They really leave the stage at
+// `exit`, which may be after the script's cue for it.
+pub data Entrance { actor: ActorId, index: Size, cue: Int, walked: Int, arrival: Int, exit: Int }
 
 pub fn Entrance.seconds_missing(self) -> Int {
   claim result >= 0
@@ -241,12 +242,19 @@ fn RunThrough.perform_next(edit self, actor: ActorId) {
   appearance = @show.actors[actor].appearances[index]
   walked = progress.whereabouts.walk_to(@show.floor, appearance.entrance.door)
   arrival = progress.whereabouts.free_at + walked
-  @plan.entrances.push(Entrance { actor, index, cue: appearance.entrance.time, walked, arrival })
+  (cue, exit) = (appearance.entrance.time, real_exit(@show, appearance, arrival))
+  @plan.entrances.push(Entrance { actor, index, cue, walked, arrival, exit })
   progress.appearances_done += 1
-  progress.whereabouts = Whereabouts {
-    free_at: max(appearance.exit.time, arrival),
-    place: appearance.exit.door,
-  }
+  progress.whereabouts = Whereabouts { free_at: exit, place: appearance.exit.door }
+}
+
+// A late actor still has to cross the stage, though never for longer than the script's scene.
+fn real_exit(show: Show, scene: Appearance, arrival: Int) -> Int {
+  claim result == rules.exit_time(show, scene, arrival)
+
+  if arrival <= scene.entrance.time { return scene.exit.time }
+  walk = show.floor.straight_walk(scene.entrance.door, scene.exit.door)
+  max(scene.exit.time, arrival + min(walk, scene.exit.time - scene.entrance.time))
 }
 
 fn RunThrough.fit(edit self, id: ChangeId, portion: Portion, station: PlaceId, chosen: HelperId?) {

@@ -43,8 +43,8 @@ test "an actor with no change can still be late, and one who misses a scene is l
   expect missing(plan) == [13, 8]
 }
 
-// This is an open question in NOTES.md. Ada reaches L at 1:14, which is 14 s from R backstage.
-test "an actor who misses a whole scene sets off at once from its exit door" {
+// Ada reaches L at 1:14. R is 10 s away across the stage, but the script gives the scene only 9 s.
+test "an actor who misses a whole scene sets off from its exit door once they've crossed to it" {
   plan = first_plan(in_hall("""
     {clothes}
     actor Ada
@@ -52,7 +52,7 @@ test "an actor who misses a whole scene sets off at once from its exit door" {
     plays Prince: enters 1:01 L, exits 1:10 R
     plays Prince: enters 1:15 R, exits 2:00 R
     """))
-  expect plan.entrances.map(entrance => entrance.arrival) == [0, 74, 74]
+  expect plan.entrances.map(entrance => entrance.arrival) == [0, 74, 83]
 }
 
 const ben_at_the_other_side = """

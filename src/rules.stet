@@ -88,13 +88,15 @@ pub spec fn has_entered(entrances: [Entrance], actor: Int, count: Int) -> Bool {
     == range_list(0, count)
 }
 
-// An actor gets to the door in just the time that it takes to walk from whatever they did last.
+// An actor gets to the door in just the time that it takes to walk from whatever they did last,
+// and then has to get across the stage.
 pub spec fn times_entrances(show: Show, entrances: [Entrance], visits: [Visit]) -> Bool {
   every entrance in entrances {
     from = departure(show, entrances, visits, entrance.actor, entrance.index)
     scripted(show, entrance.actor, entrance.index) is some(appearance)
       and entrance.walked == from.walk_to(show, appearance.entrance.door)
       and entrance.arrival == from.time + entrance.walked
+      and entrance.exit == exit_time(show, appearance, entrance.arrival)
   }
 }
 

@@ -46,6 +46,26 @@ test "an actor goes to a farther station while the nearest is taken" {
   expect planned(show).visits.any(visit => show.floor.places[visit.booking.station].name == "East")
 }
 
+// If Ben went first, Ada would be 20 s late, and then as late again on the far side of the stage.
+test "the lateness that's carried across the stage counts in choosing a plan" {
+  show = reader.read("""
+    {fixtures.palace}
+    garment mail: on 10, off 10
+    garment habit: on 10, off 10
+    role Knight: mail
+    role Monk: habit
+    actor Ada
+    plays Queen: enters 0:00 L, exits 1:00 L
+    plays Herald: enters 1:34 L, exits 1:46 R
+    plays Herald: enters 1:46 R, exits 2:30 R
+    actor Ben
+    plays Knight: enters 0:00 L, exits 1:00 L
+    plays Monk: enters 1:24 L, exits 3:00 L
+    """)
+  expect planned(show).late_entrances().map(late => (late.cue, late.seconds_missing()))
+    == [(84, 30)]
+}
+
 test "a show with no changes has a plan" {
   expect planned(in_hall(fixtures.one_scene)).visits.is_empty()
 }
