@@ -37,6 +37,8 @@
 - In the picture an actor is on stage until their real exit, on the floor plan and on the timeline,
   and their next countdown starts then. The script doesn't say where they stand, so the figure
   slides to a spot near the middle, and from there to the exit door, in up to 3 s each way.
+- While an actor is still on stage and already late for their next cue, the timeline has the
+  lateness as a red strip along the foot of the scene's bar.
 - The best plan has the fewest seconds late in total. Ties go to the plan with the least bother,
   which counts entrances with under 10 s to spare, extra visits to stations, and the walking of
   actors and of helpers who are carrying.

@@ -55,6 +55,7 @@ fn card(reel: Reel, person: Person) -> Html {
 
 const names_width = 90
 const lane_height = 19
+const strip_height = 4
 const axis_height = 26
 
 // Maps the part of the show that's played onto the width of the timeline.
@@ -72,6 +73,13 @@ fn Axis.bar(self, style: Literal, from: Int, until: Int, label: Str = "") -> Htm
     <rect class='{style}' x='{x}' width='{width}' height='{lane_height - 3}' rx='2'/>
     <text class='bar-label' x='{x + 4}' y='12'>{fitted}</text>
     """
+}
+
+// A thin bar along the foot of the lane, which leaves the bar that it's over in view.
+fn Axis.strip(self, style: Literal, from: Int, until: Int) -> Html {
+  if until <= @first or from >= @last { return "" }
+  (x, width) = (@x(from), max(@x(until) - @x(from), 2))
+  "<rect class='{style}' x='{x}' y='{lane_height - 2 - strip_height}' width='{width}' height='{strip_height}'/>"
 }
 
 pub fn timeline(show: Show, plan: Plan, reel: Reel, width: Int) -> Panel {
@@ -120,13 +128,20 @@ fn lane(show: Show, plan: Plan, axis: Axis, actor: ActorId) -> Html {
     bars.push(axis.bar("fitting", visit.booking.start, visit.booking.end))
   }
 
+  var off_since = 0
   for entrance in plan.entrances.filter(entrance => entrance.actor == actor) {
     appearance = person.appearances[entrance.index]
     goes_on = entrance.goes_on()
-    if goes_on > entrance.cue { bars.push(axis.bar("late", entrance.cue, goes_on)) }
+
+    // The cue can pass while the actor is still crossing the stage in an earlier scene.
+    late_backstage = max(entrance.cue, off_since)
+    if entrance.cue < off_since { bars.push(axis.strip("late", entrance.cue, off_since)) }
+    if late_backstage < goes_on { bars.push(axis.bar("late", late_backstage, goes_on)) }
     if goes_on < entrance.exit {
       bars.push(axis.bar("scene", goes_on, entrance.exit, show.roles[appearance.role].name))
     }
+
+    off_since = entrance.exit
   }
 
   "{bars}"

@@ -34,6 +34,7 @@ pub fn check(show: Show, plan: Plan, playback: Playback, svg: Str) {
   }
 
   check_panels(film.at(0.0))
+  check_scenes_uncovered(part(film.at(0.0), "timeline"))
   check_times(show, plan, playback, times)
   expect read_frame(film.at(film.seconds - 0.01)).time == times.last()
 }
@@ -181,6 +182,20 @@ fn check_timeline(show: Show, plan: Plan, frame: Frame) {
         not bars.any(bar => bar.width > 2.0 and bar.x < head < bar.x + bar.width)
       }
     }
+  }
+}
+
+// No bar is painted over the part of a scene's bar that has its label, which is the top 12 pixels.
+// One that was widened to two pixels may overlap its neighbour by that much.
+fn check_scenes_uncovered(timeline: Sight) {
+  var scenes = List<Sight>()
+  for bar in timeline.painted().filter(sight => sight.height > 0.0) {
+    for scene in scenes {
+      expect min(bar.x + bar.width, scene.x + scene.width) - max(bar.x, scene.x) <= 2.0
+        or bar.y >= scene.y + 12.0
+    }
+
+    if bar.class == "scene" { scenes.push(bar) }
   }
 }
 
