@@ -2,6 +2,7 @@
 import server/scenarios { CommandResult, read_file, run_command, write_file }
 import ./audit
 import ./fixtures { hall }
+import ./projector
 import ./rehearsal
 import ./viewer
 
@@ -209,6 +210,29 @@ test "one change can be played in real time" with scenarios {
     expect run_command("play out --from 2:00 --until 1:00").stderr
       .contains("--until is before --from")
     expect run_command("play out --from 90").stderr.contains("must be a time such as 12:30")
+  })
+}
+
+test "a long step takes just as long to watch, and the clock shows every second" with scenarios {
+  text = """
+    {fixtures.palace.cut_text("\ngarment").0}
+    garment dress: on 10, off 10, covers torso legs
+    garment wig: on 180, off 20, covers head
+    role Maid: dress
+    role Queen: dress, wig
+    actor Ada
+    plays Maid: enters 0:00 L, exits 1:00 L
+    plays Queen: enters 4:10 L, exits 5:00 L
+    """
+  with_show(text, () => {
+    expect run_command("play out --tries 800 --from 1:02 --until 4:02 --speed 1")
+      == CommandResult { stdout: "Quick changes\nEvery entrance is on time.\n" }
+
+    film = projector.load(saved("floor-plan.svg"))
+    expect film.seconds == 184.0
+    for second in 0..=180 {
+      expect film.at(F64(second) + 0.5).find("clock")?.readout() == clock.text(62 + second)
+    }
   })
 }
 
