@@ -80,6 +80,9 @@ pub const crowded = Limits { actors: 12, roles: 24, garments: 50, layers: 20 }
 // Many duties fall in one second, so only their order on the page tells them apart.
 pub const instant = Limits { walk: 0, on: 1, off: 0, beat: 1 }
 
+// Steps and walks that last for minutes, and some for over half an hour.
+pub const slow = Limits { roles: 6, walk: 2400, on: 2400, off: 600, beat: 600 }
+
 // A small, hectic show, with many shared garments, ties, and steps that take no time.
 pub fn random_script(seed: Int, limits: Limits = Limits {}) -> Text {
   var rng = random.new(seed)

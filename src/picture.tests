@@ -48,6 +48,32 @@ test "so does a moment of a crowded show" (seed: u32, from: Start) {
   watch(seed, Playback { from, until: from + 3, speed: 1 }, fixtures.crowded)
 }
 
+// These have too many frames to look at, so just their times are checked.
+test "a slow show skips no second of a stretch of up to half an hour" (
+  seed: u32,
+  from: u16,
+  length: u16?,
+) {
+  show = fixtures.random_show(seed, fixtures.slow)
+  plan = fixtures.random_plan(show, needs.of(show), seed)
+  playback = Playback { from, until: length.map(seconds => Int(from) + seconds), speed: 1 }
+  viewer.check_times(show, plan, playback, cast.of(show, plan, playback).reel.frames)
+}
+
+// Ada is putting on the tabard, right by the door, for half an hour either side of her cue.
+test "half an hour of running late is played in full, and so is the count before it" {
+  show = reader.read("""
+    {fixtures.palace.replace("on 10, off 5", "on 3600, off 5").replace("West: 0 4", "West: 2 4")}
+    actor Ada
+    plays Queen: enters 0:00 L, exits 1:00 L
+    plays Herald: enters 31:20 L, exits 32:00 L
+    """)
+  plan = search.best_plan(show, needs.of(show), 0)
+  expect plan.late_entrances().map(late => late.seconds_missing()) == [1800]
+  playback = Playback { from: 0, until: none, speed: 1 }
+  viewer.check_times(show, plan, playback, cast.of(show, plan, playback).reel.frames)
+}
+
 test "layers that go on in one second are drawn in order, even after the scene is over" {
   show = fixtures.in_hall("""
     garment cape: on 0, off 1

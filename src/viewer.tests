@@ -89,21 +89,48 @@ fn check_uncovered(frame: Frame) {
   }
 }
 
-// It plays just the part that was asked for, and skips no second of a change, a trip or a final
-// count.
-fn check_times(show: Show, plan: Plan, playback: Playback, times: [Int]) {
-  var watched = plan.entrances.map(entrance => (entrance.cue - 5, entrance.cue))
-  for booking in plan.visits.map(visit => visit.booking) + plan.trips.map(trip => trip.booking) {
-    watched.push((booking.start, booking.end))
-  }
-
+// It plays just the part that was asked for, and skips no second of anything that's to be watched,
+// unless more than half an hour of that is played.
+pub fn check_times(show: Show, plan: Plan, playback: Playback, times: [Int]) {
+  watched = stretches(show, plan)
   ends = watched.map(span => span.1) + plan.entrances.map(entrance => leaves(show, entrance))
   last = playback.until else max(playback.from, ends.max() else 0)
   expect times.first() == playback.from and times.last() == last
   for index in 1..times.size { expect times[index - 1] < times[index] }
-  for (from, until) in watched {
-    for time in max(from, playback.from)..=min(until, last) { expect times.has(time) }
+
+  shown = Set.of(times)
+  for (start, end) in watched {
+    (from, until) = (max(start, playback.from), min(end, last))
+    if until - from > 30 * 60 { continue }
+    for time in from..=until { expect shown.has(time) }
   }
+}
+
+// The start and end of each walk, step of a change, trip, final count and spell of running late.
+fn stretches(show: Show, plan: Plan) -> List<(Int, Int)> {
+  var found = List<(Int, Int)>()
+  for entrance in plan.entrances {
+    found.push((entrance.arrival - entrance.walked, entrance.arrival))
+    found.push((entrance.cue - 5, entrance.cue))
+    found.push((entrance.cue, max(entrance.cue, entrance.arrival)))
+  }
+
+  for visit in plan.visits {
+    found.push((visit.arrival - visit.walked, visit.arrival))
+    for action in visit.actions { found.push((action.start, action.end)) }
+  }
+
+  for trip in plan.trips { found.push((trip.booking.start, trip.booking.end)) }
+  for helper: HelperId, _ in show.helpers {
+    duties = plan.errands_of(helper).map(errand => errand.booking())
+    for index in 1..duties.size {
+      (done, next) = (duties[index - 1], duties[index])
+      place = if done.duty is :carry(to) { to } else { done.station }
+      found.push((done.end, done.end + show.floor.walk(place, next.station)))
+    }
+  }
+
+  found
 }
 
 fn leaves(show: Show, entrance: Entrance) -> Int {
