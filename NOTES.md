@@ -25,6 +25,8 @@
    shorter than the walk.
 7. The sheets can be worked through from top to bottom, even where several lines share a second.
 8. An actor who enters on time exits on cue, and being later never gets anyone anywhere sooner.
+9. Walking backstage, changing, carrying, the last 5 s before a cue and running late all play at
+   `--speed`, with every second on the clock, for up to 30 minutes at a stretch.
 
 ## Other rules that a user would notice
 - A scene's crossing time is the straight line from its entrance door to its exit door, at the
@@ -56,8 +58,6 @@
 - A wait is put down to whichever was ready last: a garment, the station or the helper.
 - An actor's countdown runs whenever they're off stage with an entrance to come. It's red if they'll
   be late, and counts up with a plus sign once the cue has passed.
-- The picture has at most 120 frames for one step or wait, so one that's over two minutes long plays
-  faster than `--speed` says.
 - The floor plan grows to hold its longest queue and its fullest rail. It's drawn to scale, so
   people and clothes at places that are close together may overlap.
 - A script that has two actors on stage in one garment is refused.

@@ -27,6 +27,11 @@ To watch one change in real time:
 
     ./quickchange examples/cinderella.show plan --from 4:55 --until 5:50 --speed 1
 
+Walking backstage, changing, carrying, the last 5 s before a cue and running late all play at
+`--speed`, with every second on the clock, for up to 30 minutes at a stretch. A longer stretch may
+play faster, but `--from` and `--until` can pick out any 30 minutes of it. Quiet times skip ahead at
+any speed.
+
 The exit code is 0 if everyone is on time, 1 if someone is late, 2 for a mistake in the input, and 3
 if the output couldn't be written. After a 3, or a run that was stopped, the folder may hold files
 from two different plans, so run it again before you use them.
@@ -126,6 +131,7 @@ on by whoever has it, and not before they got it, and an actor's changes come in
   garments, layers, countdowns and timeline are compared with the plan, and so is where people stand
   during a change or a scene. Nobody and nothing may be off the floor plan or under a booth
   (src/viewer.tests). That plays the SVG by its own rules, and not in a browser.
+- That no second of a stretch of up to 30 minutes is skipped, on random shows with long steps too.
 - That a delay gets nobody else anywhere sooner, while the stations, helpers and order stay the same.
 - The backstage walking times, against a plain model on random floors.
 - Reading the input, the report's account of where the time goes, and the quality of the search.

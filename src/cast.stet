@@ -62,7 +62,9 @@ fn reel_for(plan: Plan, itineraries: [Itinerary], playback: Playback) -> Reel {
 
   for visit in plan.visits { busy.push((visit.booking.start, visit.booking.end)) }
   for entrance in plan.entrances {
-    busy.push((entrance.cue - final_count_seconds, entrance.goes_on()))
+    // These are two stretches, so that a very late entrance doesn't speed up the count before it.
+    busy.push((entrance.cue - final_count_seconds, entrance.cue))
+    busy.push((entrance.cue, entrance.goes_on()))
   }
 
   last = playback.until else max(beats.max() else 0, playback.from)

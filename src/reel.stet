@@ -7,8 +7,9 @@ pub type Speed = Int where 1 <= it <= 60  // frames a second
 
 const quiet_seconds_per_frame = 10
 
-// However long two beats are apart, there are at most this many frames between them.
-const most_busy_frames = 120
+// However long two beats are apart, there are at most this many frames between them. So half an
+// hour of a busy stretch still has a frame for each second.
+const most_busy_frames = 30 * 60
 const most_quiet_frames = 12
 
 // The last frame stays up for this long, before the reel starts again.

@@ -8,6 +8,11 @@ test "the clock ticks while it's busy, skips while it's quiet, and stops at each
   expect Reel(7, 7, [], [], 5).frames == [7]
 }
 
+test "a busy stretch is only sped up if it's over half an hour long" {
+  expect Reel(0, 1800, [], [(0, 1800)], 1).frames.size == 1801
+  expect Reel(0, 86_400, [], [(0, 86_400)], 1).frames.size == 1801
+}
+
 fn shown(periods: [Period]) -> Text { short_reel().during(periods, "x").into_text() }
 
 test "content is shown in just its periods" {
