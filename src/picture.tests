@@ -90,6 +90,28 @@ test "layers that go on in one second are drawn in order, even after the scene i
   viewer.check(show, plan, playback, draw(show, plan, playback))
 }
 
+fn queen_then_herald() -> Show {
+  reader.read("""
+    {fixtures.palace}
+    actor Ada
+    plays Queen: enters 0:00 L, exits 1:00 L
+    plays Herald: enters 2:00 L, exits 3:00 R
+    """)
+}
+
+fn timeline_of(show: Show) -> projector.Sight {
+  projector.load(drawn(show)).at(0.0).find("timeline") else panic("it has a timeline")
+}
+
+test "a scene's bar runs between the times that are written for its cues" {
+  timeline = timeline_of(queen_then_herald())
+  ticks = timeline.all("tick")
+  lane = timeline.find("Ada") else panic("she has a lane")
+  ends = lane.all("scene").flat_map(bar => [bar.x, bar.x + bar.width])
+  expect ends.map(x => ticks.first_where(tick => tick.x == x)?.text else "")
+    == ["0:00", "1:00", "2:00", "3:00"]
+}
+
 // The whole cast changes at one station, and then waits at one door, both near the front.
 fn curtain_call() -> Show {
   var text = """

@@ -36,7 +36,9 @@ pub fn check(show: Show, plan: Plan, playback: Playback, svg: Str) {
   check_panels(film.at(0.0))
   check_scenes_uncovered(part(film.at(0.0), "timeline"))
   check_times(show, plan, playback, times)
-  expect read_frame(film.at(film.seconds - 0.01)).time == times.last()
+  (opening, closing) = (read_frame(film.at(0.0)), read_frame(film.at(film.seconds - 0.01)))
+  expect closing.time == times.last()
+  check_ticks(opening, closing)
 }
 
 data Frame { time: Int, page: Sight, floor: Sight, cards: Sight }
@@ -209,6 +211,19 @@ fn check_timeline(show: Show, plan: Plan, frame: Frame) {
         not bars.any(bar => bar.width > 2.0 and bar.x < head < bar.x + bar.width)
       }
     }
+  }
+}
+
+// The playhead goes from the first frame's time to the last's. Each time that's written along its
+// way is within a pixel of where that time falls.
+fn check_ticks(opening: Frame, closing: Frame) {
+  (left, right) = (opening.page.all("playhead")[0].x, closing.page.all("playhead")[0].x)
+  (ticks, length) = (opening.page.all("tick"), closing.time - opening.time)
+  expect length < 10 or ticks.size >= 2
+  for tick in ticks {
+    elapsed = papers.read_time(tick.text) - opening.time
+    expect 0 <= elapsed <= length
+    expect (left + (right - left) * F64(elapsed) / F64(max(length, 1)) - tick.x).abs() <= 1.0
   }
 }
 
