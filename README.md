@@ -129,11 +129,12 @@ on by whoever has it, and not before they got it, and an actor's changes come in
   printed text, with no sight of the plan (src/rehearsal.tests).
 - The picture. For random shows, with any `--from`, `--until` and `--speed`, each frame's clock,
   garments, layers, countdowns and timeline are compared with the plan, and so is where people stand
-  during a change or a scene. Nobody and nothing may be off the floor plan or under a booth
-  (src/viewer.tests). That plays the SVG by its own rules, and not in a browser.
+  during a change or a scene. The times and roles that are written on the timeline have to be the
+  right ones, and nobody and nothing may be off the floor plan or under a booth (src/viewer.tests).
+  That plays the SVG by its own rules, and not in a browser.
 - That no second of a stretch of up to 30 minutes is skipped, on random shows with long steps too.
 - That a delay gets nobody else anywhere sooner, while the stations, helpers and order stay the same.
 - The backstage walking times, against a plain model on random floors.
 - Reading the input, the report's account of where the time goes, and the quality of the search.
 
-Nothing checks the timeline's labels, whether text fits its space, or how the picture looks.
+Nothing checks whether text fits its space, or how the picture looks.

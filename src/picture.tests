@@ -112,6 +112,10 @@ test "a scene's bar runs between the times that are written for its cues" {
     == ["0:00", "1:00", "2:00", "3:00"]
 }
 
+test "each scene's bar is labelled with its own role" {
+  expect timeline_of(queen_then_herald()).find("Ada")?.texts() == ["Ada", "Queen", "Herald"]
+}
+
 // The whole cast changes at one station, and then waits at one door, both near the front.
 fn curtain_call() -> Show {
   var text = """

@@ -39,6 +39,7 @@ pub fn check(show: Show, plan: Plan, playback: Playback, svg: Str) {
   (opening, closing) = (read_frame(film.at(0.0)), read_frame(film.at(film.seconds - 0.01)))
   expect closing.time == times.last()
   check_ticks(opening, closing)
+  for actor: ActorId, _ in show.actors { check_roles(show, plan, opening, closing.time, actor) }
 }
 
 data Frame { time: Int, page: Sight, floor: Sight, cards: Sight }
@@ -224,6 +225,31 @@ fn check_ticks(opening: Frame, closing: Frame) {
     elapsed = papers.read_time(tick.text) - opening.time
     expect 0 <= elapsed <= length
     expect (left + (right - left) * F64(elapsed) / F64(max(length, 1)) - tick.x).abs() <= 1.0
+  }
+}
+
+// Each scene that's played has a bar with its role on it. A bar that's too narrow for that, at 7
+// pixels a letter, may have just the start of it, and one of up to 30 pixels may have nothing.
+fn check_roles(show: Show, plan: Plan, opening: Frame, last: Int, actor: ActorId) {
+  person = show.actors[actor]
+  played = plan.entrances.filter(each => {
+    (from, until) = (max(each.cue, each.arrival), leaves(show, each))
+    each.actor == actor and from < until and opening.time < until and from < last
+  })
+
+  lane = part(part(opening.page, "timeline"), person.name)
+  bars = lane.all("scene")
+  expect bars.size == played.size
+  for index, bar in bars {
+    role = show.roles[person.appearances[played[index].index].role].name
+    written = lane.all("bar-label")
+      .filter(label => not label.text.is_empty() and bar.x + 2.0 < label.x < bar.x + bar.width)
+      .map(label => label.text)
+    expect if bar.width > 30.0 and bar.width >= 7.0 * F64(role.char_count()) {
+      written == [role]
+    } else {
+      written.all(text => role.starts_with(text.trim_suffix("…")))
+    }
   }
 }
 
