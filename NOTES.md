@@ -1,17 +1,7 @@
 # Notes
 
 ## Open questions about the spec
-- **Does the show wait for a late actor?** Taken as no. The script's clock runs on.
-- **Can an actor change without a helper?** Taken as no. Every change has exactly one helper, and a
-  garment's times are those with that help.
-- **Are "the exact seconds missing" those of this plan, or of the best plan possible?** Taken as
-  this plan's. The report also says how many of them the actor's own walking and changing make
-  certain. It never counts a wait as certain, even for a garment that's still on stage.
-- **What if the two wings have no backstage path between them?** The show is refused, since every
-  place has to be reachable. A long way round can be given as a `passage`.
-- **What should be left if saving fails or is killed partway?** Taken as each file whole, either old
-  or new, so the two sheets may be from different plans. Removing the old files first would prevent
-  that, but a failed run would then lose the old plan.
+None.
 
 ## Rules that must always hold
 1. Every garment is on one person, in one helper's arms or at one station.
@@ -29,6 +19,15 @@
    `--speed`, with every second on the clock, for up to 30 minutes at a stretch.
 
 ## Other rules that a user would notice
+- The show doesn't wait for a late actor. The script's clock runs on.
+- Every change has exactly one helper, and a garment's times are those with that help.
+- The seconds missing are this plan's, and not those of the best plan possible. The report also says
+  how many of them the actor's own walking and changing make certain. It never counts a wait as
+  certain, even for a garment that's still on stage.
+- A floor in two pieces is refused, since every place has to be reachable backstage. A long way
+  round can be given as a `passage`.
+- A save that fails or is killed leaves each file whole, either old or new, so the files may be from
+  different plans.
 - A scene's crossing time is the straight line from its entrance door to its exit door, at the
   show's pace, rounded up to a whole second. If the scene as scripted is shorter than that, it's the
   scene's length. By the same door it's 0.
