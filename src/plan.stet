@@ -326,6 +326,7 @@ fn timed_actions(show: Show, off: [GarmentId], on: [GarmentId], start: Int) -> L
 
   var actions = List<Action>(), now = start
   for done, garment in off {
+    // The actions so far take off just the garments that are done.
     invariant rules.steps_of(actions) == rules.steps(off[..done], [])
     invariant rules.fill(show, actions, start, now)
     invariant now == start + show.time_to_change(off[..done], [])
