@@ -1,7 +1,9 @@
 # Notes
 
 ## Open questions about the spec
-None.
+- **Does rule 6 cover how a figure moves within a scene?** Taken as no, since the script doesn't say
+  where an actor stands. The figure is at each door at the true time, but slides to a spot near the
+  middle, and from there to the exit door, in up to 3 s each way. The time between is quiet.
 
 ## Rules that must always hold
 1. Every garment is on one person, in one helper's arms or at one station.
@@ -36,8 +38,7 @@ None.
   change, the garments that others wait for, and the choice of the best plan all follow from it. The
   report counts the time from the exit cue to the real exit as "still late from the scene before".
 - In the picture an actor is on stage until their real exit, on the floor plan and on the timeline,
-  and their next countdown starts then. The script doesn't say where they stand, so the figure
-  slides to a spot near the middle, and from there to the exit door, in up to 3 s each way.
+  and their next countdown starts then.
 - While an actor is still on stage and already late for their next cue, the timeline has the
   lateness as a red strip along the foot of the scene's bar.
 - The best plan has the fewest seconds late in total. Ties go to the plan with the least bother,

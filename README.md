@@ -30,7 +30,8 @@ To watch one change in real time:
 Walking backstage, changing, carrying, the last 5 s before a cue and running late all play at
 `--speed`, with every second on the clock, for up to 30 minutes at a stretch. A longer stretch may
 play faster, but `--from` and `--until` can pick out any 30 minutes of it. Quiet times skip ahead at
-any speed.
+any speed. The file grows with each second that's played, so if a show is hours behind its script,
+draw just a part of it.
 
 The exit code is 0 if everyone is on time, 1 if someone is late, 2 for a mistake in the input, and 3
 if the output couldn't be written. After a 3, or a run that was stopped, the folder may hold files
@@ -114,8 +115,8 @@ Two more proofs stop short of the plan:
 - A garment's record has it with exactly one actor, helper or station at every moment. That the
   record agrees with the visits and trips is only tested.
 
-The proofs take the backstage walking times as given, and end at the plan's data, before it becomes text or a
-picture. They say nothing of a run that stops with a panic.
+The proofs take the backstage walking times as given, and end at the plan's data, before it
+becomes text or a picture. They say nothing of a run that stops with a panic.
 
 **Checked on every run,** which panics before saving anything if one fails: a garment is only passed
 on by whoever has it, and not before they got it, and an actor's changes come in the script's order.
@@ -133,7 +134,7 @@ on by whoever has it, and not before they got it, and an actor's changes come in
   right ones, and nobody and nothing may be off the floor plan or under a booth (src/viewer.tests).
   That plays the SVG by its own rules, and not in a browser.
 - That no second of a stretch of up to 30 minutes is skipped, on random shows with long steps too.
-- That a delay gets nobody else anywhere sooner, while the stations, helpers and order stay the same.
+- That a slower garment gets nobody anywhere sooner, if the stations, helpers and order are kept.
 - The backstage walking times, against a plain model on random floors.
 - Reading the input, the report's account of where the time goes, and the quality of the search.
 

@@ -70,6 +70,7 @@ pub fn Floor.straight_walk(self, from: PlaceId, to: PlaceId) -> Int {
   seconds_between(@places[from].point, @places[to].point, @pace)
 }
 
+// The same for claims.
 pub spec fn Floor.straight_time(self, from: PlaceId, to: PlaceId) -> Int {
   opaque
 
