@@ -1,31 +1,49 @@
 # Notes
 
 ## Open questions about the spec
-- **Does rule 6 cover how a figure moves within a scene?** Taken as no, since the script doesn't say
-  where an actor stands. The figure is at each door at the true time, but slides to a spot near the
-  middle, and from there to the exit door, in up to 3 s each way. The time between is quiet.
+- **How much bother is a second left bare?** The ticket gives no weight. Taken as 10, where a second
+  of walking is 1, a second short of 10 to spare is 5, and a visit is 30. So an extra visit is worth
+  making to spare an actor more than 3 s. Only the time between visits counts, and not the time
+  during one.
 
 ## Rules that must always hold
-1. Every garment is on one person, in one helper's arms or at one station.
-2. Outer layers come off before inner ones, and go on after them.
-3. No helper serves two changes at once, or serves one while carrying clothes somewhere else.
+1. Every garment is on one person, in one helper's arms or at one station, between visits too.
+2. Outer layers come off before inner ones, and go on after them, so after every step an actor's
+   layers are in order.
+3. No helper serves two visits at once, or serves one while carrying clothes somewhere else.
 4. Any late entrance is reported with the exact seconds missing, including one that an earlier late
    entrance causes.
 5. An actor goes on in exactly the role's costume, and takes off nothing that could have stayed on.
-6. Whatever a change needs is waiting at its station when it starts, and nobody gets anywhere
+6. Whatever a visit needs is waiting at its station when it starts, and nobody gets anywhere
    faster than they can walk, on stage or off, except through a scene that the script itself makes
    shorter than the walk.
 7. The sheets can be worked through from top to bottom, even where several lines share a second.
 8. An actor who enters on time exits on cue, and being later never gets anyone anywhere sooner.
 9. Walking backstage, changing, carrying, the last 5 s before a cue and running late all play at
    `--speed`, with every second on the clock, for up to 30 minutes at a stretch.
+10. Seconds that the report calls certain are missing from that entrance in every plan, however
+    it's staged.
 
 ## Other rules that a user would notice
 - The show doesn't wait for a late actor. The script's clock runs on.
-- Every change has exactly one helper, and a garment's times are those with that help.
+- A change may take any number of visits, and only layers fix the order of its steps. A garment
+  comes off once nothing is over it. It goes on once the old garments that have to leave its body
+  parts are off, and the new ones beneath it are on.
+- A visit is unbroken work at one station with one helper, taking off before putting on, and a
+  garment's times are those with that help. It starts as soon as the station, the helper, the actor
+  and its own garments are ready. Between visits the helper and the station are free, and the actor
+  may move to another station.
+- In the running order, an unfinished change's visit ends with "Still to take off" and then "Still
+  to put on", leaving out an empty one. Each lists its garments in the order that they'll be done.
 - The seconds missing are this plan's, and not those of the best plan possible. The report also says
-  how many of them the actor's own walking and changing make certain. It never counts a wait as
-  certain, even for a garment that's still on stage.
+  how many of them are certain, because of the actor's own walking and changing or a borrowed
+  garment.
+- A garment is borrowed if its last wearer in the script is another actor. The earliest entrance in
+  it is that wearer's exit cue, plus the quickest walk from their exit door by way of a station to
+  the entrance's door, the time to take off the garment and all that must come off before it, and
+  the time to put it on and all that must go on after it. The report names the garment for which
+  that's latest, and on a tie the first in the role, but only if it's later than the cue and than
+  the actor's own walking and changing allow.
 - A floor in two pieces is refused, since every place has to be reachable backstage. A long way
   round can be given as a `passage`.
 - A save that fails or is killed leaves each file whole, either old or new, so the files may be from
@@ -37,25 +55,31 @@
   whichever is later, whether they missed part of the scene or all of it. Their next walk and
   change, the garments that others wait for, and the choice of the best plan all follow from it. The
   report counts the time from the exit cue to the real exit as "still late from the scene before".
+- Rule 6 doesn't cover how a figure moves within a scene. It's at each door at the true time, but
+  slides to a spot near the middle, and from there to the exit door, in up to 3 s each way. The time
+  between is quiet.
 - In the picture an actor is on stage until their real exit, on the floor plan and on the timeline,
   and their next countdown starts then.
 - While an actor is still on stage and already late for their next cue, the timeline has the
   lateness as a red strip along the foot of the scene's bar.
 - The best plan has the fewest seconds late in total. Ties go to the plan with the least bother,
-  which counts entrances with under 10 s to spare, extra visits to stations, and the walking of
-  actors and of helpers who are carrying.
+  which counts entrances with under 10 s to spare, extra visits to stations, the walking of
+  actors and of helpers who are carrying, and the seconds that an actor is left bare.
+- An actor is left bare between two visits of a change if they have nothing on their torso or
+  nothing on their legs, though both the old and the new costume cover that part.
+- Stages never make a show's plan later than the one that's found without them, in as many tries.
 - A garment's first wearer has it on before the show, or finds it set out where they'll put it on.
   So helpers only carry garments that have already been worn. One that nobody wears is left at the
   first station.
-- A change may be split into two visits, undressing and dressing, perhaps at different stations.
-  This lets an actor give up a garment before their own next one is free.
 - An actor changes before their first scene if it needs a garment that someone else wears earlier,
   and after their last if someone else needs one later.
 - Only helpers carry. A trip goes from one station to one other, holds any number of garments, and
   takes just the walking time.
 - Each straight stretch of a path is rounded up to a whole second. Nobody crosses the stage except
   in a scene of their own, and people don't block each other's way.
-- A wait is put down to whichever was ready last: a garment, the station or the helper.
+- A wait is put down to whichever was ready last: a garment, the station or the helper, and on a tie
+  the first of those. In the report, waits for the same thing add up to one item, in order of first
+  wait.
 - An actor's countdown runs whenever they're off stage with an entrance to come. It's red if they'll
   be late, and counts up with a plus sign once the cue has passed.
 - The floor plan grows to hold its longest queue and its fullest rail. It's drawn to scale, so
