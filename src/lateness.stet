@@ -45,11 +45,13 @@ fn time_spent(show: Show, plan: Plan, entrance: Entrance) -> Text {
     (entrance.walked + visits.sum(visit => visit.walked), "walking"),
     (visits.sum(visit => visit.booking.end - visit.booking.start), "changing"),
   ]
+  var waits = Map<Text, Int>()
   for visit in visits {
     holdup = visit.holdup else continue
-    items.push((visit.booking.start - visit.arrival, "waiting for {awaited(show, visit, holdup)}"))
+    waits.get_or_insert(awaited(show, visit, holdup), 0) += visit.booking.start - visit.arrival
   }
 
+  for what, seconds in waits { items.push((seconds, "waiting for {what}")) }
   spent = items.filter(item => item.0 > 0).map(((seconds, what)) => "{seconds} s {what}")
   "Has {entrance.cue - since} s and needs {entrance.arrival - since} s: {spent.join(", ")}."
 }

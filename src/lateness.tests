@@ -1,5 +1,7 @@
+import ./choices { Choices }
 import ./fixtures { in_hall }
-import ./needs as demands
+import ./needs as demands { ChangeId }
+import ./plan as planner
 import ./search
 
 fn report_for(show: Show) -> Text {
@@ -42,6 +44,38 @@ test "tells what can't be helped from what's carried over" {
       Even with a prompt exit, the nearest station and no waiting, 9 s would be missing.
 
     """
+}
+
+// Ada waits for Ben's change before she undresses, and for Cy's before she dresses.
+test "two waits for the same thing are one item" {
+  show = in_hall("""
+    garment robe: on 8, off 4
+    garment rags: on 6, off 2
+    garment hat: on 5, off 5
+    garment cap: on 7, off 7
+    role Prince: robe
+    role Pauper: rags
+    role Page: hat
+    role Groom: cap
+    actor Ada
+    plays Prince: enters 0:00 L, exits 1:00 L
+    plays Pauper: enters 1:20 L, exits 2:00 L
+    actor Ben
+    plays Page: enters 0:00 L, exits 1:00 L
+    actor Cy
+    plays Groom: enters 0:00 L, exits 1:00 L
+    actor Dev
+    plays Page: enters 5:00 L, exits 6:00 L
+    plays Groom: enters 7:00 L, exits 8:00 L
+    """)
+  needs = demands.of(show)
+  var choices = Choices(show, needs)
+  for (change, to) in [(ChangeId(1), Size(0)), (ChangeId(2), Size(2))] {
+    choices.move(needs, choices.order.find(:undress(change)) else panic("it's a job"), to)
+  }
+
+  expect report(show, needs, planner.make(show, needs, choices))
+    .contains("needs 26 s: 4 s walking, 10 s changing, 12 s waiting for a turn at West.")
 }
 
 test "the seconds add up, and no plan beats the earliest arrival" (seed: u32) {
