@@ -1,8 +1,9 @@
 // Reports each late entrance, and where its time goes.
 import ./clock
-import ./needs { Needs }
+import ./layers
+import ./needs { Change, Needs }
 import ./plan { Entrance, Holdup, Plan, Visit }
-import ./show { Show }
+import ./show { ActorId, GarmentId, Show }
 
 pub fn headline(plan: Plan) -> Text {
   late = plan.late_entrances()
@@ -66,7 +67,16 @@ pub fn awaited(show: Show, visit: Visit, holdup: Holdup) -> Text {
 
 fn outlook(show: Show, needs: Needs, entrance: Entrance) -> Text {
   unavoidable = earliest_arrival(show, needs, entrance) - entrance.cue
-  if unavoidable == entrance.seconds_missing() {
+  if latest_loan(show, needs, entrance) is some(loan)
+      and loan.earliest_arrival - entrance.cue > max(unavoidable, 0) {
+    (lender, garment) = (show.actors[loan.lender].name, show.garments[loan.garment].name)
+    reason = "the script has {lender} in the {garment} until {clock.text(loan.until)}"
+    if loan.earliest_arrival == entrance.arrival {
+      "No plan can do better: {reason}."
+    } else {
+      "At least {loan.earliest_arrival - entrance.cue} s would be missing in any plan: {reason}."
+    }
+  } else if unavoidable == entrance.seconds_missing() {
     "No plan can do better."
   } else if unavoidable > 0 {
     "Even with a prompt exit, the nearest station and no waiting, {unavoidable} s would be missing."
@@ -75,7 +85,7 @@ fn outlook(show: Show, needs: Needs, entrance: Entrance) -> Text {
   }
 }
 
-// No plan gets the actor to the door before this.
+// The actor's own walking and changing keep them from the door until this, in any plan.
 fn earliest_arrival(show: Show, needs: Needs, entrance: Entrance) -> Int {
   appearances = show.actors[entrance.actor].appearances
   exit = appearances.get(entrance.index - 1)?.exit
@@ -87,4 +97,41 @@ fn earliest_arrival(show: Show, needs: Needs, entrance: Entrance) -> Int {
   }
 
   (exit?.time else 0) + backstage
+}
+
+// A garment that another actor wears on stage `until` their exit cue. No plan gets the borrower to
+// the door in it before `earliest_arrival`.
+data Loan { garment: GarmentId, lender: ActorId, until: Int, earliest_arrival: Int }
+
+// The loan that holds the entrance up longest. On a tie, it's the first in the role.
+fn latest_loan(show: Show, needs: Needs, entrance: Entrance) -> Loan? {
+  change = try needs.change_before(entrance.actor, entrance.index)
+  change.layers.on
+    .filter_map(garment => loan_of(show, needs, change, garment))
+    .min_by(loan => -loan.earliest_arrival)
+}
+
+// None unless the garment's last wearer is another actor.
+fn loan_of(show: Show, needs: Needs, change: Change, garment: GarmentId) -> Loan? {
+  handover = try change.incoming.first_where(id => needs.handovers[id].garments.has(garment))
+  giver = needs.changes[needs.handovers[handover].from]
+  if giver.actor == change.actor { return none }
+
+  exit = giver.exit(show) else panic("a giver has been on stage")
+  door = change.entrance(show)?.door else panic("a garment goes on for an entrance")
+  walks = show.floor.stations.map(station => {
+    show.floor.walk(exit.door, station) + show.floor.walk(station, door)
+  })
+
+  walking = walks.min() else panic("a show has a station")
+  changing = show.seconds_to_change(
+    layers.with_all_over(show, giver.layers.off.reversed(), garment),
+    layers.with_all_over(show, change.layers.on, garment),
+  )
+  Loan {
+    garment,
+    lender: giver.actor,
+    until: exit.time,
+    earliest_arrival: exit.time + walking + changing,
+  }
 }

@@ -3,6 +3,7 @@ import ./fixtures { in_hall }
 import ./needs as demands { ChangeId }
 import ./plan as planner
 import ./search
+import ./show { Appearance, BodyPart, Garment }
 
 fn report_for(show: Show) -> Text {
   needs = demands.of(show)
@@ -76,6 +77,130 @@ test "two waits for the same thing are one item" {
 
   expect report(show, needs, planner.make(show, needs, choices))
     .contains("needs 26 s: 4 s walking, 10 s changing, 12 s waiting for a turn at West.")
+}
+
+// The last line about Ada's entrance at R. Ben and Cy leave by L, which is 14 s from there.
+fn outlook_for_queen(costume: Str, cue: Str, cy_exits: Str = "1:00") -> Text {
+  text = report_for(in_hall("""
+    helper Jo
+    garment crown: on 3, off 2, covers head
+    garment cloak: on 4, off 1, covers torso
+    role King: crown
+    role Duke: cloak
+    role Queen: {costume}
+    actor Ada
+    plays Queen: enters {cue} R, exits 3:00 R
+    actor Ben
+    plays King: enters 0:00 L, exits 1:00 L
+    actor Cy
+    plays Duke: enters 0:00 L, exits {cy_exits} L
+    """))
+  "{(text.lines().last() else "").trim()}"
+}
+
+test "names the borrowed garment that can't make it" {
+  expect outlook_for_queen("crown", "1:18")
+    == "No plan can do better: the script has Ben in the crown until 1:00."
+  expect outlook_for_queen("crown", "1:19") == "Every entrance is on time."
+}
+
+test "names the garment that's latest, and on a tie the first in the role" {
+  expect outlook_for_queen("crown, cloak", "1:10")
+    == "At least 9 s would be missing in any plan: the script has Ben in the crown until 1:00."
+  expect outlook_for_queen("cloak, crown", "1:10")
+    == "At least 9 s would be missing in any plan: the script has Cy in the cloak until 1:00."
+  expect outlook_for_queen("crown, cloak", "1:10", cy_exits: "1:01")
+    == "At least 10 s would be missing in any plan: the script has Cy in the cloak until 1:01."
+}
+
+test "a garment that could be there just on cue isn't blamed" {
+  expect outlook_for_queen("crown, cloak", "1:19")
+    == "With a prompt exit, the nearest station and no waiting, it would be on time."
+}
+
+// Ada's own change and walk take 20 s from her exit. The crown could have her there at 1:19.
+test "nor is one that's no later than the actor's own walking and changing" {
+  (ada_exits, expected) = each(
+    (
+      "0:58",
+      "At least 9 s would be missing in any plan: the script has Ben in the crown until 1:00.",
+    ),
+    ("0:59", "Even with a prompt exit, the nearest station and no waiting, 9 s would be missing."),
+  )
+  expect report_for(in_hall("""
+    garment crown: on 3, off 2
+    garment cap: on 1, off 13
+    role King: crown
+    role Page: cap
+    actor Ada
+    plays Page: enters 0:00 R, exits {ada_exits} R
+    plays King: enters 1:10 R, exits 3:00 R
+    actor Ben
+    plays King: enters 0:00 L, exits 1:00 L
+    """))
+    .ends_with("{expected}\n")
+}
+
+// The ticket's sum for each borrowed garment, worked out from the script alone.
+fn plain_loans(show: Show, entrance: Entrance) -> List<Loan> {
+  scene = show.actors[entrance.actor].appearances[entrance.index]
+  var loans = List<Loan>()
+  for garment in show.roles[scene.role].costume {
+    var earlier = List<(ActorId, Appearance)>()
+    for actor: ActorId, person in show.actors {
+      for other in person.appearances {
+        if other.exit.time <= entrance.cue and show.roles[other.role].costume.has(garment) {
+          earlier.push((actor, other))
+        }
+      }
+    }
+
+    (lender, last) = earlier.max_by(wearing => wearing.1.exit.time) else continue
+    if lender == entrance.actor { continue }
+    var sums = List<Int>()
+    for station in show.floor.stations {
+      sums.push(
+        last.exit.time
+          + show.floor.walk(last.exit.door, station)
+          + show.floor.walk(station, scene.entrance.door)
+          + pinning(show, last, garment).sum(item => Int(item.seconds_off))
+          + pinning(show, scene, garment).sum(item => Int(item.seconds_on))
+      )
+    }
+
+    loans.push(Loan { garment, lender, until: last.exit.time, earliest_arrival: sums.sorted()[0] })
+  }
+
+  loans
+}
+
+// The garments of the scene's costume that can't be on while this one is off.
+fn pinning(show: Show, scene: Appearance, garment: GarmentId) -> List<Garment> {
+  costume = show.roles[scene.role].costume
+  var found: List<GarmentId> = [garment]
+  for _ in costume {
+    for body_part in BodyPart.all {
+      stack = costume.filter(each => show.garments[each].covers.has(body_part))
+      depth = stack.find_where(each => found.has(each)) else continue
+      for outer in stack[depth..] { found.push_unique(outer) }
+    }
+  }
+
+  found.map(each => show.garments[each])
+}
+
+test "a loan's earliest arrival is the ticket's sum, and no plan beats it" (seed: u32) {
+  show = fixtures.random_show(seed, each(fixtures.Limits {}, fixtures.Limits { layers: 6 }))
+  needs = demands.of(show)
+  for plan in [search.best_plan(show, needs, 80), fixtures.random_plan(show, needs, seed)] {
+    for entrance in plan.entrances {
+      loans = plain_loans(show, entrance)
+      expect latest_loan(show, needs, entrance)
+        == loans.sorted_by(loan => -loan.earliest_arrival).first().map(loan => loan)
+      expect loans.all(loan => entrance.arrival >= loan.earliest_arrival)
+      expect entrance.arrival >= earliest_arrival(show, needs, entrance)
+    }
+  }
 }
 
 test "the seconds add up, and no plan beats the earliest arrival" (seed: u32) {

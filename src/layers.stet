@@ -60,6 +60,17 @@ pub fn between(show: Show, before: Costume, after: Costume, lent: [GarmentId]) -
   Layers { kept, off, on }
 }
 
+// The garment, whatever is over it, whatever is over those, and so on. `worn` is from the inside
+// out, and so is the result.
+pub fn with_all_over(show: Show, worn: [GarmentId], garment: GarmentId) -> List<GarmentId> {
+  var found = List<GarmentId>()
+  for outer in worn {
+    if outer == garment or found.any(inner => show.overlap(inner, outer)) { found.push(outer) }
+  }
+
+  found
+}
+
 pub spec fn can_stay_on(
   show: Show,
   before: [GarmentId],

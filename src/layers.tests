@@ -55,6 +55,11 @@ test "a lent garment comes off, and so does all that's over it" {
     == layers([:hat], [:coat, :shirt], [:shirt, :coat])
 }
 
+test "a coat is over breeches by way of the gown between them, but a shirt under it isn't" {
+  worn = ids([:breeches, :shirt, :gown, :hat, :coat])
+  expect with_all_over(wardrobe(), worn, worn[0]) == ids([:breeches, :gown, :coat])
+}
+
 fn without_repeats(items: [Item]) -> List<Item> { Set.of(items).keys() }
 
 // The model gives each part of the body a stack, and pops until each is a start of the new one.

@@ -152,6 +152,31 @@ test "a garment isn't free until its wearer has crossed the stage" with scenario
     """)
 }
 
+test "the report says how much of a wait for a borrowed garment is certain" with scenarios {
+  text = """
+    {fixtures.palace}
+    helper Jo
+    actor Ada
+    plays Queen: enters 0:00 L, exits 1:00 L
+    plays Herald: enters 1:15 L, exits 1:30 R
+    actor Ben
+    plays Herald: enters 1:45 R, exits 3:00 R
+    """
+  expect_late(text, """
+    Quick changes
+    2 late entrances, with 39 s missing.
+
+    1:15  Ada is 19 s late as Herald, at L.
+      Has 15 s and needs 34 s: 4 s walking, 30 s changing.
+      No plan can do better.
+
+    1:45  Ben is 20 s late as Herald, at R.
+      Has 105 s and needs 125 s: 2 s walking, 10 s changing, 113 s waiting for the tabard.
+      At least 4 s would be missing in any plan: the script has Ada in the tabard until 1:30.
+
+    """)
+}
+
 test "the stage is crossed at the show's pace" with scenarios {
   text = """
     {fixtures.palace.replace("pace: 1", "pace: 2")}
