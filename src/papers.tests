@@ -17,8 +17,12 @@ pub data Fitting {
   kept: List<GarmentId> = [],
   off: List<GarmentId> = [],
   on: List<GarmentId> = [],
+  still_off: List<GarmentId> = [],
+  still_on: List<GarmentId> = [],
   afterwards: Text? = none,
 }
+
+pub fn Fitting.is_unfinished(self) -> Bool { @still_off.size + @still_on.size > 0 }
 
 pub data Delivery { start: Int, end: Int, from: PlaceId, to: PlaceId, garments: List<GarmentId> }
 pub type Duty = change(Appointment) | carry(Delivery)
@@ -93,8 +97,13 @@ fn read_fitting(show: Show, heading: Str, lines: [Text]) -> Fitting {
 
   for line in lines {
     // The crew works down the page.
-    expect fitting.afterwards is none
-    if line.strip_prefix("Keep on:") is some(names) {
+    expect fitting.afterwards is none and fitting.still_on.is_empty()
+    expect fitting.still_off.is_empty() or line.starts_with("Still to put on: ")
+    if line.strip_prefix("Still to take off: ") is some(names) {
+      fitting.still_off = garments_named(show, names)
+    } else if line.strip_prefix("Still to put on: ") is some(names) {
+      fitting.still_on = garments_named(show, names)
+    } else if line.strip_prefix("Keep on:") is some(names) {
       fitting.kept = garments_named(show, names)
     } else if line.strip_prefix("Take off:") is some(names) {
       expect fitting.on.is_empty()

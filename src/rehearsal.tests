@@ -158,7 +158,8 @@ fn rehearse_actor(show: Show, sheets: Papers, actor: ActorId) -> List<Late> {
     for index, fitting in fittings {
       expect fitting.at.start >= now + show.floor.walk(place, fitting.at.station)
       expect fitting.kept.sorted() == kept.sorted()
-      expect (fitting.afterwards == "Dresses later") == (index < fittings.size - 1)
+      expect fitting.still_off == fittings[index + 1..].flat_map(later => later.off)
+      expect fitting.still_on == fittings[index + 1..].flat_map(later => later.on)
       change_clothes(show, fitting, edit worn)
       now = fitting.at.end
       place = fitting.at.station
@@ -197,7 +198,7 @@ fn rehearse_actor(show: Show, sheets: Papers, actor: ActorId) -> List<Late> {
 // The first fitting that sends the actor to a door says which cue it's for.
 fn take_fittings_before(appearance: Appearance?, edit to_do: List<Fitting>) -> List<Fitting> {
   cue = appearance?.entrance.time else return replace(edit to_do, [])
-  last = to_do.find_where(fitting => fitting.afterwards != "Dresses later") else return []
+  last = to_do.find_where(fitting => not fitting.is_unfinished()) else return []
   if not (to_do[last].afterwards else "").contains(" for {clock.text(cue)} as ") { return [] }
   rest = to_do.split_off(last + 1)
   replace(edit to_do, rest)

@@ -2,7 +2,7 @@
 import ./clock
 import ./floor { PlaceId }
 import ./needs { Needs }
-import ./plan { Direction, Errand, Plan, Visit }
+import ./plan { Action, Direction, Errand, Plan, Visit }
 import ./rota { Booking }
 import ./show { ActorId, GarmentId, HelperId, Show }
 
@@ -74,21 +74,23 @@ pub fn running_order(show: Show, needs: Needs, plan: Plan) -> Text {
 }
 
 fn steps_of(show: Show, needs: Needs, plan: Plan, visit: Visit) -> List<Text> {
-  change = needs.changes[visit.change]
+  later = plan.visits
+    .filter(each => each.change == visit.change and each.booking.number > visit.booking.number)
+    .flat_map(each => each.actions)
   steps = [
-    ("Keep on: ", change.layers.kept[..]),
-    ("Take off:", garments_going(visit, :off)[..]),
-    ("Put on:  ", garments_going(visit, :on)[..]),
+    ("Keep on: ", needs.changes[visit.change].layers.kept[..]),
+    ("Take off:", garments_going(visit.actions, :off)[..]),
+    ("Put on:  ", garments_going(visit.actions, :on)[..]),
+    ("Still to take off:", garments_going(later, :off)[..]),
+    ("Still to put on:", garments_going(later, :on)[..]),
   ]
   var lines = steps
     .filter(step => not step.1.is_empty())
     .map(((label, garments)) => "{label} {show.garment_names(garments)}")
 
-  if not change.layers.on.is_empty() and garments_going(visit, :on).is_empty() {
-    lines.push("Dresses later")
-  } else if plan.entrances.first_where(
-    each => each.actor == visit.actor and each.index == visit.next
-  ) is some(entrance) {
+  if not later.is_empty() { return lines }
+  if plan.entrances.first_where(each => each.actor == visit.actor and each.index == visit.next)
+      is some(entrance) {
     appearance = show.actors[visit.actor].appearances[visit.next]
     missing = entrance.seconds_missing()
     margin = if missing > 0 {
@@ -104,8 +106,8 @@ fn steps_of(show: Show, needs: Needs, plan: Plan, visit: Visit) -> List<Text> {
   lines
 }
 
-fn garments_going(visit: Visit, direction: Direction) -> List<GarmentId> {
-  visit.actions.filter(action => action.direction == direction).map(action => action.garment)
+fn garments_going(actions: [Action], direction: Direction) -> List<GarmentId> {
+  actions.filter(action => action.direction == direction).map(action => action.garment)
 }
 
 fn instruction(show: Show, errand: Errand) -> Text {

@@ -77,7 +77,7 @@ test "a split change is given as two visits, and only the second sends the actor
 
     1:02-1:04  Ben at East, with Sam
       Take off: rags
-      Dresses later
+      Still to put on: robe
 
     1:14-1:24  Ada at West, with Sam
       Take off: robe
@@ -165,8 +165,8 @@ test "random shows have every kind of line that the sheets can" {
   }
 
   phrases = [
-    "Keep on", "Dresses later", "Carry from", "LATE", "to spare", "nobody wears", "no costume yet",
-    "isn't needed",
+    "Keep on", "Still to put on", "Carry from", "LATE", "to spare", "nobody wears",
+    "no costume yet", "isn't needed",
   ]
   for phrase in phrases { expect text.contains(phrase) }
 }
