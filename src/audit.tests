@@ -2,7 +2,7 @@
 // shares no logic with the planner. It takes walking times from the floor, which has its own tests.
 import ./custody { Holder }
 import ./floor { PlaceId }
-import ./plan { Direction, Plan, Visit }
+import ./plan { Plan, Visit }
 import ./show { ActorId, GarmentId, HelperId, Show }
 import ./stopwatch
 

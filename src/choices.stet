@@ -2,45 +2,69 @@
 import ./floor { PlaceId }
 import ./needs { Change, ChangeId, HandoverId, Needs }
 import ./show { HelperId, Show }
+import ./staging { Staging }
 
-// A change is two jobs, so that an actor can give up a garment before their next one is free. If
-// they're next to each other in the order, and at one station, they're done in one visit.
-pub type Job = undress(ChangeId) | dress(ChangeId) | carry(HandoverId)
-
-pub data Stations { undress: PlaceId, dress: PlaceId }
+// Each stage of a change is a job, so that other things can be done in between. A stage that only
+// takes off is one visit with the next, if they're next to each other in the order and at one
+// station.
+pub type Job = stage(ChangeId, number: Size) | carry(HandoverId)
 
 pub type Choices {
-  pub readonly change_count: Size,
   pub readonly order: List<Job>,  // each job comes after those that it depends on
-  pub stations: SideTable<ChangeId, Stations>,
-  pub helpers: Map<Job, HelperId>,  // a job that isn't here goes to whoever is handiest
+  pub readonly stagings: SideTable<ChangeId, Staging>,
+  carriers: SideTable<HandoverId, HelperId?>,
 }
-  // However the jobs are moved about, every change is done once, and undressing comes first.
+  // However the jobs are moved about, every stage is done once, and in its turn.
   claim is_orderly(@order)
-  claim every id: ChangeId { Int(id) >= @change_count or @order.has(:dress(id)) }
+  claim every id: ChangeId {
+    if @stagings.get(id) is some(staging) and Size.of(staging.stages.size - 1) is some(last) {
+      @order.has(:stage(id, last))
+    }
+  }
 
 pub spec fn is_orderly(jobs: [Job]) -> Bool {
   every position, job in jobs {
-    not jobs[..position].has(job) and if job is :dress(id) { jobs[..position].has(:undress(id)) }
+    not jobs[..position].has(job)
+      and if job is :stage(id, number) and number > 0 {
+        jobs[..position].has(:stage(id, number - 1))
+      }
   }
 }
 
 // Each change is at its nearest station, and is done as soon as its garments have come off stage.
 pub fn Choices.new(show: Show, needs: Needs) -> Choices {
-  stations = needs.changes.map(change => {
-    nearest = change.nearest_station(show)
-    Stations { undress: nearest, dress: nearest }
-  })
+  stagings = SideTable<ChangeId, Staging>.filled_by(
+    needs.changes,
+    change => Staging(change.layers, change.nearest_station(show)),
+  )
 
   var changes = List.filled_by(needs.changes.size, index => ChangeId(index))
   changes.sort_by(id => urgency(show, needs, needs.changes[id]))
-  order = with_prerequisites(needs, changes.map(id => Job.dress(id)))
-  Choices {
-    change_count: changes.size,
-    order,
-    stations: SideTable { items: stations },
-    helpers: Map(),
+  order = with_prerequisites(needs, stagings, changes.map(id => last_stage(stagings, id)))
+  Choices { order, stagings, carriers: SideTable.filled(needs.handovers, none) }
+}
+
+pub fn last_stage(stagings: SideTable<ChangeId, Staging>, id: ChangeId) -> Job {
+  :stage(id, Size(stagings[id].stages.size - 1))
+}
+
+// None if the job goes to whoever is handiest.
+pub fn Choices.helper_for(self, job: Job) -> HelperId? {
+  match job {
+    :stage(id, number) => @stagings[id].stages[number].helper
+    :carry(id) => @carriers[id]
   }
+}
+
+pub fn Choices.set_helper(edit self, job: Job, helper: HelperId?) {
+  match job {
+    :stage(id, number) => @stagings[id].stages[number].helper = helper
+    :carry(id) => @carriers[id] = helper
+  }
+}
+
+pub fn Choices.set_station(edit self, id: ChangeId, stage: Size, station: PlaceId) {
+  @stagings[id].stages[stage].station = station
 }
 
 fn urgency(show: Show, needs: Needs, change: Change) -> (Int, Int) {
@@ -58,18 +82,22 @@ fn urgency(show: Show, needs: Needs, change: Change) -> (Int, Int) {
 pub fn Choices.move(edit self, needs: Needs, from: Size, to: Size) {
   job = @order.remove(from)
   @order.insert(to, job)
-  @order = with_prerequisites(needs, @order)
+  @order = with_prerequisites(needs, @stagings, @order)
 }
 
 // Keeps the order of `jobs`, except that what a job depends on is brought in just ahead of it.
-fn with_prerequisites(needs: Needs, jobs: [Job]) -> List<Job> {
+fn with_prerequisites(
+  needs: Needs,
+  stagings: SideTable<ChangeId, Staging>,
+  jobs: [Job],
+) -> List<Job> {
   claim is_orderly(result), every job in jobs { result.has(job) }
 
   var placed = Set<Job>()
   for position, job in jobs {
     invariant is_orderly(placed.keys()), every done in jobs[..position] { placed.has(done) }
 
-    place(needs, job, edit placed)
+    place(needs, stagings, job, edit placed)
   }
 
   placed.keys()
@@ -77,27 +105,42 @@ fn with_prerequisites(needs: Needs, jobs: [Job]) -> List<Job> {
 
 // This ends, since undressing depends only on jobs that are due before the actor's exit, and
 // dressing only on exits that come no later than the actor's entrance.
-fn place(needs: Needs, job: Job, edit placed: Set<Job>) {
+fn place(needs: Needs, stagings: SideTable<ChangeId, Staging>, job: Job, edit placed: Set<Job>) {
   claim placed.has(job), every other in old placed { placed.has(other) }
   claim if is_orderly((old placed).keys()) { is_orderly(placed.keys()) }
 
   if placed.has(job) { return }
   match job {
-    :undress(id) => if Int(id) > 0 {
-      previous = ChangeId(Int(id) - 1)
-      if needs.changes[previous].actor == needs.changes[id].actor {
-        place(needs, :dress(previous), edit placed)
+    :stage(id, number) => {
+      for incoming in needs.changes[id].incoming {
+        handover = needs.handovers[incoming]
+        for garment in handover.garments {
+          if stagings[id].stage_of(:on, garment) != number { continue }
+          place(needs, stagings, :carry(incoming), edit placed)
+          giving = stagings[handover.from].stage_of(:off, garment)
+          place(needs, stagings, :stage(handover.from, giving), edit placed)
+        }
+      }
+
+      if number > 0 {
+        place(needs, stagings, :stage(id, number - 1), edit placed)
+      } else if Int(id) > 0 {
+        previous = ChangeId(Int(id) - 1)
+        if needs.changes[previous].actor == needs.changes[id].actor {
+          place(needs, stagings, last_stage(stagings, previous), edit placed)
+        }
       }
     }
-    :dress(id) => {
-      for handover in needs.changes[id].incoming { place(needs, :carry(handover), edit placed) }
-      place(needs, :undress(id), edit placed)
+    :carry(id) => {
+      handover = needs.handovers[id]
+      giving = handover.garments.map(garment => stagings[handover.from].stage_of(:off, garment))
+      first = giving.min() else panic("a handover has a garment")
+      place(needs, stagings, :stage(handover.from, first), edit placed)
     }
-    :carry(id) => place(needs, :undress(needs.handovers[id].from), edit placed)
   }
 
   spec before = placed.keys()
-  prove if job is :dress(id) { before.has(:undress(id)) }
+  prove if job is :stage(id, number) and number > 0 { before.has(:stage(id, number - 1)) }
   placed.add(job)
   prove placed.keys() == if before.has(job) { before } else { before + [job] }
 }

@@ -9,14 +9,15 @@ test "when two actors swap, one undresses ahead of the other's whole change" {
   needs = demands.of(show)
   choices = Choices(show, needs)
   expect choices.order == [
-    :undress(ben),
+    :stage(ben, 0),
     :carry(HandoverId(1)),
-    :undress(ada),
-    :dress(ada),
+    :stage(ada, 0),
+    :stage(ada, 1),
     :carry(HandoverId(0)),
-    :dress(ben),
+    :stage(ben, 1),
   ]
-  expect choices.stations.items.map(at => show.floor.places[at.dress].name) == ["West", "East"]
+  expect choices.stagings.items.map(each => show.place_name(each.stages[1].station))
+    == ["West", "East"]
 }
 
 test "moving jobs loses none, and never gets ahead of a garment" (moves: [(u8, u8)]) {
@@ -27,7 +28,7 @@ test "moving jobs loses none, and never gets ahead of a garment" (moves: [(u8, u
 
   expect choices.order.size == 6
   for id: HandoverId, handover in needs.handovers {
-    jobs: List<Job> = [:undress(handover.from), :carry(id), :dress(handover.to)]
+    jobs: List<Job> = [:stage(handover.from, 0), :carry(id), :stage(handover.to, 1)]
     expect choices.order.filter(job => jobs.has(job)) == jobs
   }
 }

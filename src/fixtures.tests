@@ -2,7 +2,7 @@
 import random
 import ./choices { Choices }
 import ./clock
-import ./needs { Needs }
+import ./needs { ChangeId, Needs }
 import ./plan { Plan }
 import ./reader
 import ./show { BodyPart, HelperId, Show }
@@ -140,14 +140,15 @@ pub fn random_plan(show: Show, needs: Needs, seed: Int) -> Plan {
   for job in copy choices.order {
     choices.move(needs, Size(rng.below(choices.order.size)), Size(rng.below(choices.order.size)))
     if rng.chance(0.5) {
-      choices.helpers[job] = HelperId(rng.below(show.helpers.size))
+      choices.set_helper(job, HelperId(rng.below(show.helpers.size)))
     }
   }
 
   stations = show.floor.stations
-  for edit chosen in choices.stations.items {
-    chosen.undress = stations[rng.below(stations.size)]
-    chosen.dress = stations[rng.below(stations.size)]
+  for id: ChangeId, _ in needs.changes {
+    for stage in 0..choices.stagings[id].stages.size {
+      choices.set_station(id, stage, stations[rng.below(stations.size)])
+    }
   }
 
   plan.make(show, needs, choices)

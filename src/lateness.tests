@@ -72,7 +72,7 @@ test "two waits for the same thing are one item" {
   needs = demands.of(show)
   var choices = Choices(show, needs)
   for (change, to) in [(ChangeId(1), Size(0)), (ChangeId(2), Size(2))] {
-    choices.move(needs, choices.order.find(:undress(change)) else panic("it's a job"), to)
+    choices.move(needs, choices.order.find(:stage(change, 0)) else panic("it's a job"), to)
   }
 
   expect report(show, needs, planner.make(show, needs, choices))

@@ -3,12 +3,11 @@
 import ./choices { Choices, Job }
 import ./custody { Custody, Holder }
 import ./floor { PlaceId }
-import ./needs { Change, ChangeId, Needs }
+import ./needs { ChangeId, Handover, Needs }
 import ./rota { Booking, Rota, Whereabouts }
 import ./rules
 import ./show { ActorId, Appearance, GarmentId, HelperId, Show }
-
-pub type Direction = off | on
+import ./staging { Direction, Step }
 
 // Taking off or putting on one garment. It changes hands at `end`.
 pub data Action { garment: GarmentId, direction: Direction, start: Int, end: Int }
@@ -81,9 +80,6 @@ pub fn Plan.errands_of(self, helper: HelperId) -> List<Errand> {
   (visits + trips).sorted_by(errand => errand.booking().number)
 }
 
-// How much of a change is done in one visit.
-type Portion = whole | undressing | dressing
-
 data Progress { whereabouts: Whereabouts = Whereabouts {}, appearances_done: Size = 0 }
 
 type RunThrough {
@@ -92,6 +88,7 @@ type RunThrough {
   choices: read Choices,
   rota: Rota,
   actors: SideTable<ActorId, Progress>,
+  stages_done: SideTable<ChangeId, Size>,
   latest_trips: Map<(PlaceId, PlaceId), Size> = Map(),
   plan: Plan,
 }
@@ -120,13 +117,13 @@ type RunThrough {
   claim rules.times_visits(@show, @plan.entrances, @plan.visits)
 
 pub fn make(show: Show, needs: Needs, choices: Choices) -> Plan {
-  require choices.change_count == needs.changes.size
+  require choices.stagings.items.size == needs.changes.size
   claim rules.are_kept(show, needs, result)
 
-  custody = needs.first_uses.items.map(first_use => {
-    Custody(match first_use {
+  custody = List.filled_by(needs.first_uses.items.size, garment => {
+    Custody(match needs.first_uses.items[garment] {
       :worn_by(actor) => :actor(actor)
-      :waiting_for(change) => :station(choices.stations[change].dress)
+      :waiting_for(change) => :station(choices.stagings[change].station_for(GarmentId(garment)))
       :spare => :station(show.floor.stations[0])
     })
   })
@@ -137,6 +134,7 @@ pub fn make(show: Show, needs: Needs, choices: Choices) -> Plan {
     choices,
     rota: Rota(show.floor, show.helpers.size),
     actors: SideTable.filled(show.actors, Progress {}),
+    stages_done: SideTable.filled(needs.changes, 0),
     plan: Plan { visits: [], trips: [], entrances: [], custody: SideTable { items: custody } },
   }
 
@@ -148,13 +146,6 @@ pub fn make(show: Show, needs: Needs, choices: Choices) -> Plan {
   }
 
   spec visits = run.plan.visits
-  prove choices.order[..at] == choices.order
-  prove every id: ChangeId {
-    rules.steps_in(visits, id) == steps_for(needs, choices.order, id)
-  }
-
-  proof every_change_is_done(needs, choices)
-
   for actor: ActorId, person in show.actors {
     invariant identical(run.show, show), identical(run.needs, needs), run.plan.visits == visits
     invariant every done in 0..Int(actor) {
@@ -168,61 +159,33 @@ pub fn make(show: Show, needs: Needs, choices: Choices) -> Plan {
   take run.plan
 }
 
-// How much of a change these jobs do.
-spec fn steps_for(needs: Needs, jobs: [Job], id: ChangeId) -> [rules.Step] {
-  change = needs.changes.get(Int(id)) else return []
-  rules.steps(
-    if jobs.has(:undress(id)) { change.layers.off[..] } else { [] },
-    if jobs.has(:dress(id)) { change.layers.on[..] } else { [] },
-  )
-}
-
-proof fn every_change_is_done(needs: Needs, choices: Choices) {
-  require choices.change_count == needs.changes.size
-  claim every id: ChangeId {
-    if needs.changes.get(Int(id)) is some(change) {
-      steps_for(needs, choices.order, id) == rules.steps(change.layers.off, change.layers.on)
-    }
-  }
-}
-
-// Does the first job, or the first two if they make one visit, and returns how many it did.
+// Does the first job, or the first few if they make one visit, and returns how many it did.
 fn RunThrough.do_next(edit self, jobs: [Job]) -> Int {
   claim 1 <= result <= jobs.size
-  claim result == 1 or (result == 2 and jobs[0] is :undress(id) and jobs[1] == :dress(id))
-  claim every id: ChangeId {
-    rules.steps_in(@plan.visits, id)
-      == rules.steps_in(old @plan.visits, id) + steps_for(@needs, jobs[..result], id)
-  }
 
-  helper = @choices.helpers.get(jobs[0]).map(id => id)
+  helper = @choices.helper_for(jobs[0])
   match jobs[0] {
-    :undress(id) => {
-      stations = @choices.stations[id]
-      if jobs.get(1) == Job.dress(id) and stations.undress == stations.dress {
-        @fit(id, :whole, stations.dress, helper)
-        return 2
+    :stage(id, first) => {
+      staging = @choices.stagings[id]
+      station = staging.stages[first].station
+      var until = first + 1
+      while jobs.get(until - first) == Job.stage(id, until)
+          and staging.stages[until].station == station
+          and not staging.puts_on_in(until - 1) {
+        until += 1
       }
 
-      @fit(id, :undressing, stations.undress, helper)
-    }
-    :dress(id) => {
-      // An outer layer that goes back on may have come off at another station.
-      station = @choices.stations[id].dress
-      left_behind = @needs.changes[id].layers.on.filter(garment => {
-        @plan.custody[garment].holder != :station(station)
-      })
-
-      @carry(left_behind, station, none)
-      @fit(id, :dressing, station, helper)
+      steps = staging.steps_in(first, until)
+      @fetch(steps, station)
+      @fit(id, steps, station, helper)
+      @stages_done[id] = until
+      until - first
     }
     :carry(id) => {
-      handover = @needs.handovers[id]
-      @carry(handover.garments, @choices.stations[handover.to].dress, helper)
+      @hand_over(@needs.handovers[id], helper)
+      1
     }
   }
-
-  1
 }
 
 // Plays the actor's appearances, up to but not including number `next`.
@@ -257,34 +220,26 @@ fn real_exit(show: Show, scene: Appearance, arrival: Int) -> Int {
   max(scene.exit.time, arrival + min(walk, scene.exit.time - scene.entrance.time))
 }
 
-fn RunThrough.fit(edit self, id: ChangeId, portion: Portion, station: PlaceId, chosen: HelperId?) {
+fn RunThrough.fit(edit self, id: ChangeId, steps: [Step], station: PlaceId, chosen: HelperId?) {
   claim every other: ChangeId {
     other == id or rules.steps_in(@plan.visits, other) == rules.steps_in(old @plan.visits, other)
   }
 
-  claim @needs.changes.get(Int(id)) is some(change)
-    and rules.steps_in(@plan.visits, id)
-      == rules.steps_in(old @plan.visits, id) + rules.steps(
-        if portion == :dressing { [] } else { change.layers.off[..] },
-        if portion == :undressing { [] } else { change.layers.on[..] },
-      )
+  claim rules.steps_in(@plan.visits, id) == rules.steps_in(old @plan.visits, id) + steps
 
+  if steps.is_empty() { return }
   change = @needs.changes[id]
-  off = if portion == :dressing { change.layers.off[..0] } else { change.layers.off[..] }
-  on = if portion == :undressing { change.layers.on[..0] } else { change.layers.on[..] }
-  if off.is_empty() and on.is_empty() { return }
-
   @perform_until(change.actor, change.next)
   walked = @actors[change.actor].whereabouts.walk_to(@show.floor, station)
   arrival = @actors[change.actor].whereabouts.free_at + walked
 
   var ready = arrival, holdup: Holdup? = none
-  for garment in on {
+  for step in steps {
     invariant ready >= arrival
 
-    if @plan.custody[garment].since > ready {
-      ready = @plan.custody[garment].since
-      holdup = :garment(garment)
+    if step.direction == :on and @plan.custody[step.garment].since > ready {
+      ready = @plan.custody[step.garment].since
+      holdup = :garment(step.garment)
     }
   }
 
@@ -294,11 +249,11 @@ fn RunThrough.fit(edit self, id: ChangeId, portion: Portion, station: PlaceId, c
   }
 
   helper = chosen else @rota.handiest(station, ready)
-  seconds = @show.seconds_to_change(off, on)
+  seconds = steps.sum(step => step.seconds(@show))
   booking = @rota.book(helper, station, :fit, ready, seconds)
   if booking.start > ready { holdup = :helper }
 
-  actions = timed_actions(@show, off, on, booking.start)
+  actions = timed_actions(@show, steps, booking.start)
   (person, rail) = (Holder.actor(change.actor), Holder.station(station))
   for action in actions {
     match action.direction {
@@ -320,50 +275,77 @@ fn RunThrough.fit(edit self, id: ChangeId, portion: Portion, station: PlaceId, c
   })
 }
 
-fn timed_actions(show: Show, off: [GarmentId], on: [GarmentId], start: Int) -> List<Action> {
-  claim rules.steps_of(result) == rules.steps(off, on)
-  claim rules.fill(show, result, start, start + show.time_to_change(off, on))
+fn timed_actions(show: Show, steps: [Step], start: Int) -> List<Action> {
+  claim rules.steps_of(result) == steps
+  claim rules.fill(show, result, start, start + steps.sum(step => step.time(show)))
 
   var actions = List<Action>(), now = start
-  for done, garment in off {
-    // The actions so far take off just the garments that are done.
-    invariant rules.steps_of(actions) == rules.steps(off[..done], [])
+  actions.reserve(steps.size)
+  for done, step in steps {
+    invariant rules.steps_of(actions) == steps[..done]
     invariant rules.fill(show, actions, start, now)
-    invariant now == start + show.time_to_change(off[..done], [])
+    invariant now == start + steps[..done].sum(each => each.time(show))
 
-    end = now + show.garments[garment].seconds_off
-    actions.push(Action { garment, direction: :off, start: now, end })
-    now = end
-  }
-
-  for done, garment in on {
-    invariant rules.steps_of(actions) == rules.steps(off, on[..done])
-    invariant now == start + show.time_to_change(off, on[..done])
-
-    end = now + show.garments[garment].seconds_on
-    actions.push(Action { garment, direction: :on, start: now, end })
+    end = now + step.seconds(show)
+    actions.push(Action { garment: step.garment, direction: step.direction, start: now, end })
     now = end
   }
 
   actions
 }
 
-// Takes garments that came off together to the station where they're needed.
-fn RunThrough.carry(edit self, garments: [GarmentId], to: PlaceId, chosen: HelperId?) {
-  last_off = garments.max_by(garment => @plan.custody[garment].since) else return
-  :station(from) =
-    @plan.custody[last_off].holder else panic("garments come off before they're carried")
-  if from == to { return }
+// A garment on its way to the station where it goes on.
+data Delivery { garment: GarmentId, from: PlaceId, to: PlaceId }
 
-  index = @trip_for(from, to, @plan.custody[last_off].since, chosen)
-  edit trip = @plan.trips[index]
-  arms = Holder.helper(trip.booking.helper)
-  for garment in garments {
-    @plan.custody[garment].pass(:station(from), arms, trip.booking.start)
-    @plan.custody[garment].pass(arms, :station(to), trip.booking.end)
-    trip.garments.push(garment)
+// Carries those of the garments that have come off. Any others are fetched when they're needed.
+fn RunThrough.hand_over(edit self, handover: Handover, chosen: HelperId?) {
+  (giver, taker) = (@choices.stagings[handover.from], @choices.stagings[handover.to])
+  deliveries = handover.garments.filter_map(garment => {
+    if giver.stage_of(:off, garment) >= @stages_done[handover.from] { return none }
+    @delivery(garment, taker.station_for(garment))
+  })
+
+  @deliver(deliveries, chosen)
+}
+
+// Brings whatever these steps put on and is still at another station, such as an outer layer that
+// came off there.
+fn RunThrough.fetch(edit self, steps: [Step], station: PlaceId) {
+  deliveries = steps.filter_map(step => {
+    if step.direction == :on { @delivery(step.garment, station) } else { none }
+  })
+
+  @deliver(deliveries, none)
+}
+
+// None unless the garment is at some other station.
+fn RunThrough.delivery(self, garment: GarmentId, to: PlaceId) -> Delivery? {
+  :station(from) = @plan.custody[garment].holder else return none
+  if from == to { none } else { Delivery { garment, from, to } }
+}
+
+// Garments that are going the same way go together, once the last of them is there.
+fn RunThrough.deliver(edit self, deliveries: [Delivery], chosen: HelperId?) {
+  for position, first in deliveries {
+    if deliveries[..position].any(other => other.goes_with(first)) { continue }
+    var ready = 0
+    for other in deliveries {
+      if other.goes_with(first) { ready = max(ready, @plan.custody[other.garment].since) }
+    }
+
+    index = @trip_for(first.from, first.to, ready, chosen)
+    edit trip = @plan.trips[index]
+    arms = Holder.helper(trip.booking.helper)
+    for other in deliveries {
+      if not other.goes_with(first) { continue }
+      @plan.custody[other.garment].pass(:station(first.from), arms, trip.booking.start)
+      @plan.custody[other.garment].pass(arms, :station(first.to), trip.booking.end)
+      trip.garments.push(other.garment)
+    }
   }
 }
+
+fn Delivery.goes_with(self, other: Delivery) -> Bool { @from == other.from and @to == other.to }
 
 // Books a trip, unless nobody in particular was chosen and somebody is already going that way.
 fn RunThrough.trip_for(

@@ -1,5 +1,4 @@
 import ./audit
-import ./choices { Stations }
 import ./fixtures { in_hall }
 import ./needs as demands
 
@@ -108,7 +107,7 @@ test "with the same choices, a slower garment gets nobody anywhere sooner" (seed
   needs = demands.of(show)
   var choices = Choices(show, needs)
   for position, job in copy choices.order {
-    choices.helpers[job] = HelperId(position % show.helpers.size)
+    choices.set_helper(job, HelperId(position % show.helpers.size))
   }
 
   before = make(show, needs, choices)
@@ -139,6 +138,7 @@ test "a veil that came off for a lent crown is brought to where the crown comes 
     """)
   needs = demands.of(show)
   var choices = Choices(show, needs)
-  choices.stations[ChangeId(0)] = Stations { undress: PlaceId(1), dress: PlaceId(2) }
+  choices.set_station(ChangeId(0), 0, PlaceId(1))
+  choices.set_station(ChangeId(0), 1, PlaceId(2))
   audit.check(show, make(show, needs, choices))
 }

@@ -1,9 +1,10 @@
 // The rules that every plan is proved to keep. `plan.make` claims them, and none of this is built.
 import ./floor { PlaceId }
 import ./needs { ChangeId, Needs }
-import ./plan { Action, Direction, Entrance, Plan, Visit }
+import ./plan { Action, Entrance, Plan, Visit }
 import ./rota { Booking }
 import ./show { ActorId, Appearance, GarmentId, Show }
+import ./staging { Step }
 
 pub spec fn are_kept(show: Show, needs: Needs, plan: Plan) -> Bool {
   rota.is_workable(show.floor, plan.rota)
@@ -51,8 +52,6 @@ pub spec fn fill(show: Show, actions: [Action], start: Int, end: Int) -> Bool {
   }
 }
 
-pub spec data Step { direction: Direction, garment: GarmentId }
-
 // Taking off one list of garments, and then putting on another.
 pub spec fn steps(off: [GarmentId], on: [GarmentId]) -> [Step] {
   off.map(garment => Step { direction: :off, garment })
@@ -63,7 +62,7 @@ pub spec fn steps_of(actions: [Action]) -> [Step] {
   actions.map(action => Step { direction: action.direction, garment: action.garment })
 }
 
-// All that's done for a change, over its one or two visits.
+// All that's done for a change, over all of its visits.
 pub spec fn steps_in(visits: [Visit], id: ChangeId) -> [Step] {
   last = visits.last() else return []
   earlier = steps_in(visits[..visits.size - 1], id)

@@ -1,7 +1,7 @@
 // Looks for good choices, by trying small alterations to them. Any choices give a plan that keeps
 // the rules, so all that's at stake here is how good it is.
 import random
-import ./choices { Choices, Job, Stations }
+import ./choices { Choices, Job, last_stage }
 import ./needs { ChangeId, Needs }
 import ./plan { Entrance, Plan }
 import ./rules
@@ -79,9 +79,10 @@ fn pick_position(needs: Needs, current: Candidate, edit rng: random.Rng) -> Size
   order = current.choices.order
   if rng.chance(0.5) and rng.choice(current.late) is some(late) {
     found = order.find_where(job => {
-      job is :dress(id)
+      job is :stage(id, _)
         and needs.changes[id].actor == late.actor
         and needs.changes[id].next == late.index
+        and job == last_stage(current.choices.stagings, id)
     })
 
     if found is some(position) { return max(position + 1 - distance(edit rng), 0) }
@@ -98,25 +99,26 @@ type Alteration = earlier | later | other_station | split_stations | other_helpe
 fn alter(show: Show, needs: Needs, edit choices: Choices, position: Size, edit rng: random.Rng) {
   job = choices.order[position]
   station = show.floor.stations[rng.below(show.floor.stations.size)]
-  edit stations = choices.stations[change_served_by(needs, job)]
+  (id, stage) = stage_served_by(needs, choices, job)
   match Alteration.all[rng.below(Alteration.all.size)] {
-    :other_station => stations = Stations { undress: station, dress: station }
-    :split_stations => if job is :undress(_) {
-      stations.undress = station
-    } else {
-      stations.dress = station
+    :other_station => for each in 0..choices.stagings[id].stages.size {
+      choices.set_station(id, each, station)
     }
+    :split_stations => choices.set_station(id, stage, station)
     :earlier => choices.move(needs, position, max(position - distance(edit rng), 0))
     :later =>
       choices.move(needs, position, min(position + distance(edit rng), choices.order.size - 1))
-    :other_helper => choices.helpers[job] = HelperId(rng.below(show.helpers.size))
-    :handiest_helper => _ = choices.helpers.swap_remove(job)
+    :other_helper => choices.set_helper(job, HelperId(rng.below(show.helpers.size)))
+    :handiest_helper => choices.set_helper(job, none)
   }
 }
 
-fn change_served_by(needs: Needs, job: Job) -> ChangeId {
+fn stage_served_by(needs: Needs, choices: Choices, job: Job) -> (ChangeId, Size) {
   match job {
-    :undress(id) | :dress(id) => id
-    :carry(id) => needs.handovers[id].to
+    :stage(id, number) => (id, number)
+    :carry(id) => {
+      handover = needs.handovers[id]
+      (handover.to, choices.stagings[handover.to].stage_of(:on, handover.garments[0]))
+    }
   }
 }

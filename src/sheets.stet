@@ -2,9 +2,10 @@
 import ./clock
 import ./floor { PlaceId }
 import ./needs { Needs }
-import ./plan { Action, Direction, Errand, Plan, Visit }
+import ./plan { Action, Errand, Plan, Visit }
 import ./rota { Booking }
 import ./show { ActorId, GarmentId, HelperId, Show }
+import ./staging { Direction }
 
 pub fn set_out_list(show: Show, plan: Plan) -> Text {
   var text = "{show.title}: before the show\n"

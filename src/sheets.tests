@@ -117,7 +117,7 @@ test "a helper takes a garment off before carrying it, even if both are in one s
   needs = demands.of(show)
   var choices = Choices(show, needs)
   hook = show.floor.stations[2]
-  choices.stations.items[0].dress = hook
+  choices.set_station(demands.ChangeId(0), 1, hook)
   duties = running_order(show, needs, planner.make(show, needs, choices)).lines().filter(line => {
     line.contains("Change Ben") or (line.contains("Carry") and line.contains("cape"))
   })
