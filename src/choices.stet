@@ -40,8 +40,12 @@ pub fn Choices.new(show: Show, needs: Needs) -> Choices {
 
   var changes = List.filled_by(needs.changes.size, index => ChangeId(index))
   changes.sort_by(id => urgency(show, needs, needs.changes[id]))
-  order = with_prerequisites(needs, stagings, changes.map(id => last_stage(stagings, id)))
-  Choices { order, stagings, carriers: SideTable.filled(needs.handovers, none) }
+
+  var queue = Queue { order: [], waiting: Set() }
+  for id: HandoverId, _ in needs.handovers { queue.waiting.add(:carry(id)) }
+  for id: ChangeId, _ in needs.changes { queue.waiting.extend([:stage(id, 0), :stage(id, 1)]) }
+  for id in changes { queue.place(needs, stagings, :stage(id, 1)) }
+  Choices { order: take queue.order, stagings, carriers: SideTable.filled(needs.handovers, none) }
 }
 
 pub fn last_stage(stagings: SideTable<ChangeId, Staging>, id: ChangeId) -> Job {
@@ -80,54 +84,43 @@ fn urgency(show: Show, needs: Needs, change: Change) -> (Int, Int) {
 // Moves a job as far as it can go towards position `to`. Going earlier, it takes along the jobs
 // that it depends on.
 pub fn Choices.move(edit self, needs: Needs, from: Size, to: Size) {
-  job = @order.remove(from)
-  @order.insert(to, job)
-  @order = with_prerequisites(needs, @stagings, @order)
+  // The jobs outside this stretch stay where they are.
+  (start, end) = (min(from, to), max(from, to) + 1)
+  var stretch = copy @order[start..end]
+  moved = stretch.remove(from - start)
+  stretch.insert(to - start, moved)
+
+  var queue = Queue { order: @order[..start], waiting: Set.of(stretch) }
+  for job in stretch { queue.place(needs, @stagings, job) }
+  @order = queue.order + @order[end..]
 }
 
-// Keeps the order of `jobs`, except that what a job depends on is brought in just ahead of it.
-fn with_prerequisites(
-  needs: Needs,
-  stagings: SideTable<ChangeId, Staging>,
-  jobs: [Job],
-) -> List<Job> {
-  claim is_orderly(result), every job in jobs { result.has(job) }
+// An order that's being drawn up, and the jobs that are waiting for a place in it.
+data Queue { order: List<Job>, waiting: Set<Job> }
 
-  var placed = Set<Job>()
-  for position, job in jobs {
-    invariant is_orderly(placed.keys()), every done in jobs[..position] { placed.has(done) }
-
-    place(needs, stagings, job, edit placed)
-  }
-
-  placed.keys()
-}
-
-// This ends, since undressing depends only on jobs that are due before the actor's exit, and
-// dressing only on exits that come no later than the actor's entrance.
-fn place(needs: Needs, stagings: SideTable<ChangeId, Staging>, job: Job, edit placed: Set<Job>) {
-  claim placed.has(job), every other in old placed { placed.has(other) }
-  claim if is_orderly((old placed).keys()) { is_orderly(placed.keys()) }
-
-  if placed.has(job) { return }
+// Gives the job the next place, after any that it depends on. This ends, since undressing depends
+// only on jobs that are due before the actor's exit, and dressing only on exits that come no later
+// than the actor's entrance.
+fn Queue.place(edit self, needs: Needs, stagings: SideTable<ChangeId, Staging>, job: Job) {
+  if not @waiting.has(job) { return }
   match job {
     :stage(id, number) => {
       for incoming in needs.changes[id].incoming {
         handover = needs.handovers[incoming]
         for garment in handover.garments {
           if stagings[id].stage_of(:on, garment) != number { continue }
-          place(needs, stagings, :carry(incoming), edit placed)
           giving = stagings[handover.from].stage_of(:off, garment)
-          place(needs, stagings, :stage(handover.from, giving), edit placed)
+          @place(needs, stagings, :carry(incoming))
+          @place(needs, stagings, :stage(handover.from, giving))
         }
       }
 
       if number > 0 {
-        place(needs, stagings, :stage(id, number - 1), edit placed)
+        @place(needs, stagings, :stage(id, number - 1))
       } else if Int(id) > 0 {
         previous = ChangeId(Int(id) - 1)
         if needs.changes[previous].actor == needs.changes[id].actor {
-          place(needs, stagings, last_stage(stagings, previous), edit placed)
+          @place(needs, stagings, last_stage(stagings, previous))
         }
       }
     }
@@ -135,12 +128,9 @@ fn place(needs: Needs, stagings: SideTable<ChangeId, Staging>, job: Job, edit pl
       handover = needs.handovers[id]
       giving = handover.garments.map(garment => stagings[handover.from].stage_of(:off, garment))
       first = giving.min() else panic("a handover has a garment")
-      place(needs, stagings, :stage(handover.from, first), edit placed)
+      @place(needs, stagings, :stage(handover.from, first))
     }
   }
 
-  spec before = placed.keys()
-  prove if job is :stage(id, number) and number > 0 { before.has(:stage(id, number - 1)) }
-  placed.add(job)
-  prove placed.keys() == if before.has(job) { before } else { before + [job] }
+  if @waiting.swap_remove(job) { @order.push(job) }
 }
