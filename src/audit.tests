@@ -86,8 +86,12 @@ fn layers_at(show: Show, worn: [GarmentId], garment: GarmentId) -> List<List<Gar
   })
 }
 
-// Only an outermost garment comes off, and each step takes its full time.
+// Only an outermost garment comes off, and each step takes its full time. A garment goes on over
+// just what the next costume has under it.
 fn check_visit(show: Show, visit: Visit, edit worn: List<GarmentId>) {
+  expect not visit.actions.is_empty()
+  expect visit.actions.map(action => action.direction == :on).is_sorted()
+
   var now = visit.booking.start
   for action in visit.actions {
     if action.direction == :off {
@@ -97,6 +101,10 @@ fn check_visit(show: Show, visit: Visit, edit worn: List<GarmentId>) {
     } else {
       expect not worn.has(action.garment)
       worn.push(action.garment)
+      costume = show.roles[show.actors[visit.actor].appearances[visit.next].role].costume
+      depth = costume.find(action.garment) else panic("it's in the next costume")
+      expect layers_at(show, worn, action.garment)
+        == layers_at(show, costume[..=depth], action.garment)
       now += show.garments[action.garment].seconds_on
     }
 

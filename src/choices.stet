@@ -95,12 +95,46 @@ pub fn Choices.move(edit self, needs: Needs, from: Size, to: Size) {
   @order = queue.order + @order[end..]
 }
 
+pub fn Choices.position_of(self, job: Job) -> Size { @order.find(job) else panic("it's a job") }
+
+// Puts off some of a stage's steps until a new stage, which is the very next job.
+pub fn Choices.split(edit self, show: Show, id: ChangeId, stage: Size, put_off: [Int]) {
+  position = @position_of(:stage(id, stage))
+  @stagings[id].split(show, stage, put_off)
+  for edit job in @order {
+    if job is :stage(change, number) and change == id and number > stage {
+      job = :stage(id, number + 1)
+    }
+  }
+
+  @order.insert(position + 1, :stage(id, stage + 1))
+}
+
+// Brings the next stage forward and makes it part of this one. The two stay apart if something has
+// to happen between them, such as a garment's being lent and coming back.
+pub fn Choices.join(edit self, needs: Needs, id: ChangeId, stage: Size) {
+  (first, second) = (Job.stage(id, stage), Job.stage(id, stage + 1))
+  @move(needs, @position_of(second), @position_of(first) + 1)
+  @move(needs, @position_of(first), @position_of(second))
+  position = @position_of(second)
+  if @order[position - 1] != first { return }
+
+  @stagings[id].join(stage)
+  _ = @order.remove(position)
+  for edit job in @order {
+    if job is :stage(change, number) and change == id and number > stage {
+      job = :stage(id, number - 1)
+    }
+  }
+}
+
 // An order that's being drawn up, and the jobs that are waiting for a place in it.
 data Queue { order: List<Job>, waiting: Set<Job> }
 
-// Gives the job the next place, after any that it depends on. This ends, since undressing depends
-// only on jobs that are due before the actor's exit, and dressing only on exits that come no later
-// than the actor's entrance.
+// Gives the job the next place, after any that it depends on. This ends, since no job depends on
+// itself by way of others. At first, undressing depends only on jobs that are due before the
+// actor's exit, and dressing only on exits that come no later than the actor's entrance. After
+// that, stages are only split and joined where they stand in a workable order.
 fn Queue.place(edit self, needs: Needs, stagings: SideTable<ChangeId, Staging>, job: Job) {
   if not @waiting.has(job) { return }
   match job {

@@ -32,3 +32,18 @@ test "moving jobs loses none, and never gets ahead of a garment" (moves: [(u8, u
     expect choices.order.filter(job => jobs.has(job)) == jobs
   }
 }
+
+test "in a swap, just one of the two changes can be done in one stage" {
+  show = fixtures.in_hall(fixtures.swap)
+  needs = demands.of(show)
+  var choices = Choices(show, needs)
+  choices.join(needs, ben, 0)
+  choices.join(needs, ada, 0)
+  expect choices.order == [
+    :stage(ada, 0),
+    :carry(HandoverId(0)),
+    :stage(ben, 0),
+    :carry(HandoverId(1)),
+    :stage(ada, 1),
+  ]
+}

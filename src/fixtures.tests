@@ -134,9 +134,28 @@ pub fn random_show(seed: Int, limits: Limits = Limits {}) -> Show {
   reader.read(random_script(seed, limits))
 }
 
-// A plan with its order, helpers and stations drawn by lot, so it has many split changes and trips.
+// Choices whose changes have been split and joined by lot.
+pub fn random_stages(show: Show, needs: Needs, edit rng: random.Rng) -> Choices {
+  var choices = Choices(show, needs)
+  for _ in 0..rng.below(3 * needs.changes.size + 1) {
+    id = ChangeId(rng.below(needs.changes.size))
+    staging = copy choices.stagings[id]
+    stage = Size(rng.below(staging.stages.size))
+    if stage + 1 < staging.stages.size and rng.chance(0.5) {
+      choices.join(needs, id, stage)
+    } else {
+      choices.split(show, id, stage, [rng.below(staging.placings.size)])
+    }
+  }
+
+  choices
+}
+
+// A plan with its stages, order, helpers and stations drawn by lot, so it has many visits and
+// trips.
 pub fn random_plan(show: Show, needs: Needs, seed: Int) -> Plan {
-  var choices = Choices(show, needs), rng = random.new(seed)
+  var rng = random.new(seed)
+  var choices = random_stages(show, needs, edit rng)
   for job in copy choices.order {
     choices.move(needs, Size(rng.below(choices.order.size)), Size(rng.below(choices.order.size)))
     if rng.chance(0.5) {

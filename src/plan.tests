@@ -118,6 +118,37 @@ test "with the same choices, a slower garment gets nobody anywhere sooner" (seed
   }
 }
 
+test "so does a plan with many layers, however they're staged" (seed: u32) {
+  show = fixtures.random_show(seed, fixtures.Limits { layers: 7 })
+  audit.check(show, fixtures.random_plan(show, demands.of(show), seed))
+}
+
+// Ben's hat is off at 1:04, and goes across while his robe is coming off.
+test "a garment that's needed sooner can come off first, in the same visit" {
+  show = in_hall("""
+    helper Jo
+    garment hat: on 3, off 2, covers head
+    garment robe: on 9, off 20, covers torso
+    role King: hat, robe
+    role Page: hat
+    role Monk: robe
+    actor Ben
+    plays King: enters 0:00 R, exits 1:00 R
+    actor Ada
+    plays Page: enters 1:19 L, exits 2:00 L
+    actor Cy
+    plays Monk: enters 3:00 R, exits 4:00 R
+    """)
+  needs = demands.of(show)
+  var choices = Choices(show, needs)
+  expect missing(make(show, needs, choices)) == [20]
+
+  choices.split(show, ChangeId(0), 0, [0])
+  choices.move(needs, choices.position_of(:stage(ChangeId(0), 1)), 1)
+  plan = make(show, needs, choices)
+  expect missing(plan) == [] and plan.visits.size == 3
+}
+
 test "a garment that goes the same way twice in one second makes two trips" {
   seed = 2362924257
   show = fixtures.random_show(seed, fixtures.instant)

@@ -3,7 +3,7 @@ import ./floor { PlaceId }
 import ./needs { ChangeId, Needs }
 import ./plan { Action, Entrance, Plan, Visit }
 import ./rota { Booking }
-import ./show { ActorId, Appearance, GarmentId, Show }
+import ./show { ActorId, Appearance, BodyPart, GarmentId, Show }
 import ./staging { Step }
 
 pub spec fn are_kept(show: Show, needs: Needs, plan: Plan) -> Bool {
@@ -12,7 +12,7 @@ pub spec fn are_kept(show: Show, needs: Needs, plan: Plan) -> Bool {
     and serves_changes(show, needs, plan.visits)
     and (every id: ChangeId {
       if needs.changes.get(Int(id)) is some(change) {
-        steps_in(plan.visits, id) == steps(change.layers.off, change.layers.on)
+        is_reordering(show, steps_in(plan.visits, id), steps(change.layers.off, change.layers.on))
       }
     })
     and follows_script(show, plan.entrances)
@@ -32,13 +32,23 @@ pub spec fn follows_rota(plan: Plan, bookings: [Booking]) -> Bool {
     and every trip in plan.trips { trip.booking.duty == :carry(trip.to) }
 }
 
-// Each visit is for one of the actor's own changes, and lasts for just as long as its steps.
+// Each visit is for one of the actor's own changes, takes off before it puts on, and lasts for just
+// as long as its steps.
 pub spec fn serves_changes(show: Show, needs: Needs, visits: [Visit]) -> Bool {
   every visit in visits {
     needs.changes.get(Int(visit.change)) is some(change)
       and visit.actor == change.actor
       and visit.next == change.next
+      and takes_off_first(steps_of(visit.actions))
       and fill(show, visit.actions, visit.booking.start, visit.booking.end)
+  }
+}
+
+pub spec fn takes_off_first(done: [Step]) -> Bool {
+  every later in 0..done.size {
+    every earlier in 0..later {
+      done[earlier].direction == :off or done[later].direction == :on
+    }
   }
 }
 
@@ -56,6 +66,14 @@ pub spec fn fill(show: Show, actions: [Action], start: Int, end: Int) -> Bool {
 pub spec fn steps(off: [GarmentId], on: [GarmentId]) -> [Step] {
   off.map(garment => Step { direction: :off, garment })
     + on.map(garment => Step { direction: :on, garment })
+}
+
+// The same steps, with none missed or repeated, and on each part of the body in the same order.
+pub spec fn is_reordering(show: Show, done: [Step], plain: [Step]) -> Bool {
+  is_permutation(done, plain) and every body_part: BodyPart {
+    done.filter(step => show.covers(step.garment, body_part))
+      == plain.filter(step => show.covers(step.garment, body_part))
+  }
 }
 
 pub spec fn steps_of(actions: [Action]) -> [Step] {

@@ -165,8 +165,8 @@ test "random shows have every kind of line that the sheets can" {
   }
 
   phrases = [
-    "Keep on", "Still to put on", "Carry from", "LATE", "to spare", "nobody wears",
-    "no costume yet", "isn't needed",
+    "Keep on", "Still to take off", "Still to put on", "Carry from", "LATE", "to spare",
+    "nobody wears", "no costume yet", "isn't needed",
   ]
   for phrase in phrases { expect text.contains(phrase) }
 }

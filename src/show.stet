@@ -101,3 +101,7 @@ pub spec fn Show.share_a_part(self, a: GarmentId, b: GarmentId) -> Bool {
     and @garments.get(Int(b)) is some(second)
     and any body_part in first.covers { second.covers.has(body_part) }
 }
+
+pub spec fn Show.covers(self, garment: GarmentId, body_part: BodyPart) -> Bool {
+  @garments.get(Int(garment)) is some(item) and item.covers.has(body_part)
+}

@@ -64,3 +64,47 @@ pub fn Staging.steps_in(self, first: Size, until: Size) -> List<Step> {
 
   steps
 }
+
+// The step at `position`, and those of its stage that have to come before it. Each is given by its
+// position in `placings`.
+pub fn Staging.leading_up_to(self, show: Show, position: Size) -> List<Int> {
+  var found: List<Int> = [position]
+  for earlier in reverse 0..position {
+    if @placings[earlier].stage == @placings[position].stage
+        and found.any(later => @share_a_part(show, earlier, later)) {
+      found.push(earlier)
+    }
+  }
+
+  found
+}
+
+// Moves the stage's steps at these positions to a new stage just after it, along with those that
+// have to come after them.
+pub fn Staging.split(edit self, show: Show, stage: Size, put_off: [Int]) {
+  @stages.insert(stage + 1, @stages[stage])
+  for position in 0..@placings.size {
+    now = @placings[position].stage
+    if now < stage { continue }
+    var is_later = now > stage or put_off.has(position)
+    for earlier in 0..position {
+      if @placings[earlier].stage > stage and @share_a_part(show, earlier, position) {
+        is_later = true
+      }
+    }
+
+    if is_later { @placings[position].stage += 1 }
+  }
+}
+
+// Makes the next stage's steps part of this one.
+pub fn Staging.join(edit self, stage: Size) {
+  _ = @stages.remove(stage + 1)
+  for edit placing in @placings {
+    if placing.stage > stage { placing.stage -= 1 }
+  }
+}
+
+fn Staging.share_a_part(self, show: Show, a: Int, b: Int) -> Bool {
+  show.overlap(@placings[a].step.garment, @placings[b].step.garment)
+}
