@@ -3,7 +3,7 @@
 import ./custody { Holder }
 import ./floor { PlaceId }
 import ./plan { Plan, Visit }
-import ./show { ActorId, GarmentId, HelperId, Show }
+import ./show { ActorId, Appearance, BodyPart, GarmentId, HelperId, Show }
 import ./stopwatch
 
 pub fn check(show: Show, plan: Plan) {
@@ -53,7 +53,9 @@ fn check_actor(show: Show, plan: Plan, actor: ActorId) {
   }
 
   for index in 0..=appearances.size {
-    for visit in plan.visits.filter(visit => visit.actor == actor and visit.next == index) {
+    for turn, visit in plan.visits.filter(visit => visit.actor == actor and visit.next == index) {
+      is_bare = turn > 0 and is_left_bare(show, appearances, index, worn)
+      expect visit.seconds_bare == if is_bare { visit.booking.start - now } else { 0 }
       if place is some(from) { now += show.floor.walk(from, visit.booking.station) }
       expect visit.booking.start >= now
         and show.floor.places[visit.booking.station].kind == :station
@@ -77,6 +79,16 @@ fn check_actor(show: Show, plan: Plan, actor: ActorId) {
     now = stopwatch.exit_time(show, appearance, now)
     place = appearance.exit.door
   }
+}
+
+// Whether `worn` leaves the torso or the legs bare, though the costumes on both sides cover it.
+fn is_left_bare(show: Show, appearances: [Appearance], next: Int, worn: [GarmentId]) -> Bool {
+  if not 0 < next < appearances.size { return false }
+  outfits = appearances[next - 1..=next].map(scene => show.roles[scene.role].costume[..]) + [worn]
+  [BodyPart.torso, BodyPart.legs].any(body_part => {
+    outfits.map(outfit => outfit.any(garment => show.garments[garment].covers.has(body_part)))
+      == [true, true, false]
+  })
 }
 
 // For each part of the body that a garment covers, all that's worn there, from the inside out.

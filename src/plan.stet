@@ -24,6 +24,7 @@ pub data Visit {
   walked: Int,
   arrival: Int,
   holdup: Holdup?,
+  seconds_bare: Int,  // how long they've been left bare, since the change's last visit
   actions: List<Action>,
 }
 
@@ -262,6 +263,10 @@ fn RunThrough.fit(edit self, id: ChangeId, steps: [Step], station: PlaceId, chos
     }
   }
 
+  stage = @stages_done[id]
+  is_bare = stage > 0 and @choices.stagings[id].is_bare_before(@show, change.layers.kept, stage)
+  seconds_bare = if is_bare { booking.start - @actors[change.actor].whereabouts.free_at } else { 0 }
+
   @actors[change.actor].whereabouts = Whereabouts { free_at: booking.end, place: station }
   @plan.visits.push(Visit {
     change: id,
@@ -271,6 +276,7 @@ fn RunThrough.fit(edit self, id: ChangeId, steps: [Step], station: PlaceId, chos
     walked,
     arrival,
     holdup,
+    seconds_bare,
     actions,
   })
 }

@@ -80,6 +80,24 @@ test "a helper carries a shared garment across, once it has come off" {
   expect missing(plan) == [4]
 }
 
+// Ben undresses by 1:04, and starts on the robe at 1:34.
+test "an actor is left bare only where both costumes would cover them" {
+  (rags, robe, seconds) = each(
+    ("torso legs", "torso legs", 30),
+    ("legs", "torso legs", 30),
+    ("torso", "legs", 0),
+    ("head hands feet", "head hands feet", 0),
+  )
+  plan = first_plan(
+    in_hall(
+      fixtures.swap
+        .replace("off 2", "off 2, covers {rags}")
+        .replace("off 4", "off 4, covers {robe}")
+    )
+  )
+  expect plan.visits.map(visit => visit.seconds_bare) == [0, 0, seconds]
+}
+
 test "garments from two changes share a trip" {
   plan = first_plan(in_hall("""
     {clothes}

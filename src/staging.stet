@@ -1,7 +1,7 @@
 // How a change is divided into stages, each of which is done at one station.
 import ./floor { PlaceId }
 import ./layers { Layers }
-import ./show { GarmentId, HelperId, Show }
+import ./show { BodyPart, GarmentId, HelperId, Show }
 
 pub type Direction = off | on
 pub data Step { direction: Direction, garment: GarmentId }
@@ -50,6 +50,18 @@ pub fn Staging.station_for(self, garment: GarmentId) -> PlaceId {
 
 pub fn Staging.puts_on_in(self, stage: Size) -> Bool {
   @placings.any(placing => placing.stage == stage and placing.step.direction == :on)
+}
+
+// Whether the actor has nothing on their torso, or nothing on their legs, just before this stage,
+// though both costumes cover that part.
+pub fn Staging.is_bare_before(self, show: Show, kept: [GarmentId], stage: Size) -> Bool {
+  [BodyPart.torso, BodyPart.legs].any(body_part => {
+    // On any one part of the body, all that comes off does so before anything goes on.
+    covering = @placings.filter(each => show.garments[each.step.garment].covers.has(body_part))
+    covering.last_where(each => each.stage < stage)?.step.direction == :off
+      and covering.first_where(each => each.stage >= stage)?.step.direction == :on
+      and not kept.any(garment => show.garments[garment].covers.has(body_part))
+  })
 }
 
 // The steps of the stages from `first` up to but not including `until`, in the order they're done.
