@@ -84,6 +84,8 @@ fn urgency(show: Show, needs: Needs, change: Change) -> (Int, Int) {
 // Moves a job as far as it can go towards position `to`. Going earlier, it takes along the jobs
 // that it depends on.
 pub fn Choices.move(edit self, needs: Needs, from: Size, to: Size) {
+  if from == to { return }
+
   // The jobs outside this stretch stay where they are.
   (start, end) = (min(from, to), max(from, to) + 1)
   var stretch = copy @order[start..end]
@@ -95,12 +97,23 @@ pub fn Choices.move(edit self, needs: Needs, from: Size, to: Size) {
   @order = queue.order + @order[end..]
 }
 
+// The same, by this many places, or to that end of the order.
+pub fn Choices.shift(edit self, needs: Needs, from: Size, places: Int) {
+  @move(needs, from, (from + places).clamp(0, @order.size - 1))
+}
+
 pub fn Choices.position_of(self, job: Job) -> Size { @order.find(job) else panic("it's a job") }
 
-// Puts off some of a stage's steps until a new stage, which is the very next job.
-pub fn Choices.split(edit self, show: Show, id: ChangeId, stage: Size, put_off: [Int]) {
+// Puts off some of a stage's steps until a new stage, which is the very next job. Returns false,
+// and changes nothing, if that would be none of its steps or all of them.
+pub fn Choices.split(edit self, show: Show, id: ChangeId, stage: Size, put_off: [Int]) -> Bool {
   position = @position_of(:stage(id, stage))
   @stagings[id].split(show, stage, put_off)
+  if @stagings[id].is_empty(stage) or @stagings[id].is_empty(stage + 1) {
+    @stagings[id].join(stage)
+    return false
+  }
+
   for edit job in @order {
     if job is :stage(change, number) and change == id and number > stage {
       job = :stage(id, number + 1)
@@ -108,6 +121,7 @@ pub fn Choices.split(edit self, show: Show, id: ChangeId, stage: Size, put_off: 
   }
 
   @order.insert(position + 1, :stage(id, stage + 1))
+  true
 }
 
 // Brings the next stage forward and makes it part of this one. The two stay apart if something has

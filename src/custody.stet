@@ -27,6 +27,8 @@ pub fn Custody.new(holder: Holder) -> Custody { Custody { past: [], holder, sinc
 pub fn Custody.pass(edit self, from: Holder, to: Holder, time: Int) {
   require from == @holder and time >= @since
 
+  // Growing this a little at a time was a sixth of the search's work.
+  if @past.is_empty() { @past.reserve(16) }
   @past.push(Stay { holder: from, from: @since, until: time })
   @holder = to
   @since = time

@@ -144,7 +144,7 @@ pub fn random_stages(show: Show, needs: Needs, edit rng: random.Rng) -> Choices 
     if stage + 1 < staging.stages.size and rng.chance(0.5) {
       choices.join(needs, id, stage)
     } else {
-      choices.split(show, id, stage, [rng.below(staging.placings.size)])
+      _ = choices.split(show, id, stage, [rng.below(staging.placings.size)])
     }
   }
 

@@ -139,6 +139,10 @@ pub fn make(show: Show, needs: Needs, choices: Choices) -> Plan {
     plan: Plan { visits: [], trips: [], entrances: [], custody: SideTable { items: custody } },
   }
 
+  run.plan.visits.reserve(2 * needs.changes.size)
+  run.plan.trips.reserve(needs.handovers.size)
+  run.plan.entrances.reserve(show.actors.sum(person => person.appearances.size))
+
   var at = 0
   while at < choices.order.size {
     invariant identical(run.show, show)

@@ -161,7 +161,7 @@ test "a garment that's needed sooner can come off first, in the same visit" {
   var choices = Choices(show, needs)
   expect missing(make(show, needs, choices)) == [20]
 
-  choices.split(show, ChangeId(0), 0, [0])
+  expect choices.split(show, ChangeId(0), 0, [0])
   choices.move(needs, choices.position_of(:stage(ChangeId(0), 1)), 1)
   plan = make(show, needs, choices)
   expect missing(plan) == [] and plan.visits.size == 3

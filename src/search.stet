@@ -3,9 +3,9 @@
 import random
 import ./choices { Choices, Job, last_stage }
 import ./needs { ChangeId, Needs }
-import ./plan { Entrance, Plan }
+import ./plan { Plan }
 import ./rules
-import ./show { HelperId, Show }
+import ./show { ActorId, HelperId, Show }
 
 // One climb can end in a dead end, and several short ones do better than a long one.
 const climb_count = 8
@@ -15,12 +15,29 @@ const comfortable_seconds = 10
 
 // These are weighed against one second of walking.
 const tight_second_weight = 5
+const bare_second_weight = 10
 const visit_weight = 30
+
+// The search first outlines a plan, in which each change is just undressing and dressing, and then
+// refines the best outline. Refining can only improve on it, so stages make no show's plan later.
+// For that, outlining has to ignore all that came with stages, including who is left bare.
+type Phase = outlining | refining
+
+// Refining gets an extra try for every four. Each is slower than one of outlining's, and together
+// they mustn't take as long.
+const tries_per_extra_try = 4
+
+// It's done in rounds, each of which starts from the best of the one before.
+const round_count = 4
+
+// An outline is a dead end already, so each climb of a round may start out by getting later than
+// it, by this much more than the climb before.
+const leeway_seconds = 5
 
 // The total seconds late, and then, to break ties, the bother that a plan causes.
 type Cost = (Int, Int)
 
-fn cost_of(plan: Plan) -> Cost {
+fn cost_of(plan: Plan, phase: Phase = :refining) -> Cost {
   late = plan.entrances.sum(entrance => entrance.seconds_missing())
   tightness = plan.entrances.sum(entrance => {
     (entrance.arrival + comfortable_seconds - entrance.cue).clamp(0, comfortable_seconds)
@@ -29,44 +46,78 @@ fn cost_of(plan: Plan) -> Cost {
   walking = plan.entrances.sum(entrance => entrance.walked)
     + plan.visits.sum(visit => visit.walked)
     + plan.trips.sum(trip => trip.booking.end - trip.booking.start)
-  (late, tightness * tight_second_weight + plan.visits.size * visit_weight + walking)
+  bare = if phase == :outlining { 0 } else { plan.visits.sum(visit => visit.seconds_bare) }
+  (
+    late,
+    tightness * tight_second_weight
+      + bare * bare_second_weight
+      + plan.visits.size * visit_weight
+      + walking,
+  )
 }
 
-data Candidate { choices: Choices, cost: Cost, late: List<Entrance> }
+// `troubled` has an actor, and the number of an appearance, for each time that they're late or
+// bare.
+data Candidate { choices: Choices, cost: Cost, troubled: List<(ActorId, Size)> }
 
-fn assess(show: Show, needs: Needs, take choices: Choices) -> Candidate {
+fn assess(show: Show, needs: Needs, take choices: Choices, phase: Phase) -> Candidate {
   made = plan.make(show, needs, choices)
-  Candidate { choices, cost: cost_of(made), late: made.late_entrances() }
+  var troubled = made.late_entrances().map(late => (late.actor, late.index))
+  for visit in made.visits {
+    if phase == :refining and visit.seconds_bare > 0 { troubled.push((visit.actor, visit.next)) }
+  }
+
+  Candidate { choices, cost: cost_of(made, phase), troubled }
 }
 
 // The same show always gives the same plan.
 pub fn best_plan(show: Show, needs: Needs, tries: Size) -> Plan {
   claim rules.are_kept(show, needs, result)
 
-  first = assess(show, needs, Choices(show, needs))
-  var results = List.filled(climb_count, first)
-  if not needs.changes.is_empty() {
-    results.parallel_each(
-      (seed, edit best) => climb(show, needs, edit best, tries / climb_count, seed)
-    )
+  var choices = improve(show, needs, Choices(show, needs), 0, tries)
+  for round in 1..=round_count {
+    choices = improve(show, needs, choices, round, tries / (tries_per_extra_try * round_count))
   }
 
-  winner = results.min_by(candidate => candidate.cost) else panic("there are several climbs")
-  plan.make(show, needs, winner.choices)
+  plan.make(show, needs, choices)
 }
+
+// The best that several climbs from `start` find, which may be `start` itself. Round 0 outlines.
+fn improve(show: Show, needs: Needs, take start: Choices, round: Int, tries: Size) -> Choices {
+  phase: Phase = if round == 0 { :outlining } else { :refining }
+  var results = List.filled(climb_count, assess(show, needs, start, phase))
+  if not needs.changes.is_empty() {
+    results.parallel_each((number, edit best) => {
+      leeway = if phase == :refining { number * leeway_seconds } else { 0 }
+      seed = round * climb_count + number
+      climb(show, needs, edit best, Climb { phase, tries: tries / climb_count, seed, leeway })
+    })
+  }
+
+  results.min_by(candidate => candidate.cost)?.choices else panic("there are several climbs")
+}
+
+data Climb { phase: Phase, tries: Size, seed: Int, leeway: Int }
 
 // This is late-acceptance hill climbing. A worse candidate is taken if it's no worse than the one
 // that was held some tries ago, which gets the search out of shallow dead ends.
-fn climb(show: Show, needs: Needs, edit best: Candidate, tries: Size, seed: Int) {
-  var current = copy best, rng = random.new(seed)
-  var history = List.filled(tries / (20 * needs.changes.size) + 1, current.cost)
-  for attempt in 0..tries {
+fn climb(show: Show, needs: Needs, edit best: Candidate, terms: Climb) {
+  var current = copy best, rng = random.new(terms.seed)
+  ceiling = (current.cost.0 + terms.leeway, current.cost.1)
+  var history = List.filled(terms.tries / (20 * needs.changes.size) + 1, ceiling)
+  for attempt in 0..terms.tries {
     var altered = copy current.choices
     for _ in 0..rng.between(1, 3) {
-      alter(show, needs, edit altered, pick_position(needs, current, edit rng), edit rng)
+      // Joining stages may have made the order shorter.
+      position = min(pick_position(needs, current, edit rng), altered.order.size - 1)
+      if terms.phase == :refining and rng.chance(0.5) {
+        restage(show, needs, edit altered, position, edit rng)
+      } else {
+        alter(show, needs, edit altered, position, edit rng)
+      }
     }
 
-    candidate = assess(show, needs, altered)
+    candidate = assess(show, needs, altered, terms.phase)
     edit earlier = history[attempt % history.size]
     if candidate.cost < best.cost { best = candidate }
     if candidate.cost <= max(current.cost, earlier) { current = candidate }
@@ -74,14 +125,14 @@ fn climb(show: Show, needs: Needs, edit best: Candidate, tries: Size, seed: Int)
   }
 }
 
-// Half of the time, this is a job shortly before somebody is late, where a remedy is likeliest.
+// Half of the time, this is a job shortly before some trouble, where a remedy is likeliest.
 fn pick_position(needs: Needs, current: Candidate, edit rng: random.Rng) -> Size {
   order = current.choices.order
-  if rng.chance(0.5) and rng.choice(current.late) is some(late) {
+  if rng.chance(0.5) and rng.choice(current.troubled) is some((actor, next)) {
     found = order.find_where(job => {
       job is :stage(id, _)
-        and needs.changes[id].actor == late.actor
-        and needs.changes[id].next == late.index
+        and needs.changes[id].actor == actor
+        and needs.changes[id].next == next
         and job == last_stage(current.choices.stagings, id)
     })
 
@@ -105,11 +156,39 @@ fn alter(show: Show, needs: Needs, edit choices: Choices, position: Size, edit r
       choices.set_station(id, each, station)
     }
     :split_stations => choices.set_station(id, stage, station)
-    :earlier => choices.move(needs, position, max(position - distance(edit rng), 0))
-    :later =>
-      choices.move(needs, position, min(position + distance(edit rng), choices.order.size - 1))
+    :earlier => choices.shift(needs, position, -distance(edit rng))
+    :later => choices.shift(needs, position, distance(edit rng))
     :other_helper => choices.set_helper(job, HelperId(rng.below(show.helpers.size)))
     :handiest_helper => choices.set_helper(job, none)
+  }
+}
+
+// What becomes of one part of a stage, or of all of it.
+type Restaging = earlier | later | with_previous | with_next
+
+// Picks a step of the change, usually splits its stage there, and sends one of the parts away.
+fn restage(show: Show, needs: Needs, edit choices: Choices, position: Size, edit rng: random.Rng) {
+  (id, _) = stage_served_by(needs, choices, choices.order[position])
+  step = rng.below(choices.stagings[id].placings.size)
+  first = choices.stagings[id].placings[step].stage
+  is_split = match rng.below(5) {
+    0 => false
+    1 | 2 => choices.split(show, id, first, [step])
+    else => choices.split(show, id, first, choices.stagings[id].not_needed_for(show, step))
+  }
+
+  last = if is_split { first + 1 } else { first }
+  (first_at, last_at) =
+    (choices.position_of(:stage(id, first)), choices.position_of(:stage(id, last)))
+  match Restaging.all[rng.below(Restaging.all.size)] {
+    :with_previous if first > 0 => choices.join(needs, id, first - 1)
+    :with_next if choices.stagings[id].stages.get(last + 1)?.station is some(station) => {
+      choices.set_station(id, last, station)
+      choices.move(needs, last_at, choices.position_of(:stage(id, last + 1)))
+      choices.join(needs, id, last)
+    }
+    :earlier | :with_previous => choices.shift(needs, first_at, -distance(edit rng))
+    :later | :with_next => choices.shift(needs, last_at, distance(edit rng))
   }
 }
 

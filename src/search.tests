@@ -70,11 +70,12 @@ test "a show with no changes has a plan" {
   expect planned(in_hall(fixtures.one_scene)).visits.is_empty()
 }
 
-test "the example's only late entrance is the one that nothing could save" {
+test "the example's only late entrance is the one that nothing could save, and nobody is bare" {
   show = reader.read(fixtures.cinderella)
   found = planned(show, tries: 40_000)
   audit.check(show, found)
   expect found.late_entrances().map(late => (late.cue, late.seconds_missing())) == [(340, 5)]
+  expect found.visits.all(visit => visit.seconds_bare == 0)
 }
 
 test "what's found keeps every rule, and is no later than the first guess" (seed: u32) {
@@ -82,4 +83,34 @@ test "what's found keeps every rule, and is no later than the first guess" (seed
   found = planned(show, tries: 160)
   audit.check(show, found)
   expect cost_of(found).0 <= seconds_late(show, tries: 0)
+}
+
+// These are the seconds late that the program found before it had stages.
+test "stages make no show's plan later" {
+  before = [
+    0, 138, 0, 0, 54, 0, 0, 38, 185, 126, 35, 158, 40, 35, 56, 15, 0, 33, 37, 29, 67, 29, 0, 98, 0,
+    28, 35, 87, 33, 84,
+  ]
+  for seed, seconds in before {
+    show = fixtures.random_show(seed)
+    needs = demands.of(show)
+    outline = improve(show, needs, Choices(show, needs), 0, 400)
+    expect cost_of(plan.make(show, needs, outline)).0 == seconds
+    expect seconds_late(show, tries: 400) <= seconds
+  }
+}
+
+test "however the search alters and restages them, choices give a plan that keeps every rule" (
+  seed: u32,
+) {
+  show = fixtures.random_show(seed, each(fixtures.Limits { layers: 5 }, fixtures.instant))
+  needs = demands.of(show)
+  if needs.changes.is_empty() { return }
+  var choices = Choices(show, needs), rng = random.new(seed)
+  for _ in 0..100 {
+    restage(show, needs, edit choices, rng.below(choices.order.size), edit rng)
+    alter(show, needs, edit choices, rng.below(choices.order.size), edit rng)
+  }
+
+  audit.check(show, plan.make(show, needs, choices))
 }

@@ -22,6 +22,10 @@ pub spec fn Step.time(self, show: Show) -> Int {
 // A step, and the number of the stage that it's in.
 pub data Placing { step: Step, stage: Size }
 
+fn Placing.covers(self, show: Show, body_part: BodyPart) -> Bool {
+  show.garments[@step.garment].covers.has(body_part)
+}
+
 // With no helper, the stage goes to whoever is handiest.
 pub data Stage { station: PlaceId, helper: HelperId? = none }
 
@@ -39,13 +43,21 @@ pub fn Staging.new(work: Layers, station: PlaceId) -> Staging {
 }
 
 pub fn Staging.stage_of(self, direction: Direction, garment: GarmentId) -> Size {
-  @placings.first_where(placing => placing.step == Step { direction, garment })?.stage
-    else panic("it's one of the change's steps")
+  found = match direction {
+    :off => @placings.find_where(placing => placing.step.garment == garment)
+    :on => @placings.find_last_where(placing => placing.step.garment == garment)
+  }
+
+  @placings[found else panic("it's one of the change's steps")].stage
 }
 
 // Where the garment has to be waiting.
 pub fn Staging.station_for(self, garment: GarmentId) -> PlaceId {
   @stages[@stage_of(:on, garment)].station
+}
+
+pub fn Staging.is_empty(self, stage: Size) -> Bool {
+  not @placings.any(placing => placing.stage == stage)
 }
 
 pub fn Staging.puts_on_in(self, stage: Size) -> Bool {
@@ -57,9 +69,10 @@ pub fn Staging.puts_on_in(self, stage: Size) -> Bool {
 pub fn Staging.is_bare_before(self, show: Show, kept: [GarmentId], stage: Size) -> Bool {
   [BodyPart.torso, BodyPart.legs].any(body_part => {
     // On any one part of the body, all that comes off does so before anything goes on.
-    covering = @placings.filter(each => show.garments[each.step.garment].covers.has(body_part))
-    covering.last_where(each => each.stage < stage)?.step.direction == :off
-      and covering.first_where(each => each.stage >= stage)?.step.direction == :on
+    done = @placings.last_where(each => each.stage < stage and each.covers(show, body_part))
+    next = @placings.first_where(each => each.stage >= stage and each.covers(show, body_part))
+    done?.step.direction == :off
+      and next?.step.direction == :on
       and not kept.any(garment => show.garments[garment].covers.has(body_part))
   })
 }
@@ -77,18 +90,19 @@ pub fn Staging.steps_in(self, first: Size, until: Size) -> List<Step> {
   steps
 }
 
-// The step at `position`, and those of its stage that have to come before it. Each is given by its
-// position in `placings`.
-pub fn Staging.leading_up_to(self, show: Show, position: Size) -> List<Int> {
-  var found: List<Int> = [position]
-  for earlier in reverse 0..position {
-    if @placings[earlier].stage == @placings[position].stage
-        and found.any(later => @share_a_part(show, earlier, later)) {
-      found.push(earlier)
+// The steps that can wait until after the one at `position`. Each is given by its position in
+// `placings`.
+pub fn Staging.not_needed_for(self, show: Show, position: Size) -> List<Int> {
+  var needed = List<Int>(), others = List<Int>()
+  for each in reverse 0..@placings.size {
+    if each == position or needed.any(later => @share_a_part(show, each, later)) {
+      needed.push(each)
+    } else {
+      others.push(each)
     }
   }
 
-  found
+  others
 }
 
 // Moves the stage's steps at these positions to a new stage just after it, along with those that

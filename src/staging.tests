@@ -48,11 +48,10 @@ test "new boots can go on while the old rags are still on" {
   expect described(show, staging) == ["-cap +boots", "-rags +breeches +tunic +collar"]
 }
 
-test "only the steps of its own stage lead up to a step" {
+test "a step needs those before it on its parts of the body, and whatever they need" {
   show = maid_to_page()
-  var staging = two_stages(show)
-  expect staging.leading_up_to(show, 4).sorted() == [2, 3, 4]
-  staging.join(0)
-  expect staging.leading_up_to(show, 4).sorted() == [1, 2, 3, 4]
-  expect staging.leading_up_to(show, 5) == [5]
+  staging = two_stages(show)
+  expect staging.not_needed_for(show, 4).sorted() == [0, 5]
+  expect staging.not_needed_for(show, 2).sorted() == [0, 3, 4, 5]
+  expect staging.not_needed_for(show, 5).sorted() == [0, 1, 2, 3, 4]
 }
