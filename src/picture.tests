@@ -90,6 +90,26 @@ test "layers that go on in one second are drawn in order, even after the scene i
   viewer.check(show, plan, playback, draw(show, plan, playback))
 }
 
+test "a half-finished costume is drawn as it is" {
+  show = fixtures.in_hall("""
+    garment crown: on 3, off 2, covers head
+    garment rags: on 8, off 4, covers torso legs
+    garment gown: on 40, off 9, covers torso legs
+    role King: crown
+    role Maid: rags
+    role Queen: gown, crown
+    actor Ada
+    plays Maid: enters 0:00 L, exits 1:00 L
+    plays Queen: enters 5:30 L, exits 7:00 L
+    actor Ben
+    plays King: enters 0:00 R, exits 5:00 R
+    """)
+  plan = search.best_plan(show, needs.of(show), 4000)
+  film = projector.load(draw(show, plan, Playback { from: 180, until: 180, speed: 1 }))
+  ada = film.at(0.5).find("floor")?.find("Ada") else panic("she's on the floor")
+  expect ada.all("garment").flat_map(garment => garment.texts()) == ["gown"]
+}
+
 fn queen_then_herald() -> Show {
   reader.read("""
     {fixtures.palace}

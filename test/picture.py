@@ -64,6 +64,13 @@ assert garments(ada, frames["5:45"]) == ["shift", "ball gown", "glass slippers",
 countdowns = [readout(ada, frames[time]) for time in ["5:00", "5:39", "5:40", "5:44", "5:45"]]
 assert countdowns == ["0:40", "0:01", "0:00", "+0:04", ""], countdowns
 
+# Cleo has two changes that wait for borrowed garments, and has a dress on between their visits.
+cleos_card = svg.find(".//*[@id='cards']")[2]
+for time, moment in frames.items():
+    words = [each.text for each in visible(cleos_card, moment) if each.tag == SVG + "text"]
+    if not words[1].startswith(("takes off", "puts on")):
+        assert {"black dress", "star gown"} & set(garments(cleos_card, moment)), f"Cleo is bare at {time}"
+
 adas_card = svg.find(".//*[@id='cards']")[0]
 words = [each.text for each in visible(adas_card, frames["5:20"]) if each.tag == SVG + "text"]
 assert words[:3] == ["Ada", "puts on the ball gown", "5 s late"], words
