@@ -118,7 +118,7 @@ type RunThrough {
   claim rules.times_visits(@show, @plan.entrances, @plan.visits)
 
 pub fn make(show: Show, needs: Needs, choices: Choices) -> Plan {
-  require choices.stagings.items.size == needs.changes.size
+  proved require choices.suit(show, needs)
   claim rules.are_kept(show, needs, result)
 
   custody = List.filled_by(needs.first_uses.items.size, garment => {
@@ -145,12 +145,42 @@ pub fn make(show: Show, needs: Needs, choices: Choices) -> Plan {
 
   var at = 0
   while at < choices.order.size {
-    invariant identical(run.show, show)
+    invariant identical(run.show, show),
+      identical(run.needs, needs),
+      identical(run.choices, choices)
+    invariant run.has_done_its_stages()
+    invariant every id: ChangeId {
+      every number: Size {
+        if run.stages_done.get(id) is some(done) {
+          choices.order[..at].has(:stage(id, number)) == (number < done)
+        }
+      }
+    }
 
     at += run.do_next(choices.order[at..])
   }
 
   spec visits = run.plan.visits
+  prove choices.order[..at] == choices.order
+  prove every id: ChangeId {
+    if needs.changes.get(Int(id)) is some(change) {
+      rules.is_reordering(
+        show,
+        rules.steps_in(visits, id),
+        rules.steps(change.layers.off, change.layers.on),
+      )
+    }
+  } by {
+    if needs.changes.get(Int(id)) is some(change) {
+      staging.all_stages_make_the_change(
+        show,
+        choices.stagings[id],
+        change.layers,
+        run.stages_done[id],
+      )
+    }
+  }
+
   for actor: ActorId, person in show.actors {
     invariant identical(run.show, show), identical(run.needs, needs), run.plan.visits == visits
     invariant every done in 0..Int(actor) {
@@ -164,23 +194,52 @@ pub fn make(show: Show, needs: Needs, choices: Choices) -> Plan {
   take run.plan
 }
 
+// Each change's visits have had just the steps of the stages that are done.
+spec fn RunThrough.has_done_its_stages(self) -> Bool {
+  @stages_done.items.size == @choices.stagings.items.size and every id: ChangeId {
+    if @stages_done.get(id) is some(done) {
+      rules.steps_in(@plan.visits, id) == staging.steps_before(@choices.stagings[id].placings, done)
+    }
+  }
+}
+
 // Does the first job, or the first few if they make one visit, and returns how many it did.
 fn RunThrough.do_next(edit self, jobs: [Job]) -> Int {
-  claim 1 <= result <= jobs.size
+  proved require @choices.suit(@show, @needs), @has_done_its_stages()
+  proved require if jobs.first() is some(:stage(id, number))
+      and @stages_done.get(id) is some(done) {
+    number == done
+  }
+
+  claim 1 <= result <= jobs.size, @has_done_its_stages()
+  claim every id: ChangeId {
+    every number: Size {
+      if @stages_done.get(id) is some(done) {
+        (number < done)
+          == (number < (old @stages_done)[id] or jobs[..result].has(:stage(id, number)))
+      }
+    }
+  }
 
   helper = @choices.helper_for(jobs[0])
   match jobs[0] {
     :stage(id, first) => {
-      staging = @choices.stagings[id]
-      station = staging.stages[first].station
+      staged = @choices.stagings[id]
+      station = staged.stages[first].station
       var until = first + 1
       while jobs.get(until - first) == Job.stage(id, until)
-          and staging.stages[until].station == station
-          and not staging.puts_on_in(until - 1) {
+          and staged.stages[until].station == station
+          and not staged.puts_on_in(until - 1) {
+        invariant first < until <= first + jobs.size
+        invariant every number in first..until { jobs[number - first] == :stage(id, number) }
+        invariant every number in first..until - 1 {
+          staging.only_takes_off(staged.placings, number)
+        }
+
         until += 1
       }
 
-      steps = staging.steps_in(first, until)
+      steps = staged.steps_in(first, until)
       @fetch(steps, station)
       @fit(id, steps, station, helper)
       @stages_done[id] = until
@@ -226,6 +285,7 @@ fn real_exit(show: Show, scene: Appearance, arrival: Int) -> Int {
 }
 
 fn RunThrough.fit(edit self, id: ChangeId, steps: [Step], station: PlaceId, chosen: HelperId?) {
+  proved require rules.takes_off_first(steps)
   claim every other: ChangeId {
     other == id or rules.steps_in(@plan.visits, other) == rules.steps_in(old @plan.visits, other)
   }

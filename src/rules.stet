@@ -71,9 +71,12 @@ pub spec fn steps(off: [GarmentId], on: [GarmentId]) -> [Step] {
 // The same steps, with none missed or repeated, and on each part of the body in the same order.
 pub spec fn is_reordering(show: Show, done: [Step], plain: [Step]) -> Bool {
   is_permutation(done, plain) and every body_part: BodyPart {
-    done.filter(step => show.covers(step.garment, body_part))
-      == plain.filter(step => show.covers(step.garment, body_part))
+    on_part(show, done, body_part) == on_part(show, plain, body_part)
   }
+}
+
+pub spec fn on_part(show: Show, done: [Step], body_part: BodyPart) -> [Step] {
+  done.filter(step => show.covers(step.garment, body_part))
 }
 
 pub spec fn steps_of(actions: [Action]) -> [Step] {

@@ -61,6 +61,9 @@ fn cost_of(plan: Plan, phase: Phase = :refining) -> Cost {
 data Candidate { choices: Choices, cost: Cost, troubled: List<(ActorId, Size)> }
 
 fn assess(show: Show, needs: Needs, take choices: Choices, phase: Phase) -> Candidate {
+  proved require choices.suit(show, needs)
+  claim result.choices.suit(show, needs)
+
   made = plan.make(show, needs, choices)
   var troubled = made.late_entrances().map(late => (late.actor, late.index))
   for visit in made.visits {
@@ -84,6 +87,9 @@ pub fn best_plan(show: Show, needs: Needs, tries: Size) -> Plan {
 
 // The best that several climbs from `start` find, which may be `start` itself. Round 0 outlines.
 fn improve(show: Show, needs: Needs, take start: Choices, round: Int, tries: Size) -> Choices {
+  proved require start.suit(show, needs)
+  claim result.suit(show, needs)
+
   phase: Phase = if round == 0 { :outlining } else { :refining }
   var results = List.filled(climb_count, assess(show, needs, start, phase))
   if not needs.changes.is_empty() {
@@ -102,6 +108,9 @@ data Climb { phase: Phase, tries: Size, seed: Int, leeway: Int }
 // This is late-acceptance hill climbing. A worse candidate is taken if it's no worse than the one
 // that was held some tries ago, which gets the search out of shallow dead ends.
 fn climb(show: Show, needs: Needs, edit best: Candidate, terms: Climb) {
+  proved require best.choices.suit(show, needs)
+  claim best.choices.suit(show, needs)
+
   var current = copy best, rng = random.new(terms.seed)
   ceiling = (current.cost.0 + terms.leeway, current.cost.1)
   var history = List.filled(terms.tries / (20 * needs.changes.size) + 1, ceiling)
@@ -148,6 +157,8 @@ fn distance(edit rng: random.Rng) -> Int { rng.between(1, 1 << rng.between(1, 5)
 type Alteration = earlier | later | other_station | split_stations | other_helper | handiest_helper
 
 fn alter(show: Show, needs: Needs, edit choices: Choices, position: Size, edit rng: random.Rng) {
+  claim if (old choices).suit(show, needs) { choices.suit(show, needs) }
+
   job = choices.order[position]
   station = show.floor.stations[rng.below(show.floor.stations.size)]
   (id, stage) = stage_served_by(needs, choices, job)
@@ -168,6 +179,8 @@ type Restaging = earlier | later | with_previous | with_next
 
 // Picks a step of the change, usually splits its stage there, and sends one of the parts away.
 fn restage(show: Show, needs: Needs, edit choices: Choices, position: Size, edit rng: random.Rng) {
+  claim if (old choices).suit(show, needs) { choices.suit(show, needs) }
+
   (id, _) = stage_served_by(needs, choices, choices.order[position])
   step = rng.below(choices.stagings[id].placings.size)
   first = choices.stagings[id].placings[step].stage
