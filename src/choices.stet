@@ -120,8 +120,6 @@ fn urgency(show: Show, needs: Needs, change: Change) -> (Int, Int) {
 // Moves a job as far as it can go towards position `to`. Going earlier, it takes along the jobs
 // that it depends on.
 pub fn Choices.move(edit self, needs: Needs, from: Size, to: Size) {
-  claim identical(@stagings, old @stagings)
-
   if from == to { return }
 
   // The jobs outside this stretch stay where they are.

@@ -86,7 +86,7 @@ pub spec fn can_stay_on(
 }
 
 // Whatever `costume` has under a garment that's worn is worn too, and further in.
-spec fn has_inner_layers(show: Show, costume: [GarmentId], worn: [GarmentId]) -> Bool {
+pub spec fn has_inner_layers(show: Show, costume: [GarmentId], worn: [GarmentId]) -> Bool {
   every outer in 0..costume.size {
     every inner in 0..outer {
       every depth, garment in worn {

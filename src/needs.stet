@@ -122,7 +122,7 @@ spec fn is_before(actor: Int, next: Int, other_actor: Int, other_next: Int) -> B
 // What's kept can stay on. The rest of the old costume comes off from the outside in, and the rest
 // of the new one goes on from the inside out. There's no old one before the first appearance, and
 // no new one after the last.
-spec fn suits(show: Show, appearances: [Appearance], next: Int, work: layers.Layers) -> Bool {
+pub spec fn suits(show: Show, appearances: [Appearance], next: Int, work: layers.Layers) -> Bool {
   opaque
   0 <= next <= appearances.size
     and costume_in(show, appearances, max(next - 1, 0)) is some(before)
@@ -140,14 +140,14 @@ spec fn suits(show: Show, appearances: [Appearance], next: Int, work: layers.Lay
     })
 }
 
-spec fn needs_no_change(show: Show, appearances: [Appearance], next: Int) -> Bool {
+pub spec fn needs_no_change(show: Show, appearances: [Appearance], next: Int) -> Bool {
   opaque
   any work: layers.Layers {
     work.off.is_empty() and work.on.is_empty() and suits(show, appearances, next, work)
   }
 }
 
-spec fn costume_in(show: Show, appearances: [Appearance], index: Int) -> Costume? {
+pub spec fn costume_in(show: Show, appearances: [Appearance], index: Int) -> Costume? {
   show.roles.get(Int((try appearances.get(index)).role))?.costume
 }
 
