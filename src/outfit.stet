@@ -103,9 +103,6 @@ pub proof fn no_change_is_no_difference(
       stack(show, before, body_part) == stack(show, after, body_part)
     }
   } by {
-    prove layers.can_stay_on(show, before, after, [], work.kept)
-    prove before.filter(garment => not work.kept.has(garment)).is_empty()
-    prove after.filter(garment => not work.kept.has(garment)).is_empty()
     kept_layers_are_innermost(show, before, work.kept, body_part)
     kept_layers_are_innermost(show, after, work.kept, body_part)
     kept_layers_match(show, before, after, work.kept, body_part)

@@ -230,8 +230,6 @@ fn RunThrough.do_next(edit self, jobs: [Job]) -> Int {
       while jobs.get(until - first) == Job.stage(id, until)
           and staged.stages[until].station == station
           and not staged.puts_on_in(until - 1) {
-        invariant first < until <= first + jobs.size
-        invariant every number in first..until { jobs[number - first] == :stage(id, number) }
         invariant every number in first..until - 1 {
           staging.only_takes_off(staged.placings, number)
         }
@@ -351,10 +349,8 @@ fn timed_actions(show: Show, steps: [Step], start: Int) -> List<Action> {
 
   var actions = List<Action>(), now = start
   actions.reserve(steps.size)
-  for done, step in steps {
-    invariant rules.steps_of(actions) == steps[..done]
+  for step in steps {
     invariant rules.fill(show, actions, start, now)
-    invariant now == start + steps[..done].sum(each => each.time(show))
 
     end = now + step.seconds(show)
     actions.push(Action { garment: step.garment, direction: step.direction, start: now, end })

@@ -129,7 +129,6 @@ pub fn Staging.steps_in(self, first: Size, until: Size) -> List<Step> {
   var steps = List<Step>()
   steps.reserve(@placings.size)
   for stage in first..until {
-    invariant steps_before(@placings, stage) == steps_before(@placings, first) + steps
     invariant if every done in first..stage { only_takes_off(@placings, done) } {
       steps.all(step => step.direction == :off)
     }
@@ -145,8 +144,6 @@ pub fn Staging.steps_in(self, first: Size, until: Size) -> List<Step> {
 
       if placing.stage == stage { steps.push(placing.step) }
     }
-
-    proof a_stage_takes_off_first(@placings, stage)
   }
 
   steps
@@ -179,7 +176,6 @@ pub fn Staging.split(edit self, show: Show, stage: Size, put_off: [Int]) {
   spec before = @placings
   @stages.insert(stage + 1, @stages[stage])
   for position in 0..@placings.size {
-    invariant @placings.size == before.size
     invariant every each, was in before {
       @placings[each].step == was.step
         and if each >= position or was.stage < stage {

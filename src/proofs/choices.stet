@@ -13,13 +13,6 @@ proof fn the_rest_can_follow(jobs: [Job], end: Int, head: [Job]) {
   require is_orderly(jobs), is_orderly(head), 0 <= end <= jobs.size
   require every job: Job { head.has(job) == jobs[..end].has(job) }
   claim is_orderly(head + jobs[end..])
-
-  spec joined = head + jobs[end..]
-  prove every position in head.size..joined.size {
-    every job: Job {
-      joined[..position].has(job) == jobs[..position - head.size + end].has(job)
-    }
-  }
 }
 
 proof fn splitting_is_orderly(

@@ -14,8 +14,6 @@ proof fn filtering_repeats_nothing(garments: [GarmentId], is_wanted: fn(GarmentI
   if garments.last() is some(last) {
     spec rest = garments[..garments.size - 1]
     filtering_repeats_nothing(rest, is_wanted)
-    prove garments == rest + [last]
-    prove not rest.filter(is_wanted).has(last)
   }
 }
 
@@ -27,7 +25,6 @@ proof fn parts_are_independent(show: Show, worn: [GarmentId], steps: [Step], bod
   if steps.last() is some(last) {
     spec rest = steps[..steps.size - 1]
     parts_are_independent(show, worn, rest, body_part)
-    prove steps == rest + [last]
     taking_off(show, worn_after(worn, rest), last.garment, body_part)
   }
 }
@@ -59,10 +56,8 @@ proof fn off_and_then_on(base: [GarmentId], off: [GarmentId], on: [GarmentId], c
 
   if count > 0 {
     off_and_then_on(base, off, on, count - 1)
-    prove rules.steps(off, on)[..count][..count - 1] == rules.steps(off, on)[..count - 1]
     if count <= off.size {
       spec left = worn[..worn.size - count]
-      prove worn[..worn.size - count + 1] == left + [off[count - 1]]
       prove left.filter(garment => garment != off[count - 1]) == left
     }
   }
@@ -82,7 +77,6 @@ proof fn kept_layers_are_innermost(
   if costume.last() is some(last) {
     spec rest = costume[..costume.size - 1]
     kept_layers_are_innermost(show, rest, kept, body_part)
-    prove costume == rest + [last]
     if kept.has(last) and show.covers(last, body_part) {
       prove every inner in rest { kept.has(inner) or not show.covers(inner, body_part) }
       prove stack(show, rest.filter(garment => not kept.has(garment)), body_part).is_empty()
@@ -130,7 +124,6 @@ proof fn kept_layers_are_ranked(
   if costume.last() is some(last) {
     spec rest = costume[..costume.size - 1]
     kept_layers_are_ranked(show, rest, kept, body_part)
-    prove costume == rest + [last]
     if kept.find(last) is some(depth) and show.covers(last, body_part) {
       prove every inner in rest {
         if show.covers(inner, body_part) { kept[..depth].has(inner) }
@@ -147,11 +140,8 @@ proof fn one_ranking(first: [GarmentId], second: [GarmentId], kept: [GarmentId])
   claim first == second
 
   if first.last() is some(a) and second.last() is some(b) {
-    prove first.has(b) and second.has(a)
+    // Each is the highest ranked of the same garments.
     prove a == b
     one_ranking(first[..first.size - 1], second[..second.size - 1], kept)
-  } else {
-    prove if first.size > 0 { second.has(first[0]) }
-    prove if second.size > 0 { first.has(second[0]) }
   }
 }

@@ -22,7 +22,6 @@ proof fn a_stage_adds_its_steps(placings: [Placing], stage: Int, step: Step) {
   if placings.last() is some(last) {
     spec rest = placings[..placings.size - 1]
     a_stage_adds_its_steps(rest, stage, step)
-    prove placings == rest + [last]
   }
 }
 
@@ -60,11 +59,5 @@ proof fn a_stage_follows_on(show: Show, placings: [Placing], stage: Int, body_pa
 
       prove rules.on_part(show, steps_at(rest, stage), body_part).is_empty()
     }
-  }
-}
-
-proof fn a_stage_takes_off_first(placings: [Placing], stage: Int) {
-  claim if rules.takes_off_first(placings.map(placing => placing.step)) {
-    rules.takes_off_first(steps_at(placings, stage))
   }
 }
