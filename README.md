@@ -1,8 +1,9 @@
 # Backstage Quick Change Preview
 
 `quickchange` plans a play's costume changes. You give it the backstage paths, the entrances and
-exits, and each costume as layers of garments. It finds which layers can stay on, picks a station and
-a helper for each change, and has shared garments carried there beforehand.
+exits, and each costume as layers of garments. It finds which layers can stay on, divides each change
+into as many visits as help, picks a station and a helper for each visit, and has shared garments
+carried there beforehand.
 
     stet build -o quickchange
     ./quickchange examples/cinderella.show plan
@@ -16,12 +17,17 @@ That's a play for six actors in twenty roles, and one of its changes is too quic
       Has 40 s and needs 45 s: 6 s walking, 39 s changing.
       No plan can do better.
 
+If it's a borrowed garment that can't get there in time, the last line says so, as in "No plan can
+do better: the script has Ben in the crown until 5:00", or "At least 4 s would be missing in any
+plan: …". No amount of planning will win back those seconds.
+
 It saves three files in the folder, and replaces any from an earlier run:
 
 - `floor-plan.svg` is the animated floor plan, with countdowns. Open it in a browser. It plays at
   five times real speed, and skips ahead while nothing is happening backstage.
 - `set-out.txt` is the checklist of what to set out before the show, and where everyone starts.
-- `running-order.txt` has every change, and each helper's duties.
+- `running-order.txt` has every visit, and each helper's duties. A visit that doesn't finish its
+  change ends with what's still to take off and put on.
 
 To watch one change in real time:
 
@@ -37,9 +43,12 @@ The exit code is 0 if everyone is on time, 1 if someone is late, 2 for a mistake
 if the output couldn't be written. After a 3, or a run that was stopped, the folder may hold files
 from two different plans, so run it again before you use them.
 
-The plan is the best of 200,000 tries, which take about a second for a school play, and under a
-minute for 600 roles. It may not be the best possible, so if someone is late and the report doesn't
-say "No plan can do better", try `--tries 2000000`. The same input always gives the same plan.
+The best plan has the fewest seconds late, and then the least bother, such as extra visits or an
+actor left bare between two. The search makes 200,000 tries in which a change is just undressing and
+dressing, and then a quarter as many again that divide the best of those into stages. That takes
+about a second for a school play, and under a minute for 600 roles. The plan may not be the best
+possible, so if someone is late and the report doesn't say "No plan can do better", try
+`--tries 2000000`. The same input always gives the same plan.
 
 ## Describing a show
 
@@ -91,17 +100,21 @@ black.
 
 ## How sure it is
 
-**Proved** of the plan that's saved and reported, whatever the search chose (src/rules.stet, and
-`cover_script` in src/needs.stet):
+**Proved** of the plan that's saved and reported, whatever the search chose (src/rules.stet,
+src/outfit.stet, and `cover_script` in src/needs.stet):
 
-- Between two scenes, an actor's visits take off the old costume from the outside in, and then put
-  on the new one from the inside out, apart from what stays on. Nothing stays on over a layer that
-  changes. No step is missed or repeated, and each takes its garment's time.
-- No helper has two changes or trips at once, and no station has two changes at once. A helper has
+- Between two scenes, an actor's visits take off the old costume and put on the new one, apart from
+  what stays on. On each part of the body, the old comes off from the outside in, and then the new
+  goes on from the inside out. Nothing stays on over a layer that changes. No step is missed or
+  repeated, each takes its garment's time, and a visit takes off before it puts on.
+- So after every step, each part of the body has the innermost layers of the old costume or of the
+  new one, in order, and an actor goes on in exactly the role's costume. That's given that they
+  start the show in what they should, which is only tested.
+- No helper has two visits or trips at once, and no station has two visits at once. A helper has
   time to walk each trip, and from each duty to their next.
 - Each appearance in the script has exactly one entrance, with the script's cue.
 - An actor reaches a station or a door in just the time that it takes to walk from their last exit
-  or visit, and a change doesn't start before they're there.
+  or visit, and a visit doesn't start before they're there.
 - An actor who enters on time exits on cue. A late one exits on cue or when they've crossed the
   stage, whichever is later, so entering a scene later never gets them out of it sooner. Crossing
   takes the straight walk between the doors, rounded up, or the scene's length if that's less.
@@ -123,9 +136,12 @@ on by whoever has it, and not before they got it, and an actor's changes come in
 
 **Only tested:**
 
-- Where each garment starts, what each trip carries, that changes happen at stations with their
-  clothes waiting, and what a wait is put down to. A separate checker acts out plans for random shows
-  (src/audit.tests).
+- Where each garment starts, what each trip carries, that visits happen at stations with their
+  clothes waiting, what a wait is put down to, and how long anyone is left bare. A separate checker
+  acts out plans for random shows, in random stages (src/audit.tests).
+- That the seconds which the report calls certain are missing in every plan. No random plan beats
+  them, and a borrowed garment's are compared with a sum that's made from the script alone.
+- That stages make no show's plan later, against the results for 30 shows from before there were any.
 - The two sheets, the report's late entrances and the exit code. Random shows are run from the
   printed text, with no sight of the plan (src/rehearsal.tests).
 - The picture. For random shows, with any `--from`, `--until` and `--speed`, each frame's clock,
@@ -135,6 +151,7 @@ on by whoever has it, and not before they got it, and an actor's changes come in
   That plays the SVG by its own rules, and not in a browser.
 - That no second of a stretch of up to 30 minutes is skipped, on random shows with long steps too.
 - That a slower garment gets nobody anywhere sooner, if the stations, helpers and order are kept.
+  That's tried on changes of two stages.
 - The backstage walking times, against a plain model on random floors.
 - Reading the input, the report's account of where the time goes, and the quality of the search.
 
