@@ -76,6 +76,7 @@ pub fn Staging.new(work: Layers, station: PlaceId) -> Staging {
   Staging { placings: off + on, stages: [Stage { station }, Stage { station }] }
 }
 
+// The change has to have this step. One garment may come off and go back on, in that order.
 pub fn Staging.stage_of(self, direction: Direction, garment: GarmentId) -> Size {
   found = match direction {
     :off => @placings.find_where(placing => placing.step.garment == garment)
