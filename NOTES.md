@@ -1,10 +1,7 @@
 # Notes
 
 ## Open questions about the spec
-- **How much bother is a second left bare?** The ticket gives no weight. Taken as 10, where a second
-  of walking is 1, a second short of 10 to spare is 5, and a visit is 30. So an extra visit is worth
-  making to spare an actor more than 3 s. Only the time between visits counts, and not the time
-  during one.
+None.
 
 ## Rules that must always hold
 1. Every garment is on one person, in one helper's arms or at one station, between visits too.
@@ -67,6 +64,8 @@
   actors and of helpers who are carrying, and the seconds that an actor is left bare.
 - An actor is left bare between two visits of a change if they have nothing on their torso or
   nothing on their legs, though both the old and the new costume cover that part.
+- A second left bare is 10 of bother, where a second of walking is 1, a second short of 10 to spare
+  is 5, and a visit is 30. Only the time between visits counts, and not the time during one.
 - Stages never make a show's plan later than the one that's found without them, in as many tries.
 - A garment's first wearer has it on before the show, or finds it set out where they'll put it on.
   So helpers only carry garments that have already been worn. One that nobody wears is left at the
