@@ -13,13 +13,15 @@ None.
 5. An actor goes on in exactly the role's costume, and takes off nothing that could have stayed on.
 6. Whatever a visit needs is waiting at its station when it starts, and nobody gets anywhere
    faster than they can walk, on stage or off, except through a scene that the script itself makes
-   shorter than the walk.
+   shorter than the walk. For a helper, that's as fast as their own pace and the passages allow.
 7. The sheets can be worked through from top to bottom, even where several lines share a second.
 8. An actor who enters on time exits on cue, and being later never gets anyone anywhere sooner.
 9. Walking backstage, changing, carrying, the last 5 s before a cue and running late all play at
    `--speed`, with every second on the clock, for up to 30 minutes at a stretch.
 10. Seconds that the report calls certain are missing from that entrance in every plan, however
-    it's staged.
+    it's staged and whoever carries.
+11. A show that gives no helper a pace gets exactly the report and files that it got before helpers
+    could have one.
 
 ## Other rules that a user would notice
 - The show doesn't wait for a late actor. The script's clock runs on.
@@ -36,11 +38,12 @@ None.
   how many of them are certain, because of the actor's own walking and changing or a borrowed
   garment.
 - A garment is borrowed if its last wearer in the script is another actor. The earliest entrance in
-  it is that wearer's exit cue, plus the quickest walk from their exit door by way of a station to
-  the entrance's door, the time to take off the garment and all that must come off before it, and
-  the time to put it on and all that must go on after it. The report names the garment for which
-  that's latest, and on a tie the first in the role, but only if it's later than the cue and than
-  the actor's own walking and changing allow.
+  it is that wearer's exit cue, plus its quickest way from their exit door to the entrance's door,
+  the time to take off the garment and all that must come off before it, and the time to put it on
+  and all that must go on after it. Its way is an actor's walk to a station, the fastest helper's
+  trip to another if that saves time, and an actor's walk from there. The report names the garment
+  for which that's latest, and on a tie the first in the role, but only if it's later than the cue
+  and than the actor's own walking and changing allow.
 - A floor in two pieces is refused, since every place has to be reachable backstage. A long way
   round can be given as a `passage`.
 - A save that fails or is killed leaves each file whole, either old or new, so the files may be from
@@ -73,7 +76,11 @@ None.
 - An actor changes before their first scene if it needs a garment that someone else wears earlier,
   and after their last if someone else needs one later.
 - Only helpers carry. A trip goes from one station to one other, holds any number of garments, and
-  takes just the walking time.
+  takes just its helper's walking time.
+- A helper does all their walking at their pace, carrying or empty-handed, by the route that's
+  quickest for them, in the plan and in the picture. A passage takes its set time for everyone.
+  Actors keep the show's pace, and a garment's times are the same with any helper.
+- A helper's line may have `pace` and a value after its colon, or nothing. Anything else is refused.
 - Each straight stretch of a path is rounded up to a whole second. Nobody crosses the stage except
   in a scene of their own, and people don't block each other's way.
 - A wait is put down to whichever was ready last: a garment, the station or the helper, and on a tie
