@@ -19,7 +19,7 @@ table Keyword | has_name: Bool | example: Str {
   corner      | true           | "corner Back left: 2 1"
   path        | false          | "path: Left wing, Booth, Back left"
   passage     | false          | "passage: Booth, Green room, 25"
-  helper      | true           | "helper Sam"
+  helper      | true           | "helper Jo: pace 2"
   garment     | true           | "garment cloak: on 6, off 3, covers torso legs, color red"
   role        | true           | "role Queen: shift, gown, cloak"
   actor       | true           | "actor Ada"
@@ -58,7 +58,7 @@ type Draft {
   garments: List<Garment> = [],
   roles: List<Role> = [],
   actors: List<Actor> = [],
-  helpers: List<Helper> = [],
+  helpers: List<(Text, Pace?)> = [],
   place_names: Names = Names { kind: "place" },
   garment_names: Names = Names { kind: "garment" },
   role_names: Names = Names { kind: "role" },
@@ -101,7 +101,7 @@ fn Draft.add_line(edit self, line: Str, number: Int) {
 fn Draft.add(edit self, keyword: Keyword, name: Str, body: Str, line: Int) {
   fields = if body.is_empty() { List<Str>() } else { body.split(',').map(field => field.trim()) }
   if keyword.has_name == name.is_empty() or name.has(',') { fail Problem.malformed }
-  if (keyword is :helper | :actor) != fields.is_empty() { fail Problem.malformed }
+  if keyword != :helper and (keyword == :actor) != fields.is_empty() { fail Problem.malformed }
 
   match keyword {
     :title => set_once(edit @title, "{body}")
@@ -128,10 +128,7 @@ fn Draft.add(edit self, keyword: Keyword, name: Str, body: Str, line: Int) {
       seconds = u32(parse_seconds(time))
       @walkways.push(Walkway { from: @place(from), to: @place(to), seconds })
     }
-    :helper => {
-      @person_names.declare(name)
-      @helpers.push(Helper { name })
-    }
+    :helper => @add_helper(name, fields)
     :garment => @add_garment(name, fields)
     :role => @add_role(name, fields)
     :actor => {
@@ -156,6 +153,17 @@ fn Draft.add_place(edit self, name: Str, kind: PlaceKind, point: Str) {
 }
 
 fn Draft.place(self, name: Str) -> PlaceId { PlaceId(@place_names.find(name)) }
+
+fn Draft.add_helper(edit self, name: Str, fields: [Str]) {
+  pace: Pace? = match fields {
+    [] => none
+    [field] => parse_pace(field.strip_prefix("pace ") else fail Problem.malformed)
+    else => fail Problem.malformed
+  }
+
+  @person_names.declare(name)
+  @helpers.push((name, pace))
+}
 
 fn Draft.add_garment(edit self, name: Str, fields: [Str]) {
   var labeled = Map<Str, Str>()
@@ -260,8 +268,11 @@ fn Draft.finish(take self) -> Show {
     fail lacks("a role for {idle.name} to play")
   }
 
-  floor = Floor(@places, @walkways, @pace else default_pace) catch apart {
-    fail lacks("a path between \"{apart.from}\" and \"{apart.to}\"")
+  floor = @floor_at(@pace else default_pace)
+  var floors = Map.of_pairs([(floor.pace, floor)]), helpers = List<Helper>()
+  for (name, own_pace) in @helpers {
+    pace = own_pace else floor.pace
+    helpers.push(Helper { name, floor: floors.get_or_insert_by(pace, () => @floor_at(pace)) })
   }
 
   Show {
@@ -272,7 +283,13 @@ fn Draft.finish(take self) -> Show {
     garments: @garments,
     roles: @roles,
     actors: @actors,
-    helpers: @helpers,
+    helpers,
+  }
+}
+
+fn Draft.floor_at(self, pace: Pace) -> Frozen<Floor> {
+  Frozen.of(Floor(@places, @walkways, pace)) catch apart {
+    fail lacks("a path between \"{apart.from}\" and \"{apart.to}\"")
   }
 }
 

@@ -33,6 +33,32 @@ test "reads every kind of line, whatever the spacing and the capitals in names" 
   expect show.actors[0].appearances[0].exit == Cue { time: 3730, door: PlaceId(3) }
 }
 
+test "a helper has their own pace, or else the show's, wherever that's given" {
+  (last_line, pace) = each(("pace: 0.7", 70), ("", 120))
+  show = read("""
+    {hall.replace("pace: 1", "")}
+    helper Jo: pace 2
+    helper Kit :  pace  0.01
+    helper Lee: pace 100
+    helper Mo:
+    {cast}
+    {last_line}
+    """)
+  expect show.floor.pace == pace
+  expect show.helpers.map(helper => Int(helper.floor.pace)) == [pace, 200, 1, 10_000, pace]
+}
+
+// From L to R, the stretches are 2, 10 and 2 m long.
+test "a helper's stretches are each rounded up, and a passage takes its set time" {
+  show = in_hall("""
+    passage: L, R, 12
+    helper Jo: pace 1.8
+    helper Kit: pace 0.5
+    {cast}
+    """)
+  expect show.helpers.map(helper => Int(helper.floor.walk(PlaceId(0), PlaceId(3)))) == [12, 10, 12]
+}
+
 const bad_lines: List<(Text, Text)> = [
   ("dor X: 1 1", "\"dor\" isn't one of: title, pace"),
   ("door: 1 1", "expected a line like \"door Left wing: 4 6\""),
@@ -44,6 +70,17 @@ const bad_lines: List<(Text, Text)> = [
   ("path: L, Attic", "no place named \"Attic\""),
   ("helper Ada", "the person \"Ada\" is declared twice"),
   ("helper Jo, Kit", "expected a line like"),
+  ("helper Jo: pace 0", "\"0\" isn't a pace from 0.01 to 100"),
+  ("helper Jo: pace -1", "isn't a pace"),
+  ("helper Jo: pace 100.01", "isn't a pace"),
+  ("helper Jo: pace 1.005", "isn't a pace"),
+  ("helper Jo: pace 2 m/s", "isn't a pace"),
+  ("helper Jo: pace", "expected a line like \"helper Jo: pace 2\""),
+  ("helper Jo: 2", "expected a line like"),
+  ("helper Jo: speed 2", "expected a line like"),
+  ("helper Jo: pace 2,", "expected a line like"),
+  ("helper Jo: pace 2, pace 3", "expected a line like"),
+  ("actor Bo: pace 2", "expected a line like"),
   ("helper J\u{1b}o", "control character"),
   ("garment hat: on 1", "expected a line like"),
   ("garment hat: on 1, off 1, on 2", "expected a line like"),

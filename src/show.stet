@@ -55,11 +55,12 @@ pub data Appearance { role: RoleId, entrance: Cue, exit: Cue, line: Int }
 // The appearances are in order of time, and don't overlap.
 pub data Actor { name: Text, appearances: List<Appearance> }
 
-pub data Helper { name: Text }
+// `floor` is the show's, timed at this helper's pace. People who have the same pace share one.
+pub data Helper { name: Text, floor: Frozen<Floor> }
 
 pub data Show {
   title: Text,
-  floor: Floor,
+  floor: Frozen<Floor>,   // timed at the pace of the actors
   stage: (Point, Point),  // opposite corners
   scenery: List<List<Point>>,
   garments: List<Garment>,
