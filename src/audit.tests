@@ -36,10 +36,11 @@ fn check_helper(show: Show, plan: Plan, helper: HelperId) {
   }
 
   tasks.sort_by(task => (task.start, task.end))
+  floor = show.helpers[helper].floor
   for index, task in tasks {
-    expect task.end >= task.start + show.floor.walk(task.from, task.to)
+    expect task.end >= task.start + floor.walk(task.from, task.to)
     for earlier in tasks[..index] {
-      expect task.start >= earlier.end + show.floor.walk(earlier.to, task.from)
+      expect task.start >= earlier.end + floor.walk(earlier.to, task.from)
     }
   }
 }
@@ -143,7 +144,7 @@ fn check_holdup(show: Show, plan: Plan, visit: Visit) {
         + plan.trips.map(trip => (trip.booking, trip.to))
       ends.any(
         ((other, place)) => other.helper == at.helper
-          and other.end + show.floor.walk(place, at.station) == at.start
+          and other.end + show.helpers[at.helper].floor.walk(place, at.station) == at.start
       )
     }
   }

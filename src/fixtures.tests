@@ -72,6 +72,7 @@ pub data Limits {
   on: Int = 8,
   off: Int = 4,
   beat: Int = 10,
+  has_paces: Bool = false,
 }
 
 // Long queues, full rails and big armfuls.
@@ -82,6 +83,9 @@ pub const instant = Limits { walk: 0, on: 1, off: 0, beat: 1 }
 
 // Steps and walks that last for minutes, and some for over half an hour.
 pub const slow = Limits { roles: 6, walk: 2400, on: 2400, off: 600, beat: 600 }
+
+// Paths beside the passages, and helpers who are faster or slower than the actors.
+pub const paced = Limits { walk: 20, has_paces: true }
 
 // A small, hectic show, with many shared garments, ties, and steps that take no time.
 pub fn random_script(seed: Int, limits: Limits = Limits {}) -> Text {
@@ -96,9 +100,15 @@ pub fn random_script(seed: Int, limits: Limits = Limits {}) -> Text {
     for _ in 0..min(place, 2) {
       lines.push("passage: p{place}, p{rng.below(place)}, {rng.below(limits.walk + 1)}")
     }
+
+    if limits.has_paces and place > 0 { lines.push("path: p{place}, p{rng.below(place)}") }
   }
 
-  for helper in 0..rng.between(1, 3) { lines.push("helper h{helper}") }
+  for helper in 0..rng.between(1, 3) {
+    has_pace = limits.has_paces and rng.chance(0.8)
+    pace = if has_pace { ": pace {rng.below(4)}.{rng.between(1, 9)}" } else { "" }
+    lines.push("helper h{helper}{pace}")
+  }
 
   var free_at = List.filled(rng.between(3, limits.garments), 0)
   for garment, _ in free_at {

@@ -1,6 +1,6 @@
 // Where each person is and what they're doing, all through a plan. People set off as soon as
 // they're free, and do their waiting at the far end.
-import ./floor { PlaceId }
+import ./floor { Floor, PlaceId }
 import ./lateness
 import ./plan { Plan }
 import ./show { ActorId, HelperId, Show }
@@ -28,11 +28,11 @@ fn Itinerary.stay(edit self, until: Int, text: Str, is_busy: Bool = false) {
 }
 
 // A person's first walk is done before the show.
-fn Itinerary.walk(edit self, show: Show, to: PlaceId, text: Str) {
+fn Itinerary.walk(edit self, floor: Floor, to: PlaceId, text: Str) {
   start = @end()
   position = @marks.last()?.position else :at(to)
   :at(from) = position else panic("an actor leaves the stage by a door")
-  for waypoint in show.floor.route(from, to) {
+  for waypoint in floor.route(from, to) {
     @marks.push(Mark { time: start + waypoint.seconds, position: :at(waypoint.place) })
   }
 
@@ -63,7 +63,7 @@ pub fn of_actor(show: Show, plan: Plan, actor: ActorId) -> Itinerary {
     for visit in visits {
       if visit.next != next { continue }
       itinerary.walk(
-        show,
+        show.floor,
         visit.booking.station,
         "walks to {show.place_name(visit.booking.station)}",
       )
@@ -79,7 +79,7 @@ pub fn of_actor(show: Show, plan: Plan, actor: ActorId) -> Itinerary {
 
     appearance = appearances.get(next) else break
     (role, door) = (show.roles[appearance.role].name, appearance.entrance.door)
-    itinerary.walk(show, door, "walks to {show.place_name(door)} as {role}")
+    itinerary.walk(show.floor, door, "walks to {show.place_name(door)} as {role}")
     itinerary.stay(appearance.entrance.time, "stands by as {role}")
     itinerary.perform(entrances[next].exit, appearance.exit.door, "on stage as {role}")
   }
@@ -91,9 +91,10 @@ pub fn of_actor(show: Show, plan: Plan, actor: ActorId) -> Itinerary {
 // A helper who isn't needed has no marks.
 pub fn of_helper(show: Show, plan: Plan, helper: HelperId) -> Itinerary {
   var itinerary = Itinerary {}
+  floor = show.helpers[helper].floor
   for errand in plan.errands_of(helper) {
     booking = errand.booking()
-    itinerary.walk(show, booking.station, "walks to {show.place_name(booking.station)}")
+    itinerary.walk(floor, booking.station, "walks to {show.place_name(booking.station)}")
     match errand {
       :visit(visit) => {
         actor = show.actors[visit.actor].name
@@ -103,7 +104,7 @@ pub fn of_helper(show: Show, plan: Plan, helper: HelperId) -> Itinerary {
       :trip(trip) => {
         garments = show.garment_names(trip.garments)
         itinerary.stay(booking.start, "waits to fetch the {garments}")
-        itinerary.walk(show, trip.to, "carries the {garments}")
+        itinerary.walk(floor, trip.to, "carries the {garments}")
       }
     }
   }

@@ -32,6 +32,10 @@ test "every frame of a whole show agrees with its plan" (seed: u32, speed: Speed
   watch(seed, Playback { from: 0, until: none, speed })
 }
 
+test "so does every frame of a show whose helpers have their own paces" (seed: u32) {
+  watch(seed, Playback { from: 0, until: none, speed: 5 }, fixtures.paced)
+}
+
 // A random show is usually over by then.
 type Start = Int where 0 <= it <= 600
 

@@ -94,7 +94,7 @@ type RunThrough {
   plan: Plan,
 }
   // After each job, the plan so far keeps the rules, and each actor's progress agrees with it.
-  claim identical(@rota.floor, @show.floor)
+  claim identical(@rota.show, @show)
   claim rules.follows_rota(@plan, @rota.bookings)
   claim rules.serves_changes(@show, @needs, @plan.visits)
   claim rules.follows_script(@show, @plan.entrances)
@@ -133,7 +133,7 @@ pub fn make(show: Show, needs: Needs, choices: Choices) -> Plan {
     show,
     needs,
     choices,
-    rota: Rota(show.floor, show.helpers.size),
+    rota: Rota(show),
     actors: SideTable.filled(show.actors, Progress {}),
     stages_done: SideTable.filled(needs.changes, 0),
     plan: Plan { visits: [], trips: [], entrances: [], custody: SideTable { items: custody } },
@@ -428,7 +428,8 @@ fn RunThrough.trip_for(
   }
 
   helper = chosen else @rota.handiest(from, ready)
-  booking = @rota.book(helper, from, :carry(to), ready, @show.floor.walk(from, to))
+  seconds = @show.helpers[helper].floor.walk(from, to)
+  booking = @rota.book(helper, from, :carry(to), ready, seconds)
   @latest_trips[(from, to)] = @plan.trips.size
   @plan.trips.push(Trip { booking, to, garments: [] })
   @plan.trips.size - 1

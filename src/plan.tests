@@ -113,7 +113,7 @@ test "garments from two changes share a trip" {
 }
 
 test "whatever is chosen, a plan keeps every rule" (seed: u32) {
-  show = fixtures.random_show(seed, each(fixtures.Limits {}, fixtures.instant))
+  show = fixtures.random_show(seed, each(fixtures.Limits {}, fixtures.instant, fixtures.paced))
   needs = demands.of(show)
   audit.check(show, first_plan(show))
   audit.check(show, fixtures.random_plan(show, needs, seed))
@@ -121,7 +121,7 @@ test "whatever is chosen, a plan keeps every rule" (seed: u32) {
 
 // Each job keeps its helper, since whoever is handiest depends on the times.
 test "with the same choices, a slower garment gets nobody anywhere sooner" (seed: u32, extra: u8) {
-  var show = fixtures.random_show(seed, each(fixtures.Limits {}, fixtures.instant))
+  var show = fixtures.random_show(seed, each(fixtures.Limits {}, fixtures.instant, fixtures.paced))
   needs = demands.of(show)
   var choices = Choices(show, needs)
   for position, job in copy choices.order {

@@ -43,14 +43,15 @@ fn check_helper(show: Show, sheets: Papers, helper: HelperId) {
 
   var place = sheets.posts[helper] else return
   var now = 0
+  floor = show.helpers[helper].floor
   for index, duty in duties {
     (start, end, from, to) = match duty {
       :change(at) => (at.start, at.end, at.station, at.station)
       :carry(trip) => (trip.start, trip.end, trip.from, trip.to)
     }
 
-    expect if index == 0 { place == from } else { start >= now + show.floor.walk(place, from) }
-    expect duty is :change(_) or end == start + show.floor.walk(from, to)
+    expect if index == 0 { place == from } else { start >= now + floor.walk(place, from) }
+    expect duty is :change(_) or end == start + floor.walk(from, to)
     now = end
     place = to
   }

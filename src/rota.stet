@@ -1,6 +1,6 @@
 // The helpers' work. All of it is booked here, so that nobody can be booked twice.
 import ./floor { Floor, PlaceId }
-import ./show { HelperId }
+import ./show { HelperId, Show }
 
 // A helper either does a fitting at one station, or carries clothes from one to another.
 pub type Duty = fit | carry(to: PlaceId)
@@ -27,12 +27,12 @@ pub fn Whereabouts.arrival_at(self, floor: Floor, to: PlaceId) -> Int {
 }
 
 pub type Rota {
-  pub readonly floor: read Floor,
+  pub readonly show: read Show,
   pub readonly bookings: List<Booking>,
   pub readonly helpers: List<Whereabouts>,
   pub readonly station_free_at: List<Int>,
 }
-  claim is_workable(@floor, @bookings)
+  claim is_workable(@show, @bookings)
   claim every booking in @bookings {
     Int(booking.helper) < @helpers.size
       and booking.end <= @helpers[Int(booking.helper)].free_at
@@ -46,9 +46,9 @@ pub type Rota {
     }
   }
 
-pub spec fn is_workable(floor: Floor, bookings: [Booking]) -> Bool {
+pub spec fn is_workable(show: Show, bookings: [Booking]) -> Bool {
   has_no_clash(bookings)
-    and leaves_time_to_walk(floor, bookings)
+    and leaves_time_to_walk(show, bookings)
     and every number, booking in bookings {
       booking.number == number and booking.start <= booking.end
     }
@@ -69,13 +69,16 @@ pub spec fn compete(a: Booking, b: Booking) -> Bool {
   a.helper == b.helper or (a.station == b.station and a.duty is :fit and b.duty is :fit)
 }
 
-// A helper has time to walk through each duty, and from where it ends to where their next starts.
-spec fn leaves_time_to_walk(floor: Floor, bookings: [Booking]) -> Bool {
+// At their own pace, a helper has time to walk through each duty, and from where it ends to where
+// their next starts.
+spec fn leaves_time_to_walk(show: Show, bookings: [Booking]) -> Bool {
   every later, next in bookings {
-    (next.duty is :fit or next.start + floor.walking_time(next.station, next.ends_at()) <= next.end)
+    (next.duty is :fit
+        or next.start + show.helper_time(next.helper, next.station, next.ends_at()) <= next.end)
       and every earlier in 0..later {
         if bookings[earlier].helper == next.helper and is_latest(bookings, earlier, later) {
-          bookings[earlier].end + floor.walking_time(bookings[earlier].ends_at(), next.station)
+          bookings[earlier].end
+              + show.helper_time(next.helper, bookings[earlier].ends_at(), next.station)
             <= next.start
         }
       }
@@ -92,22 +95,29 @@ spec fn Booking.ends_at(self) -> PlaceId {
   if @duty is :carry(to) { to } else { @station }
 }
 
-pub fn Rota.new(floor: Floor, helper_count: Size) -> Rota {
+pub fn Rota.new(show: Show) -> Rota {
   Rota {
-    floor,
+    show,
     bookings: [],
-    helpers: List.filled(helper_count, Whereabouts {}),
-    station_free_at: List.filled(floor.places.size, 0),
+    helpers: List.filled(show.helpers.size, Whereabouts {}),
+    station_free_at: List.filled(show.floor.places.size, 0),
   }
 }
 
-// The helper who could start soonest, and of those, the one with least far to walk.
+// The helper who could start soonest, and of those, the one with the shortest walk.
 pub fn Rota.handiest(self, station: PlaceId, not_before: Int) -> HelperId {
-  best = @helpers.find_min_by(helper => {
-    (max(helper.arrival_at(@floor, station), not_before), helper.walk_to(@floor, station))
-  })
+  var best = HelperId(0), least = (Int.max_value(), Int.max_value())
+  for id: HelperId, helper in @show.helpers {
+    whereabouts = @helpers[Int(id)]
+    walk = whereabouts.walk_to(helper.floor, station)
+    times = (max(whereabouts.free_at + walk, not_before), Int(walk))
+    if times < least {
+      best = id
+      least = times
+    }
+  }
 
-  HelperId(best else panic("a show has a helper"))
+  best
 }
 
 // Books the duty after the helper's others, as early as it can be done.
@@ -120,14 +130,14 @@ pub fn Rota.book(
   seconds: Size,
 ) -> Booking {
   require Int(helper) < @helpers.size, Int(station) < @station_free_at.size
-  proved require if duty is :carry(to) { seconds >= @floor.walking_time(station, to) }
-  claim identical(@floor, old @floor)
+  proved require if duty is :carry(to) { seconds >= @show.helper_time(helper, station, to) }
+  claim identical(@show, old @show)
   claim @bookings == old @bookings + [result]
   claim result.helper == helper, result.station == station, result.duty == duty
   claim result.start >= not_before, result.end == result.start + seconds
 
   edit whereabouts = @helpers[Int(helper)]
-  var start = max(not_before, whereabouts.arrival_at(@floor, station))
+  var start = max(not_before, whereabouts.arrival_at(@show.helpers[helper].floor, station))
   match duty {
     :fit => {
       start = max(start, @station_free_at[Int(station)])

@@ -5,28 +5,39 @@ const east = PlaceId(2)
 const sam = HelperId(0)
 const jo = HelperId(1)
 
-fn hall() -> Floor { fixtures.in_hall(fixtures.one_scene).floor }
+// The hall has Sam already.
+fn hall(helpers: Str) -> Show { fixtures.in_hall("{helpers}\n{fixtures.one_scene}") }
 
 test "a helper finishes one duty, and walks over, before the next" {
-  floor = hall()
-  var rota = Rota(floor, 2)
+  show = hall("helper Jo")
+  var rota = Rota(show)
   expect rota.book(sam, west, :fit, 60, 30).start == 60
   expect rota.book(sam, east, :carry(west), 60, 10).start == 100
   expect rota.book(sam, west, :fit, 60, 30).start == 110
 }
 
 test "a station takes one fitting at a time, though clothes can be fetched during one" {
-  floor = hall()
-  var rota = Rota(floor, 3)
+  show = hall("helper Jo\nhelper Kit")
+  var rota = Rota(show)
   expect rota.book(sam, west, :fit, 60, 30).start == 60
   expect rota.book(jo, west, :fit, 70, 30).start == 90
   expect rota.book(HelperId(2), west, :carry(east), 70, 10).start == 70
 }
 
 test "the handiest helper is the soonest, and then the nearest" {
-  floor = hall()
-  var rota = Rota(floor, 2)
+  show = hall("helper Jo")
+  var rota = Rota(show)
   _ = rota.book(sam, west, :fit, 0, 5)
   _ = rota.book(jo, east, :fit, 0, 30)
   expect rota.handiest(east, 29) == sam and rota.handiest(east, 30) == jo
+}
+
+test "a faster helper walks over sooner, and so can be the handiest" {
+  show = hall("helper Jo: pace 2")
+  var rota = Rota(show)
+  _ = rota.book(sam, west, :fit, 0, 5)
+  _ = rota.book(jo, west, :fit, 0, 4)
+  expect rota.handiest(east, 0) == jo
+  expect rota.book(jo, east, :fit, 0, 0).start == 14
+  expect rota.book(sam, east, :fit, 0, 0).start == 15
 }

@@ -7,7 +7,7 @@ import ./show { ActorId, Appearance, BodyPart, GarmentId, Show }
 import ./staging { Step }
 
 pub spec fn are_kept(show: Show, needs: Needs, plan: Plan) -> Bool {
-  rota.is_workable(show.floor, plan.rota)
+  rota.is_workable(show, plan.rota)
     and follows_rota(plan, plan.rota)
     and serves_changes(show, needs, plan.visits)
     and (every id: ChangeId {

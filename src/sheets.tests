@@ -148,6 +148,13 @@ test "so does a crew whose duties take no time" (seed: u32) {
   rehearse(show, needs, fixtures.random_plan(show, needs, seed))
 }
 
+test "so does a crew whose helpers have their own paces" (seed: u32) {
+  show = fixtures.random_show(seed, fixtures.paced)
+  needs = demands.of(show)
+  rehearse(show, needs, search.best_plan(show, needs, 80))
+  rehearse(show, needs, fixtures.random_plan(show, needs, seed))
+}
+
 // Its costumes have more layers, and keep more of them on, than a random show's.
 test "the example can be run from its sheets, whatever is chosen" (seed: u32) {
   show = reader.read(fixtures.cinderella)

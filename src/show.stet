@@ -74,6 +74,12 @@ pub data Mistake { line: Int?, message: Text }
 
 pub fn Show.place_name(self, place: PlaceId) -> Str { @floor.places[place].name }
 
+// The seconds that a helper takes by their quickest route, for claims.
+pub spec fn Show.helper_time(self, helper: HelperId, from: PlaceId, to: PlaceId) -> Int {
+  person = @helpers.get(Int(helper)) else return 0
+  person.floor.walking_time(from, to)
+}
+
 pub fn Show.garment_names(self, garments: [GarmentId]) -> Text {
   garments.map(garment => @garments[garment].name).join(", ")
 }

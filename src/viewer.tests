@@ -124,12 +124,12 @@ fn stretches(show: Show, plan: Plan) -> List<(Int, Int)> {
   }
 
   for trip in plan.trips { found.push((trip.booking.start, trip.booking.end)) }
-  for helper: HelperId, _ in show.helpers {
+  for helper: HelperId, person in show.helpers {
     duties = plan.errands_of(helper).map(errand => errand.booking())
     for index in 1..duties.size {
       (done, next) = (duties[index - 1], duties[index])
       place = if done.duty is :carry(to) { to } else { done.station }
-      found.push((done.end, done.end + show.floor.walk(place, next.station)))
+      found.push((done.end, done.end + person.floor.walk(place, next.station)))
     }
   }
 
