@@ -1,5 +1,6 @@
 // Reports each late entrance, and where its time goes.
 import ./clock
+import ./floor { PlaceId }
 import ./layers
 import ./needs { Change, Needs }
 import ./plan { Entrance, Holdup, Plan, Visit }
@@ -119,11 +120,7 @@ fn loan_of(show: Show, needs: Needs, change: Change, garment: GarmentId) -> Loan
 
   exit = giver.exit(show) else panic("a giver has been on stage")
   door = change.entrance(show)?.door else panic("a garment goes on for an entrance")
-  walks = show.floor.stations.map(station => {
-    show.floor.walk(exit.door, station) + show.floor.walk(station, door)
-  })
-
-  walking = walks.min() else panic("a show has a station")
+  walking = quickest_transfer(show, exit.door, door)
   changing = show.seconds_to_change(
     layers.with_all_over(show, giver.layers.off.reversed(), garment),
     layers.with_all_over(show, change.layers.on, garment),
@@ -134,4 +131,21 @@ fn loan_of(show: Show, needs: Needs, change: Change, garment: GarmentId) -> Loan
     until: exit.time,
     earliest_arrival: exit.time + walking + changing,
   }
+}
+
+// The least time in which a garment gets from one door to another, by way of a station. Only a
+// helper who is faster than the actors can save time, by carrying it on to a second station.
+fn quickest_transfer(show: Show, exit: PlaceId, entrance: PlaceId) -> Int {
+  fastest = show.helpers.max_by(helper => helper.floor.pace) else panic("a show has a helper")
+  var times = List<Int>()
+  for from in show.floor.stations {
+    there = show.floor.walk(exit, from)
+    times.push(there + show.floor.walk(from, entrance))
+    if fastest.floor.pace <= show.floor.pace { continue }
+    for to in show.floor.stations {
+      times.push(there + fastest.floor.walk(from, to) + show.floor.walk(to, entrance))
+    }
+  }
+
+  times.min() else panic("a show has a station")
 }

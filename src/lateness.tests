@@ -2,6 +2,7 @@ import ./choices { Choices }
 import ./fixtures { in_hall }
 import ./needs as demands { ChangeId }
 import ./plan as planner
+import ./reader
 import ./search
 import ./show { Appearance, BodyPart, Garment }
 
@@ -141,7 +142,27 @@ test "nor is one that's no later than the actor's own walking and changing" {
     .ends_with("{expected}\n")
 }
 
-// The ticket's sum for each borrowed garment, worked out from the script alone.
+// The crown could be worn across from West to East in 10 s. Here it's carried, in 5 s or in 20 s.
+test "the certain seconds allow for the fastest helper, and for actors who are faster still" {
+  (helpers, late, verdict) = each(
+    ("helper Jo: pace 2\nhelper Sam", 4, "No plan can do better"),
+    ("helper Sam: pace 0.5", 19, "At least 9 s would be missing in any plan"),
+  )
+  text = report_for(reader.read("""
+    {fixtures.hall.replace("helper Sam", helpers)}
+    garment crown: on 3, off 2
+    role King: crown
+    actor Ada
+    plays King: enters 1:10 R, exits 3:00 R
+    actor Ben
+    plays King: enters 0:00 L, exits 1:00 L
+    """))
+  expect text.contains("Ada is {late} s late")
+  expect text.ends_with("{verdict}: the script has Ben in the crown until 1:00.\n")
+}
+
+// The sum in NOTES.md for each borrowed garment, worked out from the script alone. It tries every
+// helper between every two stations.
 fn plain_loans(show: Show, entrance: Entrance) -> List<Loan> {
   scene = show.actors[entrance.actor].appearances[entrance.index]
   var loans = List<Loan>()
@@ -157,15 +178,21 @@ fn plain_loans(show: Show, entrance: Entrance) -> List<Loan> {
 
     (lender, last) = earlier.max_by(wearing => wearing.1.exit.time) else continue
     if lender == entrance.actor { continue }
+    changing = pinning(show, last, garment).sum(item => Int(item.seconds_off))
+      + pinning(show, scene, garment).sum(item => Int(item.seconds_on))
     var sums = List<Int>()
-    for station in show.floor.stations {
-      sums.push(
-        last.exit.time
-          + show.floor.walk(last.exit.door, station)
-          + show.floor.walk(station, scene.entrance.door)
-          + pinning(show, last, garment).sum(item => Int(item.seconds_off))
-          + pinning(show, scene, garment).sum(item => Int(item.seconds_on))
-      )
+    for helper in show.helpers {
+      for from in show.floor.stations {
+        for to in show.floor.stations {
+          sums.push(
+            last.exit.time
+              + show.floor.walk(last.exit.door, from)
+              + helper.floor.walk(from, to)
+              + show.floor.walk(to, scene.entrance.door)
+              + changing
+          )
+        }
+      }
     }
 
     loans.push(Loan { garment, lender, until: last.exit.time, earliest_arrival: sums.sorted()[0] })
@@ -190,7 +217,10 @@ fn pinning(show: Show, scene: Appearance, garment: GarmentId) -> List<Garment> {
 }
 
 test "a loan's earliest arrival is the ticket's sum, and no plan beats it" (seed: u32) {
-  show = fixtures.random_show(seed, each(fixtures.Limits {}, fixtures.Limits { layers: 6 }))
+  show = fixtures.random_show(
+    seed,
+    each(fixtures.Limits {}, fixtures.Limits { layers: 6 }, fixtures.paced),
+  )
   needs = demands.of(show)
   for plan in [search.best_plan(show, needs, 80), fixtures.random_plan(show, needs, seed)] {
     for entrance in plan.entrances {
