@@ -311,7 +311,7 @@ fn RunThrough.fit(edit self, id: ChangeId, steps: [Step], station: PlaceId, chos
     holdup = :station
   }
 
-  helper = chosen else @rota.handiest(station, ready)
+  helper = chosen else @rota.handiest(station, :fit, ready)
   seconds = steps.sum(step => step.seconds(@show))
   booking = @rota.book(helper, station, :fit, ready, seconds)
   if booking.start > ready { holdup = :helper }
@@ -427,7 +427,7 @@ fn RunThrough.trip_for(
     if ready <= booked.start and ready < booked.end { return index }
   }
 
-  helper = chosen else @rota.handiest(from, ready)
+  helper = chosen else @rota.handiest(from, :carry(to), ready)
   seconds = @show.helpers[helper].floor.walk(from, to)
   booking = @rota.book(helper, from, :carry(to), ready, seconds)
   @latest_trips[(from, to)] = @plan.trips.size

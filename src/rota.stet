@@ -104,13 +104,16 @@ pub fn Rota.new(show: Show) -> Rota {
   }
 }
 
-// The helper who could start soonest, and of those, the one with the shortest walk.
-pub fn Rota.handiest(self, station: PlaceId, not_before: Int) -> HelperId {
+// The helper who could finish the duty soonest, and of those, the one with the shortest walk to it.
+pub fn Rota.handiest(self, station: PlaceId, duty: Duty, not_before: Int) -> HelperId {
   var best = HelperId(0), least = (Int.max_value(), Int.max_value())
   for id: HelperId, helper in @show.helpers {
     whereabouts = @helpers[Int(id)]
     walk = whereabouts.walk_to(helper.floor, station)
-    times = (max(whereabouts.free_at + walk, not_before), Int(walk))
+
+    // A fitting takes as long with anyone.
+    trip = if duty is :carry(to) { helper.floor.walk(station, to) } else { 0 }
+    times = (max(whereabouts.free_at + walk, not_before) + trip, Int(walk))
     if times < least {
       best = id
       least = times

@@ -29,7 +29,7 @@ test "the handiest helper is the soonest, and then the nearest" {
   var rota = Rota(show)
   _ = rota.book(sam, west, :fit, 0, 5)
   _ = rota.book(jo, east, :fit, 0, 30)
-  expect rota.handiest(east, 29) == sam and rota.handiest(east, 30) == jo
+  expect rota.handiest(east, :fit, 29) == sam and rota.handiest(east, :fit, 30) == jo
 }
 
 test "a faster helper walks over sooner, and so can be the handiest" {
@@ -37,7 +37,16 @@ test "a faster helper walks over sooner, and so can be the handiest" {
   var rota = Rota(show)
   _ = rota.book(sam, west, :fit, 0, 5)
   _ = rota.book(jo, west, :fit, 0, 4)
-  expect rota.handiest(east, 0) == jo
+  expect rota.handiest(east, :fit, 0) == jo
   expect rota.book(jo, east, :fit, 0, 0).start == 14
   expect rota.book(sam, east, :fit, 0, 0).start == 15
+}
+
+// Sam is free, and takes 10 s. Jo takes 5 s, once she's done at 30 s.
+test "the handiest for a trip is whoever would deliver soonest, even if they set off later" {
+  show = hall("helper Jo: pace 2")
+  var rota = Rota(show)
+  _ = rota.book(jo, west, :fit, 0, 30)
+  expect rota.handiest(west, :carry(east), 24) == sam
+  expect rota.handiest(west, :carry(east), 26) == jo
 }

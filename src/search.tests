@@ -66,6 +66,26 @@ test "the lateness that's carried across the stage counts in choosing a plan" {
     == [(84, 30)]
 }
 
+// Jo could take the hat over soonest, but then wouldn't be back in time for the crown.
+test "the fast helper is kept for the trip that needs her" {
+  show = reader.read("""
+    {fixtures.hall.replace("helper Sam", "helper Jo: pace 2\nhelper Sam: pace 0.5")}
+    garment hat: on 1, off 1
+    garment crown: on 3, off 2
+    role Page: hat
+    role King: crown
+    actor Ada
+    plays Page: enters 0:00 L, exits 0:58 L
+    actor Ben
+    plays King: enters 0:00 L, exits 1:00 L
+    actor Cy
+    plays Page: enters 1:30 R, exits 3:00 R
+    actor Dev
+    plays King: enters 1:14 R, exits 3:00 R
+    """)
+  expect seconds_late(show, tries: 0) > 0 and seconds_late(show) == 0
+}
+
 test "a show with no changes has a plan" {
   expect planned(in_hall(fixtures.one_scene)).visits.is_empty()
 }
@@ -79,7 +99,7 @@ test "the example's only late entrance is the one that nothing could save, and n
 }
 
 test "what's found keeps every rule, and is no later than the first guess" (seed: u32) {
-  show = fixtures.random_show(seed)
+  show = fixtures.random_show(seed, each(fixtures.Limits {}, fixtures.paced))
   found = planned(show, tries: 160)
   audit.check(show, found)
   expect cost_of(found).0 <= seconds_late(show, tries: 0)
