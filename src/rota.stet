@@ -50,7 +50,9 @@ pub spec fn is_workable(show: Show, bookings: [Booking]) -> Bool {
   has_no_clash(bookings)
     and leaves_time_to_walk(show, bookings)
     and every number, booking in bookings {
-      booking.number == number and booking.start <= booking.end
+      booking.number == number
+        and booking.start <= booking.end
+        and Int(booking.helper) < show.helpers.size
     }
 }
 
