@@ -2,6 +2,7 @@
 """Plans and draws a pageant with thirty times the roles of a school play."""
 import os
 import random
+import re
 import subprocess
 import xml.etree.ElementTree as xml
 from pathlib import Path
@@ -35,9 +36,12 @@ for role in range(ROLES):
     lines.append(f"role r{role}: " + ", ".join(f"g{garment}" for garment in costume))
     on, off = rng.randrange(STATIONS), rng.randrange(STATIONS)
     scripts[actor].append(f"plays r{role}: enters {clock(entrance)} d{on}, exits {clock(exits[actor])} d{off}")
-Path("pageant.show").write_text("\n".join(lines + sum(scripts, [])))
+plain = "\n".join(lines + sum(scripts, []))
+paced = re.sub(r"helper h(\d+)", r"\g<0>: pace \1.5", plain)
 
-run = subprocess.run([os.environ["PROGRAM"], "pageant.show", "plan", "--tries", "2000"], capture_output=True, text=True)
-assert run.returncode == 1 and run.stderr == "", run.stderr
-assert run.stdout.count(" s late as ") == Path("plan/running-order.txt").read_text().count(" s LATE") > 0
-xml.parse("plan/floor-plan.svg")
+for text in [plain, paced]:
+    Path("pageant.show").write_text(text)
+    run = subprocess.run([os.environ["PROGRAM"], "pageant.show", "plan", "--tries", "2000"], capture_output=True, text=True)
+    assert run.returncode == 1 and run.stderr == "", run.stderr
+    assert run.stdout.count(" s late as ") == Path("plan/running-order.txt").read_text().count(" s LATE") > 0
+    xml.parse("plan/floor-plan.svg")
