@@ -20,8 +20,6 @@ None.
    `--speed`, with every second on the clock, for up to 30 minutes at a stretch.
 10. Seconds that the report calls certain are missing from that entrance in every plan, however
     it's staged and whoever carries.
-11. A show that gives no helper a pace gets exactly the report and files that it got before helpers
-    could have one.
 
 ## Other rules that a user would notice
 - The show doesn't wait for a late actor. The script's clock runs on.

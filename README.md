@@ -79,19 +79,24 @@ starts with `#` is a comment. A point is metres across and down, and durations a
 | Line | Meaning |
 |-|-|
 | `title: TEXT` | Optional. |
-| `pace: 1.2` | Optional. Walking speed in metres a second, which is 1.2 if it's left out. |
+| `pace: 1.2` | Optional. Walking speed in metres a second, from 0.01 to 100, which is 1.2 if it's left out. |
 | `stage: X Y, X Y` | Two opposite corners of the stage. |
 | `scenery: X Y, X Y, …` | Optional. A line of scenery, which is only drawn. |
 | `door NAME: X Y` | A way on and off the stage. |
 | `station NAME: X Y` | Where clothes wait, and one actor at a time can change. |
 | `corner NAME: X Y` | A bend or a junction in the paths. |
 | `path: PLACE, PLACE, …` | Straight walks from each place to the next, in either direction. |
-| `passage: PLACE, PLACE, SECONDS` | A walk that takes a set time, such as stairs. |
-| `helper NAME` | Someone who changes actors and carries clothes. |
+| `passage: PLACE, PLACE, SECONDS` | A walk that takes a set time for everyone, such as stairs. |
+| `helper NAME` | Someone who changes actors and carries clothes, and walks at the show's pace. |
+| `helper NAME: pace 2` | A helper who walks at a pace of their own, carrying or not. It takes the same values as `pace:`. |
 | `garment NAME: on SECONDS, off SECONDS` | One physical item, shared by all the roles that name it. It may also have `covers` and `color`. |
 | `role NAME: GARMENT, GARMENT, …` | A costume, from the innermost layer out. |
 | `actor NAME` | Followed by their `plays` lines, in order of time. |
 | `plays ROLE: enters TIME DOOR, exits TIME DOOR` | One stretch on stage. A time is like `12:30` or `1:12:30`. |
+
+Everyone goes by the route that's quickest for them, so a fast helper may go round by the corners
+where a slow one takes a passage. Actors keep the show's pace, and a garment's times are the same
+with any helper.
 
 A garment `covers` any of head, torso, hands, legs and feet, or all of them if you don't say. Two
 garments are layers only where they cover the same part, so a hat can stay on while a shirt changes.
@@ -110,8 +115,8 @@ src/outfit.stet, and `cover_script` in src/needs.stet):
 - So after every step, each part of the body has the innermost layers of the old costume or of the
   new one, in order, and an actor goes on in exactly the role's costume. That's given that they
   start the show in what they should, which is only tested.
-- No helper has two visits or trips at once, and no station has two visits at once. A helper has
-  time to walk each trip, and from each duty to their next.
+- No helper has two visits or trips at once, and no station has two visits at once. By their own
+  walking times, a helper has time for each trip, and to get from each duty to their next.
 - Each appearance in the script has exactly one entrance, with the script's cue.
 - An actor reaches a station or a door in just the time that it takes to walk from their last exit
   or visit, and a visit doesn't start before they're there.
@@ -128,8 +133,8 @@ Two more proofs stop short of the plan:
 - A garment's record has it with exactly one actor, helper or station at every moment. That the
   record agrees with the visits and trips is only tested.
 
-The proofs take the backstage walking times as given, and end at the plan's data, before it
-becomes text or a picture. They say nothing of a run that stops with a panic.
+The proofs take the actors' and each helper's backstage walking times as given, and end at the plan's
+data, before it becomes text or a picture. They say nothing of a run that stops with a panic.
 
 **Checked on every run,** which panics before saving anything if one fails: a garment is only passed
 on by whoever has it, and not before they got it, and an actor's changes come in the script's order.
@@ -153,6 +158,8 @@ on by whoever has it, and not before they got it, and an actor's changes come in
 - That a slower garment gets nobody anywhere sooner, if the stations, helpers and order are kept.
   That's tried on changes of two stages.
 - The backstage walking times, against a plain model on random floors.
+- That a helper's walking times are those of their pace, and that a trip takes no longer than that.
+  On random shows, each stretch of a helper's route is timed against its length or its passage.
 - Reading the input, the report's account of where the time goes, and the quality of the search.
 
 Nothing checks whether text fits its space, or how the picture looks.
