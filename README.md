@@ -105,36 +105,41 @@ black.
 
 ## How sure it is
 
-**Proved** of the plan that's saved and reported, whatever the search chose (src/rules.stet,
-src/outfit.stet, and `cover_script` in src/needs.stet):
+**Proved** of every plan (src/rules.stet, src/outfit.stet, and `cover_script` in src/needs.stet):
 
 - Between two scenes, an actor's visits take off the old costume and put on the new one, apart from
-  what stays on. On each part of the body, the old comes off from the outside in, and then the new
-  goes on from the inside out. Nothing stays on over a layer that changes. No step is missed or
-  repeated, each takes its garment's time, and a visit takes off before it puts on.
-- So after every step, each part of the body has the innermost layers of the old costume or of the
-  new one, in order, and an actor goes on in exactly the role's costume. That's given that they
-  start the show in what they should, which is only tested.
-- No helper has two visits or trips at once, and no station has two visits at once. By their own
-  walking times, a helper has time for each trip, and to get from each duty to their next.
-- Each appearance in the script has exactly one entrance, with the script's cue.
+  what stays on. No step is missed or repeated, each takes its garment's time, and a visit takes off
+  before it puts on.
+- On each part of the body, the old costume comes off from the outside in, and then the new one goes
+  on from the inside out. Nothing stays on over a layer that changes.
+- So an actor's layers are always in order, and they go on in exactly the role's costume, provided
+  that they start the show in the right clothes. That they do is only tested.
+- No helper has two visits or trips at once, and no station has two visits at once.
+- A helper has time to walk each trip, and to get from each duty to their next.
 - An actor reaches a station or a door in just the time that it takes to walk from their last exit
   or visit, and a visit doesn't start before they're there.
+- Each `plays` line has exactly one entrance, with the script's cue.
 - An actor who enters on time exits on cue. A late one exits on cue or when they've crossed the
   stage, whichever is later, so entering a scene later never gets them out of it sooner. Crossing
   takes the straight walk between the doors, rounded up, or the scene's length if that's less.
-- The list of late entrances has each one that's after its cue once, and no others. The seconds
-  missing are the exact difference.
+- Every late entrance is listed once, with the exact seconds from the cue to the actor's arrival at
+  the door. No other entrance is listed.
 
-Two more proofs stop short of the plan:
+Two rules are **proved in part:**
 
-- Given which garments somebody else needs meanwhile, all that could stay on does. Finding those
-  garments is only tested.
-- A garment's record has it with exactly one actor, helper or station at every moment. That the
-  record agrees with the visits and trips is only tested.
+- Every layer that could stay on does, unless someone else needs it in between. Finding what others
+  need, and using the answer in the plan, are only tested.
+- The plan has each garment with exactly one actor, helper or station at every moment. That it's
+  where the visits and trips would really leave it is only tested.
 
-The proofs take the actors' and each helper's backstage walking times as given, and end at the plan's
-data, before it becomes text or a picture. They say nothing of a run that stops with a panic.
+What the proofs leave out:
+
+- They don't limit how long an actor waits. So the seconds missing are this plan's, and another plan
+  may do better. The report's "No plan can do better" is only tested.
+- They take the backstage walking times as given. Working those out from the paths and from each
+  person's pace is only tested.
+- They cover the plan itself, and not reading the show or writing the report, sheets and picture.
+- They don't promise that there is a plan: a run could still stop with a panic.
 
 **Checked on every run,** which panics before saving anything if one fails: a garment is only passed
 on by whoever has it, and not before they got it, and an actor's changes come in the script's order.
@@ -143,10 +148,11 @@ on by whoever has it, and not before they got it, and an actor's changes come in
 
 - Where each garment starts, what each trip carries, that visits happen at stations with their
   clothes waiting, what a wait is put down to, and how long anyone is left bare. A separate checker
-  acts out plans for random shows, in random stages (src/audit.tests).
+  acts out plans for random shows, with their changes split up at random (src/audit.tests).
 - That the seconds which the report calls certain are missing in every plan. No random plan beats
   them, and a borrowed garment's are compared with a sum that's made from the script alone.
-- That stages make no show's plan later, against the results for 30 shows from before there were any.
+- That dividing changes into stages makes no plan later. Thirty shows are compared with their
+  results from before the program could do that.
 - The two sheets, the report's late entrances and the exit code. Random shows are run from the
   printed text, with no sight of the plan (src/rehearsal.tests).
 - The picture. For random shows, with any `--from`, `--until` and `--speed`, each frame's clock,
