@@ -598,6 +598,91 @@ test "an actor keeps the show's pace, however fast their helper is" with scenari
     """)
 }
 
+// The only way round is a passage, and from L to R takes 46 s.
+fn under_the_stage(adas_later_scenes: Str) -> Text {
+  """
+    pace: 1
+    stage: 4 2, 24 8
+    door L: 4 6
+    door R: 24 6
+    station West: 1 6
+    station East: 27 6
+    path: L, West
+    path: R, East
+    passage: West, East, 40
+    helper Jo
+    garment smock: on 6, off 4, covers torso
+    garment gown: on 10, off 5, covers torso
+    garment coat: on 10, off 5, covers torso
+    role Maid: smock
+    role Queen: gown
+    role Duke: coat
+    actor Ada
+      plays Maid: enters 0:00 L, exits 1:00 L
+      {adas_later_scenes}
+    actor Ben
+      plays Duke: enters 0:00 R, exits 3:00 R
+    """
+}
+
+test "a late entrance with no change before it is in the running order" with scenarios {
+  running_order = expect_staged(under_the_stage("plays Maid: enters 1:10 R, exits 3:00 R"), 1, """
+    Quick changes
+    1 late entrance, with 36 s missing.
+
+    1:10  Ada is 36 s late as Maid, at R.
+      Has 10 s and needs 46 s: 46 s walking.
+      No plan can do better.
+
+    """)
+  expect running_order == """
+    Quick changes: during the show
+
+    1:00-1:46  Ada from L, with no change
+      To R for 1:10 as Maid, 36 s LATE
+
+    Jo's duties
+      Nothing
+
+    """
+}
+
+test "its times start at the real exit, and an entrance on time needs no entry" with scenarios {
+  text = under_the_stage("""
+    plays Queen: enters 1:10 L, exits 1:35 R
+    plays Queen: enters 2:00 L, exits 3:00 L
+    plays Queen: enters 4:00 R, exits 5:00 R
+    """)
+  running_order = expect_staged(text, 1, """
+    Quick changes
+    2 late entrances, with 36 s missing.
+
+    1:10  Ada is 10 s late as Queen, at L.
+      Has 10 s and needs 20 s: 6 s walking, 14 s changing.
+      No plan can do better.
+
+    2:00  Ada is 26 s late as Queen, at L.
+      Has 25 s and needs 51 s: 5 s still late from the scene before, 46 s walking.
+      Even with a prompt exit, the nearest station and no waiting, 21 s would be missing.
+
+    """)
+  expect running_order == """
+    Quick changes: during the show
+
+    1:03-1:17  Ada at West, with Jo
+      Take off: smock
+      Put on:   gown
+      To L for 1:10 as Queen, 10 s LATE
+
+    1:40-2:26  Ada from R, with no change
+      To L for 2:00 as Queen, 26 s LATE
+
+    Jo's duties
+      1:03-1:17  Change Ada at West
+
+    """
+}
+
 test "a helper's pace of 0 is refused, with its line" with scenarios {
   with_show("{round_the_back}\nhelper Jo: pace 0\n{two_sides}", () => {
     expect run_command("play out") == CommandResult {
