@@ -81,6 +81,10 @@ pub const crowded = Limits { actors: 12, roles: 24, garments: 50, layers: 20 }
 // Many duties fall in one second, so only their order on the page tells them apart.
 pub const instant = Limits { walk: 0, on: 1, off: 0, beat: 1 }
 
+// One garment in each costume and few to choose from, so many scenes have no change between them.
+// An actor who is running late may do several things in one second.
+pub const plain = Limits { actors: 2, garments: 3, layers: 1, walk: 3, on: 3, off: 0, beat: 1 }
+
 // Steps and walks that last for minutes, and some for over half an hour.
 pub const slow = Limits { roles: 6, walk: 2400, on: 2400, off: 600, beat: 600 }
 

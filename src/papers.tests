@@ -24,6 +24,20 @@ pub data Fitting {
 
 pub fn Fitting.is_unfinished(self) -> Bool { @still_off.size + @still_on.size > 0 }
 
+// One of the running order's entries for an actor. `place` is a visit's station, or the door that
+// an actor with no change sets off from.
+pub data Entry { start: Int, end: Int, actor: ActorId, place: PlaceId, afterwards: Text? }
+
+pub fn Fitting.entry(self) -> Entry {
+  Entry {
+    start: @at.start,
+    end: @at.end,
+    actor: @at.actor,
+    place: @at.station,
+    afterwards: @afterwards,
+  }
+}
+
 pub data Delivery { start: Int, end: Int, from: PlaceId, to: PlaceId, garments: List<GarmentId> }
 pub type Duty = change(Appointment) | carry(Delivery)
 
@@ -31,6 +45,7 @@ pub data Papers {
   set_out: List<SetOut> = [],
   actors: Map<ActorId, Dressed> = Map(),
   posts: Map<HelperId, PlaceId?> = Map(),
+  entries: List<Entry> = [],
   fittings: List<Fitting> = [],
   duties: Map<HelperId, List<Duty>> = Map(),
 }
@@ -44,8 +59,12 @@ pub fn read(show: Show, set_out: Str, running_order: Str) -> Papers {
   for (heading, lines) in sections(running_order) {
     if heading.strip_suffix("'s duties") is some(name) {
       papers.duties[helper_named(show, name)] = lines.map(line => read_duty(show, line))
+    } else if heading.strip_suffix(", with no change") is some(rest) {
+      papers.entries.push(read_walk(show, rest, lines))
     } else {
-      papers.fittings.push(read_fitting(show, heading, lines))
+      fitting = read_fitting(show, heading, lines)
+      papers.entries.push(fitting.entry())
+      papers.fittings.push(fitting)
     }
   }
 
@@ -118,6 +137,13 @@ fn read_fitting(show: Show, heading: Str, lines: [Text]) -> Fitting {
   fitting
 }
 
+fn read_walk(show: Show, heading: Str, lines: [Text]) -> Entry {
+  (start, end, rest) = read_times(heading)
+  (actor, door) = divide(rest, " from ")
+  [afterwards] = lines else panic("{heading} should have one line")
+  Entry { start, end, actor: actor_named(show, actor), place: place_named(show, door), afterwards }
+}
+
 fn read_duty(show: Show, line: Str) -> Duty {
   (start, end, task) = read_times(line)
   if task.strip_prefix("Change ") is some(whom) {
@@ -148,7 +174,7 @@ fn read_times(line: Str) -> (Int, Int, Str) {
 
 pub fn read_time(text: Str) -> Int { clock.parse(text) else panic("{text} isn't a time") }
 
-fn divide(text: Str, separator: Literal) -> (Str, Str) {
+pub fn divide(text: Str, separator: Literal) -> (Str, Str) {
   (before, after) = text.cut_text(separator)
   (before, after else panic("{text} lacks {separator}"))
 }

@@ -3,12 +3,13 @@
 import ./clock
 import ./custody { Holder }
 import ./floor { PlaceId }
-import ./papers { Delivery, Fitting, Papers }
+import ./papers { Delivery, Entry, Fitting, Papers }
 import ./show { ActorId, Appearance, GarmentId, HelperId, Show }
 import ./stopwatch
 
 pub fn check(show: Show, set_out: Str, running_order: Str, report: Str) {
   sheets = papers.read(show, set_out, running_order)
+  check_late_marks(show, sheets, report)
   check_stations(show, sheets)
   for helper: HelperId, _ in show.helpers { check_helper(show, sheets, helper) }
   for garment: GarmentId, _ in show.garments { check_garment(show, sheets, garment) }
@@ -18,9 +19,22 @@ pub fn check(show: Show, set_out: Str, running_order: Str, report: Str) {
   check_report(report, late)
 }
 
-// The changes are in order of time, one at a time at each station. So is what's set out there.
+// The crew is told of each late entrance that the report has, once and with the same seconds.
+fn check_late_marks(show: Show, sheets: Papers, report: Str) {
+  marked = sheets.entries.filter_map(entry => {
+    line = try (try entry.afterwards).strip_suffix(" s LATE")
+    (door, rest) = papers.divide(line.trim_prefix("To "), " for ")
+    (cue, role_and_seconds) = papers.divide(rest, " as ")
+    (role, seconds) = papers.divide(role_and_seconds, ", ")
+    "{cue}  {show.actors[entry.actor].name} is {seconds} s late as {role}, at {door}."
+  })
+
+  expect marked.sorted() == late_lines(report).sorted()
+}
+
+// The entries are in order of time, one at a time at each station. So is what's set out there.
 fn check_stations(show: Show, sheets: Papers) {
-  expect sheets.fittings.map(fitting => fitting.at.start).is_sorted()
+  expect sheets.entries.map(entry => entry.start).is_sorted()
   for place: PlaceId, _ in show.floor.places {
     here = sheets.fittings.filter(fitting => fitting.at.station == place)
     expect here.is_empty() or show.floor.places[place].kind == :station
@@ -142,11 +156,13 @@ fn seconds_for(show: Show, off: [GarmentId], on: [GarmentId]) -> Int {
 
 data Late { cue: Int, missing: Int, line: Text }
 
-// Follows an actor through the show with a stopwatch, and returns their late entrances.
+// Follows an actor through the show with a stopwatch, and returns their late entrances. The running
+// order has to have just the entries that they meet on the way, in that order.
 fn rehearse_actor(show: Show, sheets: Papers, actor: ActorId) -> List<Late> {
   person = show.actors[actor]
   var to_do = sheets.fittings.filter(fitting => fitting.at.actor == actor), late = List<Late>()
   var worn = copy sheets.actors[actor].garments, place = sheets.actors[actor].place, now = 0
+  var met = List<Entry>()
   for next in 0..=person.appearances.size {
     upcoming = person.appearances.get(next)
     fittings = take_fittings_before(upcoming, edit to_do)
@@ -162,6 +178,7 @@ fn rehearse_actor(show: Show, sheets: Papers, actor: ActorId) -> List<Late> {
       expect fitting.still_off == fittings[index + 1..].flat_map(later => later.off)
       expect fitting.still_on == fittings[index + 1..].flat_map(later => later.on)
       change_clothes(show, fitting, edit worn)
+      met.push(fitting.entry())
       now = fitting.at.end
       place = fitting.at.station
     }
@@ -178,10 +195,14 @@ fn rehearse_actor(show: Show, sheets: Papers, actor: ActorId) -> List<Late> {
     }
 
     (cue, door) = (appearance.entrance.time, show.floor.places[appearance.entrance.door].name)
+    set_off = now
     now += show.floor.walk(place, appearance.entrance.door)
+    margin = if now > cue { "{now - cue} s LATE" } else { "{cue - now} s to spare" }
+    afterwards = "To {door} for {clock.text(cue)} as {role.name}, {margin}"
     if fittings.last() is some(fitting) {
-      margin = if now > cue { "{now - cue} s LATE" } else { "{cue - now} s to spare" }
-      expect fitting.afterwards == "To {door} for {clock.text(cue)} as {role.name}, {margin}"
+      expect fitting.afterwards == afterwards
+    } else if now > cue {
+      met.push(Entry { start: set_off, end: now, actor, place, afterwards })
     }
 
     if now > cue {
@@ -193,6 +214,7 @@ fn rehearse_actor(show: Show, sheets: Papers, actor: ActorId) -> List<Late> {
     place = appearance.exit.door
   }
 
+  expect sheets.entries.filter(entry => entry.actor == actor) == met
   late
 }
 
@@ -246,7 +268,7 @@ fn under(show: Show, worn: [GarmentId], garment: GarmentId) -> List<GarmentId> {
 
 // The report has a line for each late entrance and no others, in order of their cues.
 fn check_report(report: Str, late: [Late]) {
-  lines = report.lines().filter(line => line.contains(" s late as ")).map(line => "{line}")
+  lines = late_lines(report)
   expect lines.sorted() == late.map(each => each.line).sorted()
   expect lines.map(line => papers.read_time(line.cut(' ').0)) == late.map(each => each.cue).sorted()
   expect report.lines()[1] == match late.size {
@@ -254,4 +276,8 @@ fn check_report(report: Str, late: [Late]) {
     1 => "1 late entrance, with {late[0].missing} s missing."
     else => "{late.size} late entrances, with {late.sum(each => each.missing)} s missing."
   }
+}
+
+fn late_lines(report: Str) -> List<Text> {
+  report.lines().filter(line => line.contains(" s late as ")).map(line => "{line}")
 }

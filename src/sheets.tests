@@ -148,6 +148,13 @@ test "so does a crew whose duties take no time" (seed: u32) {
   rehearse(show, needs, fixtures.random_plan(show, needs, seed))
 }
 
+test "so does a crew whose actors often have nothing to change" (seed: u32) {
+  show = fixtures.random_show(seed, fixtures.plain)
+  needs = demands.of(show)
+  rehearse(show, needs, search.best_plan(show, needs, 80))
+  rehearse(show, needs, fixtures.random_plan(show, needs, seed))
+}
+
 test "so does a crew whose helpers have their own paces" (seed: u32) {
   show = fixtures.random_show(seed, fixtures.paced)
   needs = demands.of(show)
@@ -173,7 +180,7 @@ test "random shows have every kind of line that the sheets can" {
 
   phrases = [
     "Keep on", "Still to take off", "Still to put on", "Carry from", "LATE", "to spare",
-    "nobody wears", "no costume yet", "isn't needed",
+    "nobody wears", "no costume yet", "isn't needed", "with no change",
   ]
   for phrase in phrases { expect text.contains(phrase) }
 }
