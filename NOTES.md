@@ -20,6 +20,7 @@ None.
    `--speed`, with every second on the clock, for up to 30 minutes at a stretch.
 10. Seconds that the report calls certain are missing from that entrance in every plan, however
     it's staged and whoever carries.
+11. Every late entrance is marked LATE in the running order, once, with the report's seconds.
 
 ## Other rules that a user would notice
 - The show doesn't wait for a late actor. The script's clock runs on.
@@ -32,6 +33,9 @@ None.
   may move to another station.
 - In the running order, an unfinished change's visit ends with "Still to take off" and then "Still
   to put on", leaving out an empty one. Each lists its garments in the order that they'll be done.
+- The running order's entries are in order of their starts, and each actor's are in the order that
+  they happen. One for a late entrance with no change runs from the actor's real exit until they
+  reach the door. An entrance on time with no change has none.
 - The seconds missing are this plan's, and not those of the best plan possible. The report also says
   how many of them are certain, because of the actor's own walking and changing or a borrowed
   garment.

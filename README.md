@@ -27,7 +27,8 @@ It saves three files in the folder, and replaces any from an earlier run:
   five times real speed, and skips ahead while nothing is happening backstage.
 - `set-out.txt` is the checklist of what to set out before the show, and where everyone starts.
 - `running-order.txt` has every visit, and each helper's duties. A visit that doesn't finish its
-  change ends with what's still to take off and put on.
+  change ends with what's still to take off and put on. Every late entrance is marked LATE, and one
+  with no change before it has an entry of its own, such as `1:00-1:46  Ada from L, with no change`.
 
 To watch one change in real time:
 
@@ -153,8 +154,9 @@ on by whoever has it, and not before they got it, and an actor's changes come in
   them, and a borrowed garment's are compared with a sum that's made from the script alone.
 - That dividing changes into stages makes no plan later. Thirty shows are compared with their
   results from before the program could do that.
-- The two sheets, the report's late entrances and the exit code. Random shows are run from the
-  printed text, with no sight of the plan (src/rehearsal.tests).
+- The two sheets, the report's late entrances and the exit code, and that the running order marks
+  each late entrance once. Random shows are run from the printed text, with no sight of the plan
+  (src/rehearsal.tests).
 - The picture. For random shows, with any `--from`, `--until` and `--speed`, each frame's clock,
   garments, layers, countdowns and timeline are compared with the plan, and so is where people stand
   during a change or a scene. The times and roles that are written on the timeline have to be the

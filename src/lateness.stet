@@ -39,7 +39,7 @@ fn time_spent(show: Show, plan: Plan, entrance: Entrance) -> Text {
   set_off = if visits.first() is some(visit) {
     visit.arrival - visit.walked
   } else {
-    entrance.arrival - entrance.walked
+    entrance.sets_off()
   }
 
   var items: List<(Int, Text)> = [

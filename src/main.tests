@@ -683,6 +683,34 @@ test "its times start at the real exit, and an entrance on time needs no entry" 
     """
 }
 
+// Each scene is by one door, so Ada is off again in the second that she goes on.
+test "an actor's entries keep their order when they all start in one second" with scenarios {
+  text = """
+    {hall.replace("West: 0 0", "West: 0 2")}
+    garment armour: on 0, off 30
+    garment cap: on 0, off 0
+    garment hat: on 0, off 0
+    role Knight: armour
+    role Page: cap
+    role Cook: hat
+    actor Ada
+    plays Knight: enters 0:00 L, exits 1:00 L
+    plays Page: enters 1:01 L, exits 1:02 L
+    plays Page: enters 1:03 L, exits 1:04 L
+    plays Cook: enters 1:05 L, exits 1:06 L
+    plays Cook: enters 1:07 L, exits 1:08 L
+    """
+  with_show(text, () => {
+    expect run_command("play out --tries 800").exit_code == 1
+    expect saved("running-order.txt").lines().filter(line => line.contains("  Ada ")) == [
+      "1:00-1:30  Ada at West, with Sam",
+      "1:30-1:30  Ada from L, with no change",
+      "1:30-1:30  Ada at West, with Sam",
+      "1:30-1:30  Ada from L, with no change",
+    ]
+  })
+}
+
 test "a helper's pace of 0 is refused, with its line" with scenarios {
   with_show("{round_the_back}\nhelper Jo: pace 0\n{two_sides}", () => {
     expect run_command("play out") == CommandResult {

@@ -42,6 +42,9 @@ pub fn Entrance.seconds_missing(self) -> Int {
   max(@arrival - @cue, 0)
 }
 
+// When the actor starts for the door, from their last visit or their real exit.
+pub fn Entrance.sets_off(self) -> Int { @arrival - @walked }
+
 // The show's clock doesn't wait, so a late actor goes on as soon as they arrive.
 pub fn Entrance.goes_on(self) -> Int { max(@cue, @arrival) }
 

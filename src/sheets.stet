@@ -2,8 +2,7 @@
 import ./clock
 import ./floor { PlaceId }
 import ./needs { Needs }
-import ./plan { Action, Errand, Plan, Visit }
-import ./rota { Booking }
+import ./plan { Action, Entrance, Errand, Plan, Visit }
 import ./show { ActorId, GarmentId, HelperId, Show }
 import ./staging { Direction }
 
@@ -59,19 +58,58 @@ fn set_out_at(show: Show, plan: Plan, station: PlaceId) -> List<Text> {
 
 pub fn running_order(show: Show, needs: Needs, plan: Plan) -> Text {
   var text = "{show.title}: during the show\n"
-  for visit in plan.visits.sorted_by(visit => visit.booking.start) {
-    (booking, actor) = (visit.booking, show.actors[visit.actor].name)
-    heading = "{span(booking)}  {actor} at {show.place_name(booking.station)}, with {show.helpers[booking.helper].name}"
-    text.add(section(heading, steps_of(show, needs, plan, visit)))
+  for entry in entries_of(plan) {
+    text.add(match entry {
+      :visit(visit) => section(visit_heading(show, visit), steps_of(show, needs, plan, visit))
+      :late_walk(entrance) => section(walk_heading(show, entrance), [send_off(show, entrance)])
+    })
   }
 
   for helper: HelperId, person in show.helpers {
-    lines =
-      plan.errands_of(helper).map(errand => "{span(errand.booking())}  {instruction(show, errand)}")
+    lines = plan.errands_of(helper).map(errand => {
+      "{span(errand.booking().start, errand.booking().end)}  {instruction(show, errand)}"
+    })
+
     text.add(section("{person.name}'s duties", lines))
   }
 
   text
+}
+
+// A late entrance is marked under the last visit before it, or has an entry of its own if there's
+// no such visit.
+type Entry = visit(Visit) | late_walk(Entrance)
+
+// In order of their starts. Of those that share a second, the visits are in the plan's order, and
+// each actor's entries are in the order that they happen.
+fn entries_of(plan: Plan) -> List<Entry> {
+  var entries = plan.visits.map(visit => Entry.visit(visit))
+  for late in plan.late_entrances() {
+    if plan.visits.any(visit => visit.actor == late.actor and visit.next == late.index) { continue }
+    following = entries.find_where(entry => {
+      entry is :visit(visit) and visit.actor == late.actor and visit.next > late.index
+    })
+
+    entries.insert(following else entries.size, :late_walk(late))
+  }
+
+  entries.sorted_by(entry => match entry {
+    :visit(visit) => visit.booking.start
+    :late_walk(entrance) => entrance.sets_off()
+  })
+}
+
+fn visit_heading(show: Show, visit: Visit) -> Text {
+  booking = visit.booking
+  (actor, helper) = (show.actors[visit.actor].name, show.helpers[booking.helper].name)
+  "{span(booking.start, booking.end)}  {actor} at {show.place_name(booking.station)}, with {helper}"
+}
+
+// Only a change can make an actor late for their first scene, so there's an exit before this.
+fn walk_heading(show: Show, entrance: Entrance) -> Text {
+  actor = show.actors[entrance.actor]
+  door = show.place_name(actor.appearances[entrance.index - 1].exit.door)
+  "{span(entrance.sets_off(), entrance.arrival)}  {actor.name} from {door}, with no change"
 }
 
 fn steps_of(show: Show, needs: Needs, plan: Plan, visit: Visit) -> List<Text> {
@@ -92,19 +130,23 @@ fn steps_of(show: Show, needs: Needs, plan: Plan, visit: Visit) -> List<Text> {
   if not later.is_empty() { return lines }
   if plan.entrances.first_where(each => each.actor == visit.actor and each.index == visit.next)
       is some(entrance) {
-    appearance = show.actors[visit.actor].appearances[visit.next]
-    missing = entrance.seconds_missing()
-    margin = if missing > 0 {
-      "{missing} s LATE"
-    } else {
-      "{entrance.cue - entrance.arrival} s to spare"
-    }
-
-    cue = "{show.place_name(appearance.entrance.door)} for {clock.text(entrance.cue)}"
-    lines.push("To {cue} as {show.roles[appearance.role].name}, {margin}")
+    lines.push(send_off(show, entrance))
   }
 
   lines
+}
+
+fn send_off(show: Show, entrance: Entrance) -> Text {
+  appearance = show.actors[entrance.actor].appearances[entrance.index]
+  missing = entrance.seconds_missing()
+  margin = if missing > 0 {
+    "{missing} s LATE"
+  } else {
+    "{entrance.cue - entrance.arrival} s to spare"
+  }
+
+  cue = "{show.place_name(appearance.entrance.door)} for {clock.text(entrance.cue)}"
+  "To {cue} as {show.roles[appearance.role].name}, {margin}"
 }
 
 fn garments_going(actions: [Action], direction: Direction) -> List<GarmentId> {
@@ -120,7 +162,7 @@ fn instruction(show: Show, errand: Errand) -> Text {
   }
 }
 
-fn span(booking: Booking) -> Text { "{clock.text(booking.start)}-{clock.text(booking.end)}" }
+fn span(start: Int, end: Int) -> Text { "{clock.text(start)}-{clock.text(end)}" }
 
 fn section(heading: Str, lines: [Text]) -> Text {
   "\n{heading}\n  {if lines.is_empty() { "Nothing" } else { lines.join("\n  ") }}\n"
