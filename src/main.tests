@@ -720,6 +720,34 @@ test "a helper's pace of 0 is refused, with its line" with scenarios {
   })
 }
 
+test "a pace without its colon is refused, with its line and the right form" with scenarios {
+  with_show("{round_the_back}\nhelper Jo pace 0.5\n{two_sides.replace("1:50", "2:05")}", () => {
+    expect run_command("play out") == CommandResult {
+      exit_code: 2,
+      stderr: "quickchange: play:10: a pace needs a colon before it, as in \"helper Jo: pace 2\"\n",
+    }
+
+    expect read_file("out/running-order.txt") is none
+  })
+}
+
+test "a helper may be called Pace" with scenarios {
+  with_show("{round_the_back}\nhelper Jo Pace\n{two_sides}", () => {
+    expect run_command("play out --tries 8000") == CommandResult {
+      exit_code: 1,
+      stdout: """
+        Quick changes
+        1 late entrance, with 14 s missing.
+
+        1:50  Ben is 14 s late as Duke, at R.
+          Has 20 s and needs 34 s: 4 s walking, 14 s changing, 16 s waiting for Jo Pace.
+          With a prompt exit, the nearest station and no waiting, it would be on time.
+
+        """,
+    }
+  })
+}
+
 test "bad input exits with 2, and says where" with scenarios {
   with_show("{hall}\npath: L, Attic", () => {
     expect run_command("play out") == CommandResult {
