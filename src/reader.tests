@@ -48,6 +48,32 @@ test "a helper has their own pace, or else the show's, wherever that's given" {
   expect show.helpers.map(helper => Int(helper.floor.pace)) == [pace, 200, 1, 10_000, pace]
 }
 
+// The last helper's name and pace, or none if their line is refused.
+fn helper_from(line: Str) -> (Text, Int)? {
+  show = read("{hall}\n{cast}\n{line}") catch mistake {
+    expect mistake.line == 14 and mistake.message.contains("\"helper Jo: pace 2\"")
+    return none
+  }
+
+  (show.helpers[1].name, Int(show.helpers[1].floor.pace))
+}
+
+test "a helper's pace is never lost, whatever is written in place of its colon" {
+  name = each("", "Jo", "Jo Pace", "Jo 2")
+  before = each(" ", "\t ", "\u{a0}", ", ", "; ", " - ")
+  word = each("pace", "Pace", "PACE", "pAcE")
+  between = each(" ", "  \t", "\u{a0}")
+  value = each("0.5", ".5", "0.50 m/s", "0.5m/s", "0.5:", "0,5")
+  expect helper_from("helper {name}{before}{word}{between}{value}") is none | some((_, 50))
+}
+
+test "any other name is kept as it's written" {
+  name =
+    each("Pace", "Jo Pace", "Pace Jo 2", "2 Pace", "Jo Space 2", "Pacey 2", "Jo Pace II", "Jo 2")
+  (ending, pace) = each(("", 100), (": pace 2", 200))
+  expect helper_from("helper {name}{ending}") == (name, pace)
+}
+
 // From L to R, the stretches are 2, 10 and 2 m long.
 test "a helper's stretches are each rounded up, and a passage takes its set time" {
   show = in_hall("""
@@ -80,6 +106,7 @@ const bad_lines: List<(Text, Text)> = [
   ("helper Jo: speed 2", "expected a line like"),
   ("helper Jo: pace 2,", "expected a line like"),
   ("helper Jo: pace 2, pace 3", "expected a line like"),
+  ("helper Jo pace 2: pace 2", "a pace needs a colon before it"),
   ("actor Bo: pace 2", "expected a line like"),
   ("helper J\u{1b}o", "control character"),
   ("garment hat: on 1", "expected a line like"),
