@@ -83,6 +83,8 @@ None.
   quickest for them, in the plan and in the picture. A passage takes its set time for everyone.
   Actors keep the show's pace, and a garment's times are the same with any helper.
 - A helper's line may have `pace` and a value after its colon, or nothing. Anything else is refused.
+  So is a name that has the word `pace`, in any capitals, just before a word that starts with a
+  digit or a point. `helper Jo Pace` is a name.
 - Each straight stretch of a path is rounded up to a whole second. Nobody crosses the stage except
   in a scene of their own, and people don't block each other's way.
 - A wait is put down to whichever was ready last: a garment, the station or the helper, and on a tie

@@ -89,7 +89,7 @@ starts with `#` is a comment. A point is metres across and down, and durations a
 | `path: PLACE, PLACE, …` | Straight walks from each place to the next, in either direction. |
 | `passage: PLACE, PLACE, SECONDS` | A walk that takes a set time for everyone, such as stairs. |
 | `helper NAME` | Someone who changes actors and carries clothes, and walks at the show's pace. |
-| `helper NAME: pace 2` | A helper who walks at a pace of their own, carrying or not. It takes the same values as `pace:`. |
+| `helper NAME: pace 2` | A helper who walks at a pace of their own, carrying or not. It takes the same values as `pace:`. Without its colon, the line is refused. |
 | `garment NAME: on SECONDS, off SECONDS` | One physical item, shared by all the roles that name it. It may also have `covers` and `color`. |
 | `role NAME: GARMENT, GARMENT, …` | A costume, from the innermost layer out. |
 | `actor NAME` | Followed by their `plays` lines, in order of time. |

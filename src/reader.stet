@@ -155,6 +155,10 @@ fn Draft.add_place(edit self, name: Str, kind: PlaceKind, point: Str) {
 fn Draft.place(self, name: Str) -> PlaceId { PlaceId(@place_names.find(name)) }
 
 fn Draft.add_helper(edit self, name: Str, fields: [Str]) {
+  if holds_a_pace(name) {
+    fail Problem.other("a pace needs a colon before it, as in \"{Keyword.helper.example}\"")
+  }
+
   pace: Pace? = match fields {
     [] => none
     [field] => parse_pace(field.strip_prefix("pace ") else fail Problem.malformed)
@@ -163,6 +167,19 @@ fn Draft.add_helper(edit self, name: Str, fields: [Str]) {
 
   @person_names.declare(name)
   @helpers.push((name, pace))
+}
+
+// "Jo pace 2" does, but "Jo Pace" is just a name.
+fn holds_a_pace(name: Str) -> Bool {
+  words = unicode.words(name)
+  for at in 1..words.size {
+    first = words[at].char_list()[0]
+    if words[at - 1].equals_no_case_ascii("pace") and (unicode.is_digit(first) or first == '.') {
+      return true
+    }
+  }
+
+  false
 }
 
 fn Draft.add_garment(edit self, name: Str, fields: [Str]) {
