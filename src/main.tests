@@ -711,6 +711,24 @@ test "an actor's entries keep their order when they all start in one second" wit
   })
 }
 
+// Ada is in the passage from 1:20 until 2:00, and her name and countdown reach 20 pixels below her
+// feet and 70 above.
+test "someone in a passage is drawn clear of the stage, and the passage can be seen"
+    with scenarios {
+  with_show(under_the_stage("plays Queen: enters 2:30 R, exits 3:00 R"), () => {
+    expect run_command("play out --tries 800 --from 1:00 --until 2:30 --speed 1")
+      == CommandResult { stdout: on_time }
+
+    film = projector.load(saved("floor-plan.svg"))
+    for second in 20..=60 {
+      floor = film.at(F64(second)).find("floor") else panic("it's drawn")
+      (stage, ada) = (floor.all("stage")[0], floor.find("Ada") else panic("she's drawn"))
+      expect [-70.0, 0.0, 20.0].all(down => not stage.contains(ada.x, ada.y + down))
+      expect floor.all("passage").size == 1
+    }
+  })
+}
+
 test "a helper's pace of 0 is refused, with its line" with scenarios {
   with_show("{round_the_back}\nhelper Jo: pace 0\n{two_sides}", () => {
     expect run_command("play out") == CommandResult {
