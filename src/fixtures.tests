@@ -73,6 +73,7 @@ pub data Limits {
   off: Int = 4,
   beat: Int = 10,
   has_paces: Bool = false,
+  stage: Text = "0 0, 9 9",
 }
 
 // Long queues, full rails and big armfuls.
@@ -91,10 +92,13 @@ pub const slow = Limits { roles: 6, walk: 2400, on: 2400, off: 600, beat: 600 }
 // Paths beside the passages, and helpers who are faster or slower than the actors.
 pub const paced = Limits { walk: 20, has_paces: true }
 
+// Places on every side of the stage, as well as on its edges and inside it.
+pub const in_the_round = Limits { has_paces: true, stage: "6 3, 2 6" }
+
 // A small, hectic show, with many shared garments, ties, and steps that take no time.
 pub fn random_script(seed: Int, limits: Limits = Limits {}) -> Text {
   var rng = random.new(seed)
-  var lines: List<Text> = ["stage: 0 0, 9 9"]
+  var lines: List<Text> = ["stage: {limits.stage}"]
   doors = rng.between(1, 3)
   places = doors + rng.between(1, 3)
   for place in 0..places {

@@ -36,6 +36,10 @@ test "so does every frame of a show whose helpers have their own paces" (seed: u
   watch(seed, Playback { from: 0, until: none, speed: 5 }, fixtures.paced)
 }
 
+test "so does every frame of a show whose passages have the stage in their way" (seed: u32) {
+  watch(seed, Playback { from: 0, until: none, speed: 5 }, fixtures.in_the_round)
+}
+
 // A random show is usually over by then.
 type Start = Int where 0 <= it <= 600
 

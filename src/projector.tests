@@ -69,7 +69,7 @@ fn Element.animate(edit self, tag: html.Tag) {
 fn number(text: Str) -> F64 { text.to_float() else panic("{text} isn't a number") }
 
 // An element that's showing, and where it is on the page. Any scaling is left out.
-// Only a rectangle has a width and a height.
+// Only a rectangle has a width and a height, and only a line has points.
 pub data Sight {
   id: Text,
   class: Text,
@@ -78,6 +78,7 @@ pub data Sight {
   y: F64,
   width: F64,
   height: F64,
+  points: List<(F64, F64)>,
   children: List<Sight>,
 }
 
@@ -94,6 +95,10 @@ fn Element.seen(self, fraction: F64, left: F64, top: F64) -> Sight {
     y,
     width: number(@tag.get("width") else "0"),
     height: number(@tag.get("height") else "0"),
+    points: (@tag.get("points") else "").words().map(pair => {
+      (right, lower) = point(pair.replace(",", " "))
+      (x + right, y + lower)
+    }),
     children: @children.filter_map(child => if child.is_shown(fraction) {
       child.seen(fraction, x, y)
     } else {
@@ -120,7 +125,8 @@ fn Element.offset(self, fraction: F64) -> (F64, F64) {
     return point(rest.cut(')').0)
   }
 
-  (number(@tag.get("x") else "0"), number(@tag.get("y") else "0"))
+  (x, y) = (@tag.get("x") else @tag.get("cx"), @tag.get("y") else @tag.get("cy"))
+  (number(x else "0"), number(y else "0"))
 }
 
 fn point(text: Str) -> (F64, F64) {
@@ -139,6 +145,29 @@ pub fn Sight.painted(self) -> List<Sight> { [self] + @children.flat_map(child =>
 
 pub fn Sight.contains(self, x: F64, y: F64) -> Bool {
   @x <= x <= @x + @width and @y <= y <= @y + @height
+}
+
+// Whether the point is inside it, and not just on its edge.
+pub fn Sight.surrounds(self, x: F64, y: F64) -> Bool {
+  @x < x < @x + @width and @y < y < @y + @height
+}
+
+// A point at about every pixel of its line, each with its distance along the line.
+pub fn Sight.trace_line(self) -> List<(F64, F64, F64)> {
+  var found = List<(F64, F64, F64)>(), travelled = 0.0
+  for index, (x, y) in @points {
+    (next_x, next_y) = @points[min(index + 1, @points.size - 1)]
+    length = (next_x - x).hypot(next_y - y)
+    steps = length.to_int_clamped(1, 10_000)
+    for step in 0..steps {
+      share = F64(step) / F64(steps)
+      found.push((x + (next_x - x) * share, y + (next_y - y) * share, travelled + length * share))
+    }
+
+    travelled += length
+  }
+
+  found
 }
 
 pub fn Sight.encloses(self, box: Sight) -> Bool {

@@ -8,6 +8,7 @@ import ./papers
 import ./plan { Entrance, Plan }
 import ./projector { Sight }
 import ./rota { Booking }
+import ./routes
 import ./show { ActorId, BodyPart, GarmentId, HelperId, Show }
 import ./stopwatch
 
@@ -20,6 +21,9 @@ pub fn check(show: Show, plan: Plan, playback: Playback, svg: Str) {
   frame_count =
     ((film.seconds - closing_seconds) * speed).round().to_int() else panic("it's a number")
 
+  legs = routes.legs_by_passage(show, plan)
+  routes.check_lines(show, part(film.at(0.0), "floor"))
+
   var times = List<Int>()
   for index in 0..frame_count {
     frame = read_frame(film.at((F64(index) + 0.5) / speed))
@@ -31,6 +35,10 @@ pub fn check(show: Show, plan: Plan, playback: Playback, svg: Str) {
     check_in_view(frame)
     check_uncovered(frame)
     if index < frame_count - 1 { check_timeline(show, plan, frame) }
+
+    // People move on through each frame but the last.
+    moment = F64(frame.time) + if index < frame_count - 1 { 0.5 } else { 0.0 }
+    routes.check_walkers(show, legs, frame.floor, moment)
   }
 
   check_panels(film.at(0.0))
