@@ -6,7 +6,7 @@ import ./figures
 import ./floor { Place, PlaceId, Point }
 import ./itinerary { Position }
 import ./plan { Plan }
-import ./reel { Period, Pixel, Reel }
+import ./reel { Period, Pixel, Reel, Stop }
 import ./show { Show }
 import ./slots
 
@@ -205,11 +205,11 @@ fn token(reel: Reel, person: Person) -> Html {
 data Stand { person: Int, first_mark: Int, last_mark: Int, period: Period }
 
 // Each person's way through the view. People who stand in one place are given a spot each.
-fn stops_of(show: Show, layout: Layout, people: [Person]) -> List<List<(Int, Pixel)>> {
-  var stops = List<List<(Int, Pixel)>>(), stands = Map<Position, List<Stand>>()
+fn stops_of(show: Show, layout: Layout, people: [Person]) -> List<List<Stop>> {
+  var stops = List<List<Stop>>(), stands = Map<Position, List<Stand>>()
   for index, person in people {
     marks = person.itinerary.marks
-    stops.push(marks.map(mark => (mark.time, layout.spot(show, mark.position, 0))))
+    stops.push(marks.map(mark => (F64(mark.time), layout.spot(show, mark.position, 0))))
 
     var first_mark = 0
     for run in marks.chunks_by(mark => mark.position) {

@@ -116,7 +116,7 @@ pub fn timeline(show: Show, plan: Plan, reel: Reel, width: Int) -> Panel {
 
   playhead: Html = "<path class='playhead' d='M0 {axis_height - 4}V{height - 28}'/>"
   parts.push(
-    reel.moving(reel.frames.map(time => (time, Pixel { x: axis.x(time), y: 0 })), playhead)
+    reel.moving(reel.frames.map(time => (F64(time), Pixel { x: axis.x(time), y: 0 })), playhead)
   )
   Panel { height, content: "<g id='timeline'>{parts}</g>" }
 }

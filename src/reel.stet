@@ -70,7 +70,7 @@ pub fn Reel.during(self, periods: [Period], content: Html) -> Html {
   if switches.size == 1 { return content }
 
   values = switches.map(((_, is_on)) => if is_on { "inline" } else { "none" }).join(";")
-  timing = @timing(switches.map(switch => switch.0))
+  timing = @timing(switches.map(switch => F64(switch.0)))
 
   // The values are fixed words and numbers, so there's nothing to escape.
   animation = markup.any_html(
@@ -83,17 +83,20 @@ pub fn Reel.during(self, periods: [Period], content: Html) -> Html {
   }
 }
 
+// A time in the show, which may fall between two frames, and where something is then.
+pub type Stop = (F64, Pixel)
+
 // Moves `content` in a straight line from each stop to the next. The first frame can't be before
 // the first stop.
-pub fn Reel.moving(self, stops: [(Int, Pixel)], content: Html) -> Html {
-  (first, last) = (@frames[0], @frames[@frames.size - 1])
+pub fn Reel.moving(self, stops: [Stop], content: Html) -> Html {
+  (first, last) = (F64(@frames[0]), F64(@frames[@frames.size - 1]))
   (start, end) = (position_at(stops, first), position_at(stops, last))
-  var keys: List<(Int, Pixel)> = [(0, start)]
+  var keys: List<(F64, Pixel)> = [(0.0, start)]
   for (time, pixel) in stops {
-    if first < time <= last { keys.push((@frame_at(time), pixel)) }
+    if first < time <= last { keys.push((@frames_until(time), pixel)) }
   }
 
-  keys.extend([(@frames.size - 1, end), (@length(), end)])
+  keys.extend([(F64(@frames.size - 1), end), (F64(@length()), end)])
   keys.dedup()
   values = keys.map(((_, pixel)) => "{pixel.x} {pixel.y}").join(";")
   timing = @timing(keys.map(key => key.0))
@@ -128,20 +131,26 @@ pub fn Reel.readout(self, column_width: Int, text_at: fn(Int) -> Text) -> Html {
 // The first frame that isn't before `time`.
 fn Reel.frame_at(self, time: Int) -> Int { @frames.partition_point(frame => frame < time) }
 
+// How many frames have played by `time`, which is after the first and not after the last.
+fn Reel.frames_until(self, time: F64) -> F64 {
+  next = @frames.partition_point(frame => F64(frame) < time)
+  F64(next) - (F64(@frames[next]) - time) / F64(@frames[next] - @frames[next - 1])
+}
+
 fn Reel.length(self) -> Int { @frames.size + closing_seconds * @speed }
 
-fn Reel.timing(self, frames: [Int]) -> Text {
+fn Reel.timing(self, frames: [F64]) -> Text {
   length = F64(@length())
-  times = frames.map(frame => (F64(frame) / length).to_fixed(7).without_trailing_zeros()).join(";")
+  times = frames.map(frame => (frame / length).to_fixed(7).without_trailing_zeros()).join(";")
   "keyTimes='{times}' dur='{(length / F64(@speed)).to_fixed(3)}s' repeatCount='indefinite'"
 }
 
-fn position_at(stops: [(Int, Pixel)], time: Int) -> Pixel {
+fn position_at(stops: [Stop], time: F64) -> Pixel {
   passed = stops.partition_point(stop => stop.0 <= time)
   (since, from) = stops[passed - 1]
   (until, to) = stops.get(passed) else return from
   Pixel {
-    x: from.x + (to.x - from.x) * (time - since) / (until - since),
-    y: from.y + (to.y - from.y) * (time - since) / (until - since),
+    x: from.x + (F64(to.x - from.x) * (time - since) / (until - since)).to_int_clamped(),
+    y: from.y + (F64(to.y - from.y) * (time - since) / (until - since)).to_int_clamped(),
   }
 }

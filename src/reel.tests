@@ -27,11 +27,24 @@ test "content is shown in just its periods" {
 }
 
 test "a walk that's under way when the reel starts or ends is cut to fit" {
-  stops = [(0, Pixel { x: 0, y: 0 }), (12, Pixel { x: 120, y: 0 }), (20, Pixel { x: 120, y: 80 })]
+  stops = [
+    (0.0, Pixel { x: 0, y: 0 }),
+    (12.0, Pixel { x: 120, y: 0 }),
+    (20.0, Pixel { x: 120, y: 80 }),
+  ]
   expect short_reel()
     .moving(stops, "x")
     .text()
     .contains("values='100 0;120 0;120 40;120 40' keyTimes='0;0.2;0.6;1'")
+}
+
+// The frames are at 0, 10 and 20 s.
+test "a stop that's between two frames is reached between them" {
+  stops = [(0.0, Pixel { x: 0, y: 0 }), (12.5, Pixel { x: 9, y: 0 }), (20.0, Pixel { x: 9, y: 9 })]
+  expect Reel(0, 20, [], [], 1)
+    .moving(stops, "x")
+    .text()
+    .contains("values='0 0;9 0;9 9;9 9' keyTimes='0;0.2083333;0.3333333;1'")
 }
 
 test "a readout draws each character once" {
