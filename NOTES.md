@@ -92,6 +92,10 @@ None.
   wait.
 - An actor's countdown runs whenever they're off stage with an entrance to come. It's red if they'll
   be late, and counts up with a plus sign once the cue has passed.
+- A passage is a dashed line with a ring at each end, over the stage and the booths. It takes the
+  shortest way that keeps a whole figure clear of the stage. From an end that's on the stage or close
+  to it, it first goes straight out by the nearest edge. Whoever takes it goes along the line at a
+  steady speed, after a quarter of a second to step from their spot, and with as long at the far end.
 - The floor plan grows to hold its longest queue and its fullest rail. It's drawn to scale, so
   people and clothes at places that are close together may overlap.
 - A script that has two actors on stage in one garment is refused.

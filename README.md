@@ -40,6 +40,9 @@ play faster, but `--from` and `--until` can pick out any 30 minutes of it. Quiet
 any speed. The file grows with each second that's played, so if a show is hours behind its script,
 draw just a part of it.
 
+On the floor plan, a path is a broad band and a passage is a dashed green line. A passage is drawn
+round the stage, wherever it really runs, and whoever takes it follows that line.
+
 The exit code is 0 if everyone is on time, 1 if someone is late, 2 for a mistake in the input, and 3
 if the output couldn't be written. After a 3, or a run that was stopped, the folder may hold files
 from two different plans, so run it again before you use them.
@@ -162,6 +165,8 @@ on by whoever has it, and not before they got it, and an actor's changes come in
   during a change or a scene. The times and roles that are written on the timeline have to be the
   right ones, and nobody and nothing may be off the floor plan or under a booth (src/viewer.tests).
   That plays the SVG by its own rules, and not in a browser.
+- That passages are drawn clear of the stage, and that whoever takes one keeps to its line and its
+  time (src/routes.tests).
 - That no second of a stretch of up to 30 minutes is skipped, on random shows with long steps too.
 - That a slower garment gets nobody anywhere sooner, if the stations, helpers and order are kept.
   That's tried on changes of two stages.

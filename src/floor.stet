@@ -12,11 +12,13 @@ pub type PlaceId = index of Floor.places
 pub type PlaceKind = door | station | corner
 pub data Place { name: Text, kind: PlaceKind, point: Point }
 
-// A path can be walked either way. With no `seconds`, its length gives its time.
+pub type WalkwayId = index of Floor.walkways
+
+// It can be walked either way. A passage has `seconds`, and a path's length gives its time.
 pub data Walkway { from: PlaceId, to: PlaceId, seconds: u32? = none }
 
-// A place along a route, and the seconds that it takes to get there.
-pub data Waypoint { place: PlaceId, seconds: Int }
+// A place along a route, the seconds that it takes to get there, and the way from the place before.
+pub data Waypoint { place: PlaceId, seconds: Int, via: WalkwayId? }
 
 pub type Floor {
   pub readonly places: List<Place>,
@@ -84,7 +86,11 @@ pub spec fn Floor.straight_time(self, from: PlaceId, to: PlaceId) -> Int {
 // The places along the quickest route, including both ends.
 pub fn Floor.route(self, from: PlaceId, to: PlaceId) -> List<Waypoint> {
   path = @routes[from].path(Int(to)) else panic("`new` checked that every place can be reached")
-  path.nodes.map(node => Waypoint { place: PlaceId(node), seconds: @walk(from, PlaceId(node)) })
+  List.filled_by(path.nodes.size, index => {
+    place = PlaceId(path.nodes[index])
+    via = path.edges.get(index - 1).map(edge => WalkwayId(edge))
+    Waypoint { place, seconds: @walk(from, place), via }
+  })
 }
 
 // Rounds up, so that a plan never counts on walking faster than the pace.

@@ -65,11 +65,14 @@ test "a walk is the quickest that the paths allow, and its route keeps to them" 
     for to in 0..5 {
       expect floor.walk(PlaceId(from), PlaceId(to)) == quickest[from][to]
       route = floor.route(PlaceId(from), PlaceId(to))
-      expect route.first() == Waypoint { place: PlaceId(from), seconds: 0 }
-      expect route.last() == Waypoint { place: PlaceId(to), seconds: quickest[from][to] }
+      expect route.first() == Waypoint { place: PlaceId(from), seconds: 0, via: none }
+      expect route.last()?.place == PlaceId(to) and route.last()?.seconds == quickest[from][to]
       for step in 1..route.size {
         (a, b) = (route[step - 1], route[step])
         expect b.seconds - a.seconds == direct[Int(a.place)][Int(b.place)]
+        taken = floor.walkways[b.via else panic("it has a way in")]
+        expect [taken.from, taken.to].sorted() == [a.place, b.place].sorted()
+        expect taken.seconds == u32(b.seconds - a.seconds)
       }
     }
   }

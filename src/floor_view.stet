@@ -1,10 +1,11 @@
 // Draws the floor from above, with everyone moving about on it.
 import markup
 import unicode
+import ./area { Area }
 import ./cast { Cast, Person }
 import ./figures
-import ./floor { Place, PlaceId, Point }
-import ./itinerary { Position }
+import ./floor { Place, PlaceId, Point, WalkwayId }
+import ./itinerary { Mark, Position }
 import ./plan { Plan }
 import ./reel { Period, Pixel, Reel, Stop }
 import ./show { Show }
@@ -26,6 +27,8 @@ const hook_spacing = 22
 const token_side = 36
 const token_top = 72
 const token_bottom = 20
+
+const seconds_to_step_aside = 0.25
 
 // Fits the floor into the view, with one scale for both directions.
 type Projection { centre: Point, pixels_per_centimetre: F64 }
@@ -52,17 +55,30 @@ fn Projection.of(self, point: Point) -> Pixel {
   Pixel { x: x.to_int_clamped(0, width), y: y.to_int_clamped(0, height) }
 }
 
-// Where the floor's features are in the view.
-type Layout { places: SideTable<PlaceId, Pixel>, stage_corner: Pixel, stage_size: Pixel }
+// Where the floor's features are in the view. A walkway that isn't among the `courses` is a
+// straight path.
+type Layout { places: SideTable<PlaceId, Pixel>, stage: Area, courses: Map<WalkwayId, List<Pixel>> }
 
-// The edges of all that's drawn.
-type Bounds { left: Int = 0, top: Int = 0, right: Int = width, bottom: Int = height }
+fn Layout.new(show: Show, projection: Projection) -> Layout {
+  places =
+    SideTable<PlaceId, Pixel>.filled_by(show.floor.places, place => projection.of(place.point))
+  stage = area.between(projection.of(show.stage.0), projection.of(show.stage.1))
 
-fn Bounds.include(edit self, x: Int, y: Int) {
-  @left = min(@left, x)
-  @top = min(@top, y)
-  @right = max(@right, x)
-  @bottom = max(@bottom, y)
+  // Nothing of a person who keeps out of this is over the stage.
+  berth = Area {
+    left: stage.left - token_side,
+    top: stage.top - token_bottom - 4,
+    right: stage.right + token_side,
+    bottom: stage.bottom + token_top + 4,
+  }
+
+  var courses = Map<WalkwayId, List<Pixel>>()
+  for id: WalkwayId, walkway in show.floor.walkways {
+    if walkway.seconds is none { continue }
+    courses[id] = stage.way_round(berth, places[walkway.from], places[walkway.to])
+  }
+
+  Layout { places, stage, courses }
 }
 
 // The content's top left corner is at the origin.
@@ -70,23 +86,23 @@ pub data View { width: Int, height: Int, content: Html }
 
 pub fn draw(show: Show, plan: Plan, cast: Cast) -> View {
   projection = Projection(show)
-  (a, b) = (projection.of(show.stage.0), projection.of(show.stage.1))
-  layout = Layout {
-    places: SideTable.filled_by(show.floor.places, place => projection.of(place.point)),
-    stage_corner: Pixel { x: min(a.x, b.x), y: min(a.y, b.y) },
-    stage_size: Pixel { x: (a.x - b.x).abs(), y: (a.y - b.y).abs() },
-  }
-
-  var parts: List<Html> = [ground(show, projection, layout)], bounds = Bounds {}
+  layout = Layout(show, projection)
+  var parts: List<Html> = [ground(show, projection, layout)]
+  var bounds = Area { left: 0, top: 0, right: width, bottom: height }
 
   // A name and a rail are below their booth, so going up the page, no booth is painted over one.
   for id in show.floor.stations.sorted_by(each => -layout.places[each].y) {
     parts.push(station(show, plan, cast.reel, id, layout.places[id], edit bounds))
   }
 
+  for _, course in layout.courses {
+    parts.push(passage(course))
+    for at in course { bounds.include(at.x, at.y + token_bottom) }
+  }
+
   for id: PlaceId, place in show.floor.places {
     at = layout.places[id]
-    if place.kind == :door { parts.push(door(place, at, layout.outwards(at))) }
+    if place.kind == :door { parts.push(door(place, at, layout.stage.outwards(at))) }
   }
 
   stops = stops_of(show, layout, cast.people)
@@ -102,7 +118,7 @@ pub fn draw(show: Show, plan: Plan, cast: Cast) -> View {
     }
   }
 
-  (across, down) = (bounds.right - bounds.left, bounds.bottom - bounds.top)
+  (across, down) = (bounds.width(), bounds.height())
   View {
     width: across,
     height: down,
@@ -115,34 +131,33 @@ pub fn draw(show: Show, plan: Plan, cast: Cast) -> View {
 
 fn ground(show: Show, projection: Projection, layout: Layout) -> Html {
   var parts = List<Html>()
-  for walkway in show.floor.walkways {
+  for walkway in show.floor.walkways.filter(each => each.seconds is none) {
     (from, to) = (layout.places[walkway.from], layout.places[walkway.to])
     parts.push("<path class='walkway' d='M{from.x} {from.y}L{to.x} {to.y}'/>")
   }
 
-  (corner, size) = (layout.stage_corner, layout.stage_size)
+  stage = layout.stage
   parts.push("""
-    <rect class='stage' x='{corner.x}' y='{corner.y}' width='{size.x}' height='{size.y}'/>
-    <text class='stage-name' x='{corner.x + size.x / 2}' y='{corner.y + size.y - 14}'>STAGE</text>
+    <rect class='stage' x='{stage.left}' y='{stage.top}' width='{stage.width()}' height='{stage.height()}'/>
+    <text class='stage-name' x='{stage.left + stage.width() / 2}' y='{stage.bottom - 14}'>STAGE</text>
     """)
   for line in show.scenery {
-    points = line.map(point => projection.of(point)).map(at => "{at.x},{at.y}").join(" ")
+    points = points_of(line.map(point => projection.of(point)))
     parts.push("<polyline class='scenery' points='{points}'/>")
   }
 
   "{parts}"
 }
 
-// One step away from the stage, across whichever of its edges is nearest.
-fn Layout.outwards(self, at: Pixel) -> Pixel {
-  (x, y) = (at.x - @stage_corner.x, at.y - @stage_corner.y)
-  edges = [
-    (x, Pixel { x: -1, y: 0 }),
-    (@stage_size.x - x, Pixel { x: 1, y: 0 }),
-    (y, Pixel { x: 0, y: -1 }),
-    (@stage_size.y - y, Pixel { x: 0, y: 1 }),
-  ]
-  edges.sorted_by(edge => edge.0)[0].1
+fn points_of(line: [Pixel]) -> Text { line.map(at => "{at.x},{at.y}").join(" ") }
+
+// A ring at each end shows even a passage that has no length on the plan, such as a ladder.
+fn passage(course: [Pixel]) -> Html {
+  (from, to) = (course[0], course[course.size - 1])
+  """
+    <polyline class='passage' points='{points_of(course)}'/>
+    <circle class='passage-end' cx='{from.x}' cy='{from.y}' r='9'/><circle class='passage-end' cx='{to.x}' cy='{to.y}' r='9'/>
+    """
 }
 
 // The name goes on the stage side, since people wait on the other.
@@ -155,14 +170,7 @@ fn door(place: Place, at: Pixel, outwards: Pixel) -> Html {
     """
 }
 
-fn station(
-  show: Show,
-  plan: Plan,
-  reel: Reel,
-  id: PlaceId,
-  at: Pixel,
-  edit bounds: Bounds,
-) -> Html {
+fn station(show: Show, plan: Plan, reel: Reel, id: PlaceId, at: Pixel, edit bounds: Area) -> Html {
   waiting = figures.holdings(plan, :station(id))
   hooks = slots.assign(waiting.map(holding => holding.period))
   var rail = List<Html>()
@@ -235,16 +243,44 @@ fn stops_of(show: Show, layout: Layout, people: [Person]) -> List<List<Stop>> {
     }
   }
 
-  stops
+  List.filled_by(people.size, index => {
+    layout.with_bends(show, people[index].itinerary.marks, stops[index])
+  })
+}
+
+// Takes a stop for each mark, and adds those between them that keep the person to a course.
+fn Layout.with_bends(self, show: Show, marks: [Mark], stops: [Stop]) -> List<Stop> {
+  var all = List<Stop>()
+  for index, mark in marks {
+    if mark.via is some(id) and @courses.get(id) is some(course) {
+      is_forwards = mark.position == :at(show.floor.walkways[id].to)
+      line = if is_forwards { course } else { course.reversed() }
+      all += follow(line, stops[index - 1].0, stops[index].0)
+    }
+
+    all.push(stops[index])
+  }
+
+  all
+}
+
+// Goes along the line at a steady speed, but leaves a moment at each end for the step between the
+// line and the person's own spot.
+fn follow(line: [Pixel], start: F64, end: F64) -> List<Stop> {
+  step = min(seconds_to_step_aside, (end - start) / 2.0)
+  seconds_per_pixel = (end - start - 2.0 * step) / max(area.length(line), 1.0)
+  List.filled_by(line.size, index => {
+    (start + step + area.length(line[..=index]) * seconds_per_pixel, line[index])
+  })
 }
 
 fn Layout.spot(self, show: Show, position: Position, slot: Int) -> Pixel {
   // Slots go to either side in turn: 0, 1, -1, 2, -2 and so on.
   aside = if slot % 2 == 1 { (slot + 1) / 2 } else { -slot / 2 }
   :at(place) = position else {
-    spacing = @stage_size.x / (show.actors.size + 3)
-    x = @stage_corner.x + @stage_size.x / 2 + aside * spacing
-    return Pixel { x, y: @stage_corner.y + @stage_size.y * 2 / 3 }
+    spacing = @stage.width() / (show.actors.size + 3)
+    x = @stage.left + @stage.width() / 2 + aside * spacing
+    return Pixel { x, y: @stage.top + @stage.height() * 2 / 3 }
   }
 
   at = @places[place]
@@ -253,7 +289,7 @@ fn Layout.spot(self, show: Show, position: Position, slot: Int) -> Pixel {
   }
 
   // At a side door, people queue in pairs, to keep clear of any station in the wings.
-  outwards = @outwards(at)
+  outwards = @stage.outwards(at)
   if outwards.x == 0 {
     return Pixel { x: at.x + aside * shoulder_room, y: at.y + 20 * outwards.y }
   }

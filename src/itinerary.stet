@@ -1,6 +1,6 @@
 // Where each person is and what they're doing, all through a plan. People set off as soon as
 // they're free, and do their waiting at the far end.
-import ./floor { Floor, PlaceId }
+import ./floor { Floor, PlaceId, WalkwayId }
 import ./lateness
 import ./plan { Plan }
 import ./show { ActorId, HelperId, Show }
@@ -10,8 +10,8 @@ const seconds_to_cross = 3
 
 pub type Position = at(PlaceId) | on_stage
 
-// A person goes in a straight line from each mark to the next.
-pub data Mark { time: Int, position: Position }
+// `via` is the walkway that the person takes from the mark before, if they take one.
+pub data Mark { time: Int, position: Position, via: WalkwayId? = none }
 
 // The last caption has no end.
 pub data Caption { from: Int, until: Int?, text: Text, is_busy: Bool = false }
@@ -33,7 +33,11 @@ fn Itinerary.walk(edit self, floor: Floor, to: PlaceId, text: Str) {
   position = @marks.last()?.position else :at(to)
   :at(from) = position else panic("an actor leaves the stage by a door")
   for waypoint in floor.route(from, to) {
-    @marks.push(Mark { time: start + waypoint.seconds, position: :at(waypoint.place) })
+    @marks.push(Mark {
+      time: start + waypoint.seconds,
+      position: :at(waypoint.place),
+      via: waypoint.via,
+    })
   }
 
   if @end() > start {

@@ -17,7 +17,7 @@ test "follows a helper through a swap" {
 }
 
 fn is_at(itinerary: Itinerary, place: PlaceId, time: Int) -> Bool {
-  itinerary.marks.has(Mark { time, position: :at(place) })
+  itinerary.marks.any(mark => mark.time == time and mark.position == :at(place))
 }
 
 test "people are where the plan needs them, and always have one caption" (seed: u32) {

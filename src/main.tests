@@ -536,8 +536,8 @@ test "a slow helper takes the passage, in its set time" with scenarios {
 
     """)
 
-  // She's half way to her spot, which is a metre or so beyond Ben's.
-  expect jo_at(text, "1:28") == (15.0, 4.0)
+  // She's half way along it, where it's drawn just behind the stage.
+  expect jo_at(text, "1:28") == (14.0, 1.0)
 }
 
 const lent_crown = """

@@ -10,6 +10,8 @@ text { font-family: "Liberation Sans", Helvetica, Arial, sans-serif; font-size: 
 .clock text { font-size: 32px }
 
 .walkway { stroke: #3a3e5a; stroke-width: 22; stroke-linecap: round }
+.passage, .passage-end { fill: none; stroke: #45c4a0; stroke-width: 3; stroke-linejoin: round }
+.passage { stroke-dasharray: 9 6 }
 .stage { fill: #d9b27c }
 .stage-name { font-size: 20px; letter-spacing: 8px; text-anchor: middle; fill: #b58c55 }
 .scenery { fill: none; stroke: #9c2c45; stroke-width: 8; stroke-linecap: round; stroke-linejoin: round }
