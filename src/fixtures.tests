@@ -9,6 +9,10 @@ import ./show { BodyPart, HelperId, Show }
 
 pub const cinderella: Str = embed "../examples/cinderella.show"
 
+// Distant places to add to it.
+pub const dressing_room = "station Dressing room: 13 -25\npath: Dressing room, Back rail"
+pub const store = "station Store: 900 -400\npassage: Store, Right booth, 600"
+
 // In seconds, the walk is: L -2- West -10- East -2- R.
 pub const hall = """
   pace: 1

@@ -729,6 +729,23 @@ test "someone in a passage is drawn clear of the stage, and the passage can be s
   })
 }
 
+test "a distant place doesn't change the example's report" with scenarios {
+  with_show("{fixtures.cinderella}\n{each(fixtures.dressing_room, fixtures.store)}", () => {
+    expect run_command("play out --tries 8000") == CommandResult {
+      exit_code: 1,
+      stdout: """
+        Cinderella
+        1 late entrance, with 5 s missing.
+
+        5:40  Ada is 5 s late as Princess, at Arch.
+          Has 40 s and needs 45 s: 6 s walking, 39 s changing.
+          No plan can do better.
+
+        """,
+    }
+  })
+}
+
 test "a helper's pace of 0 is refused, with its line" with scenarios {
   with_show("{round_the_back}\nhelper Jo: pace 0\n{two_sides}", () => {
     expect run_command("play out") == CommandResult {

@@ -200,3 +200,27 @@ test "a station doesn't hide the clothes of one that's just behind it" {
     expect sight.class != "booth" or not sight.contains(painted[spare].x, painted[spare].y)
   }
 }
+
+fn cinderella_with(lines: Str) -> Show { reader.read("{fixtures.cinderella}\n{lines}") }
+
+// The stage is nearly as large as in plain Cinderella, and no booth covers it, a door or another
+// booth.
+fn check_is_roomy(floor: projector.Sight) {
+  (stage, booths) = (floor.all("stage")[0], floor.all("booth"))
+  plain = floor_at(cinderella_with(""), 0)
+  expect stage.width / booths[0].width
+    >= 0.75 * plain.all("stage")[0].width / plain.all("booth")[0].width
+  for index, booth in booths {
+    expect not booth.overlaps(stage) and not booths[..index].any(other => booth.overlaps(other))
+    expect not floor.all("door").any(door => booth.contains(door.x, door.y))
+  }
+}
+
+test "a distant dressing room or store leaves the rest of the floor plan readable" {
+  floor = floor_at(cinderella_with(each(fixtures.dressing_room, fixtures.store)), 320)
+  check_is_roomy(floor)
+
+  // She's going on by the Left door.
+  esme = floor.find("Esme") else panic("she's drawn")
+  expect not floor.all("booth").any(booth => booth.contains(esme.x, esme.y))
+}

@@ -170,6 +170,13 @@ pub fn Sight.trace_line(self) -> List<(F64, F64, F64)> {
   found
 }
 
+pub fn Sight.overlaps(self, box: Sight) -> Bool {
+  @x < box.x + box.width
+    and box.x < @x + @width
+    and @y < box.y + box.height
+    and box.y < @y + @height
+}
+
 pub fn Sight.encloses(self, box: Sight) -> Bool {
   @contains(box.x, box.y) and @contains(box.x + box.width, box.y + box.height)
 }
