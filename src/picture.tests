@@ -1,8 +1,11 @@
+import random
 import ./fixtures
+import ./floor { PlaceId, Point }
 import ./needs
 import ./projector
 import ./reader
 import ./reel { Speed }
+import ./routes
 import ./search
 import ./viewer
 
@@ -223,4 +226,50 @@ test "a distant dressing room or store leaves the rest of the floor plan readabl
   // She's going on by the Left door.
   esme = floor.find("Esme") else panic("she's drawn")
   expect not floor.all("booth").any(booth => booth.contains(esme.x, esme.y))
+}
+
+// Up to four distant things of any kind, from just beyond Cinderella's floor to 10 km off. They're
+// on a grid of 5 m, so none is too close to another to be drawn.
+fn distant_things(seed: Int) -> Text {
+  var rng = random.new(seed), points = Set<(Int, Int)>(), lines = List<Text>()
+  for number in 0..4 {
+    reaches = [4, 8, 40, 2000]
+    (across, down) = (reaches[rng.below(4)], reaches[rng.below(4)])
+    (x, y) = (5 * rng.between(-across, across), 5 * rng.between(-down, down))
+    if (0 <= x <= 25 and 0 <= y <= 15) or not points.add((x, y)) { continue }
+    kind = ["station", "station", "door", "corner", "scenery"][rng.below(5)]
+    if kind == "scenery" {
+      lines.push("scenery: 7 5.5, {x} {y}")
+      continue
+    }
+
+    ends =
+      "Far {number}, {["Left", "Arch", "Left booth", "Back rail", "Right booth"][rng.below(5)]}"
+    lines.push("{kind} Far {number}: {x} {y}")
+    lines.push(if rng.chance(0.5) { "path: {ends}" } else { "passage: {ends}, 60" })
+  }
+
+  lines.join("\n")
+}
+
+test "so do distant things of any kind, and each is drawn in its true direction" (seed: u32) {
+  show = cinderella_with(distant_things(seed))
+  floor = floor_at(show, 0)
+  check_is_roomy(floor)
+  for sight in floor.all("booth") + floor.all("door") {
+    expect floor.all("panel")[0].encloses(sight)
+  }
+
+  for sight in floor.all("scenery") + floor.all("passage") {
+    expect sight.points.all(((x, y)) => floor.all("panel")[0].surrounds(x, y))
+  }
+
+  var marked = List<(Point, (F64, F64))>()
+  for id: PlaceId, place in show.floor.places {
+    if routes.drawn_at(show, floor, id) is some(at) { marked.push((place.point, at)) }
+  }
+
+  for (a, (a_x, a_y)) in marked {
+    for (b, (b_x, b_y)) in marked { expect (a.x < b.x, a.y < b.y) == (a_x < b_x, a_y < b_y) }
+  }
 }

@@ -30,8 +30,8 @@ fn passages(show: Show) -> List<Walkway> {
   show.floor.walkways.filter(way => way.seconds is not none)
 }
 
-// The place has to be a door or a station, since a corner has no mark.
-fn drawn_at(show: Show, floor: Sight, place: PlaceId) -> (F64, F64)? {
+// None for a corner, which has no mark.
+pub fn drawn_at(show: Show, floor: Sight, place: PlaceId) -> (F64, F64)? {
   sight = if show.floor.places[place].kind == :door {
     floor.all("door")[show.floor.places[..Int(place)].count(each => each.kind == :door)]
   } else {
