@@ -96,8 +96,10 @@ None.
   shortest way that keeps a whole figure clear of the stage. From an end that's on the stage or close
   to it, it first goes straight out by the nearest edge. Whoever takes it goes along the line at a
   steady speed, after a quarter of a second to step from their spot, and with as long at the far end.
-- The floor plan grows to hold its longest queue and its fullest rail. It's drawn to scale, so
-  people and clothes at places that are close together may overlap.
+- The floor plan grows to hold its longest queue and its fullest rail. Near the stage it's drawn to
+  scale, so people and clothes at places that are close together may overlap.
+- If drawing a distant place nearer would swing its path over the stage, the path is drawn round the
+  stage, and people follow it as they do a passage.
 - A script that has two actors on stage in one garment is refused.
 - Names match whatever their capitals. An actor and a helper can't have the same name.
 - Times and durations go up to 24 hours, and points up to 10 km from the origin.

@@ -43,6 +43,11 @@ draw just a part of it.
 On the floor plan, a path is a broad band and a passage is a dashed green line. A passage is drawn
 round the stage, wherever it really runs, and whoever takes it follows that line.
 
+The stage and all that's within 6 m of it, across and down, are drawn to scale and fill the floor
+plan. Further out, the plan grows to hold the rest, and **no empty stretch of floor, across or down,
+is drawn longer than a booth and a half.** So a distant place is on its true side of everything else,
+but may look nearer than it is. The walk to it still takes its true time.
+
 The exit code is 0 if everyone is on time, 1 if someone is late, 2 for a mistake in the input, and 3
 if the output couldn't be written. After a 3, or a run that was stopped, the folder may hold files
 from two different plans, so run it again before you use them.
@@ -167,6 +172,7 @@ on by whoever has it, and not before they got it, and an actor's changes come in
   That plays the SVG by its own rules, and not in a browser.
 - That passages are drawn clear of the stage, and that whoever takes one keeps to its line and its
   time (src/routes.tests).
+- That distant places, up to 10 km off, leave the example's stage its size and its doors uncovered.
 - That no second of a stretch of up to 30 minutes is skipped, on random shows with long steps too.
 - That a slower garment gets nobody anywhere sooner, if the stations, helpers and order are kept.
   That's tried on changes of two stages.

@@ -4,19 +4,16 @@ import unicode
 import ./area { Area }
 import ./cast { Cast, Person }
 import ./figures
-import ./floor { Place, PlaceId, Point, WalkwayId }
+import ./floor { Place, PlaceId, WalkwayId }
 import ./itinerary { Mark, Position }
 import ./plan { Plan }
+import ./projection { Projection, height, width }
 import ./reel { Period, Pixel, Reel, Stop }
 import ./show { Show }
 import ./slots
 
-// The floor is scaled to fit this. The view is larger only if a queue or a rail needs the room.
-const width = 900
-const height = 520
-
-// Room around the outermost places, for people and rails.
-const margin = 84
+// The view is grown to leave this much round each point, which is enough for a booth.
+const edge_room = 80
 
 const shoulder_room = 38
 const head_room = 88
@@ -30,34 +27,14 @@ const token_bottom = 20
 
 const seconds_to_step_aside = 0.25
 
-// Fits the floor into the view, with one scale for both directions.
-type Projection { centre: Point, pixels_per_centimetre: F64 }
-
-fn Projection.new(show: Show) -> Projection {
-  points = show.floor.places.map(place => place.point)
-    + show.scenery.flat_map(line => line)
-    + [show.stage.0, show.stage.1]
-  xs = points.map(point => Int(point.x)).sorted()
-  ys = points.map(point => Int(point.y)).sorted()
-  (left, right, top, bottom) = (xs[0], xs[xs.size - 1], ys[0], ys[ys.size - 1])
-  Projection {
-    centre: Point { x: (left + right) / 2, y: (top + bottom) / 2 },
-    pixels_per_centimetre: min(
-      F64(width - 2 * margin) / F64(max(right - left, 1)),
-      F64(height - 2 * margin) / F64(max(bottom - top, 1)),
-    ),
-  }
-}
-
-fn Projection.of(self, point: Point) -> Pixel {
-  x = F64(width / 2) + F64(point.x - @centre.x) * @pixels_per_centimetre
-  y = F64(height / 2) + F64(point.y - @centre.y) * @pixels_per_centimetre
-  Pixel { x: x.to_int_clamped(0, width), y: y.to_int_clamped(0, height) }
-}
-
 // Where the floor's features are in the view. A walkway that isn't among the `courses` is a
 // straight path.
-type Layout { places: SideTable<PlaceId, Pixel>, stage: Area, courses: Map<WalkwayId, List<Pixel>> }
+type Layout {
+  places: SideTable<PlaceId, Pixel>,
+  stage: Area,
+  scenery: List<List<Pixel>>,
+  courses: Map<WalkwayId, List<Pixel>>,
+}
 
 fn Layout.new(show: Show, projection: Projection) -> Layout {
   places =
@@ -74,29 +51,40 @@ fn Layout.new(show: Show, projection: Projection) -> Layout {
 
   var courses = Map<WalkwayId, List<Pixel>>()
   for id: WalkwayId, walkway in show.floor.walkways {
-    if walkway.seconds is none { continue }
-    courses[id] = stage.way_round(berth, places[walkway.from], places[walkway.to])
+    (from, to) = (places[walkway.from], places[walkway.to])
+
+    // Drawing a distant place nearer mustn't swing its path over the stage.
+    is_swung = stage.is_crossed(from, to)
+      and not stage.is_crossed(
+        projection.to_scale(show.floor.places[walkway.from].point),
+        projection.to_scale(show.floor.places[walkway.to].point),
+      )
+    if walkway.seconds is not none or is_swung { courses[id] = stage.way_round(berth, from, to) }
   }
 
-  Layout { places, stage, courses }
+  scenery = show.scenery.map(line => line.map(point => projection.of(point)))
+  Layout { places, stage, scenery, courses }
 }
 
 // The content's top left corner is at the origin.
 pub data View { width: Int, height: Int, content: Html }
 
 pub fn draw(show: Show, plan: Plan, cast: Cast) -> View {
-  projection = Projection(show)
-  layout = Layout(show, projection)
-  var parts: List<Html> = [ground(show, projection, layout)]
+  layout = Layout(show, Projection(show))
+  var parts: List<Html> = [ground(show, layout)]
   var bounds = Area { left: 0, top: 0, right: width, bottom: height }
+  for at in layout.places.items + layout.scenery.flat_map(line => line) {
+    bounds.include(at.x - edge_room, at.y - edge_room)
+    bounds.include(at.x + edge_room, at.y + edge_room)
+  }
 
   // A name and a rail are below their booth, so going up the page, no booth is painted over one.
   for id in show.floor.stations.sorted_by(each => -layout.places[each].y) {
     parts.push(station(show, plan, cast.reel, id, layout.places[id], edit bounds))
   }
 
-  for _, course in layout.courses {
-    parts.push(passage(course))
+  for id, course in layout.courses {
+    if show.floor.walkways[id].seconds is not none { parts.push(passage(course)) }
     for at in course { bounds.include(at.x, at.y + token_bottom) }
   }
 
@@ -129,11 +117,13 @@ pub fn draw(show: Show, plan: Plan, cast: Cast) -> View {
   }
 }
 
-fn ground(show: Show, projection: Projection, layout: Layout) -> Html {
+fn ground(show: Show, layout: Layout) -> Html {
   var parts = List<Html>()
-  for walkway in show.floor.walkways.filter(each => each.seconds is none) {
-    (from, to) = (layout.places[walkway.from], layout.places[walkway.to])
-    parts.push("<path class='walkway' d='M{from.x} {from.y}L{to.x} {to.y}'/>")
+  for id: WalkwayId, walkway in show.floor.walkways {
+    if walkway.seconds is not none { continue }
+    straight: List<Pixel> = [layout.places[walkway.from], layout.places[walkway.to]]
+    points = points_of(layout.courses.get(id) else straight)
+    parts.push("<polyline class='walkway' points='{points}'/>")
   }
 
   stage = layout.stage
@@ -141,9 +131,8 @@ fn ground(show: Show, projection: Projection, layout: Layout) -> Html {
     <rect class='stage' x='{stage.left}' y='{stage.top}' width='{stage.width()}' height='{stage.height()}'/>
     <text class='stage-name' x='{stage.left + stage.width() / 2}' y='{stage.bottom - 14}'>STAGE</text>
     """)
-  for line in show.scenery {
-    points = points_of(line.map(point => projection.of(point)))
-    parts.push("<polyline class='scenery' points='{points}'/>")
+  for line in layout.scenery {
+    parts.push("<polyline class='scenery' points='{points_of(line)}'/>")
   }
 
   "{parts}"

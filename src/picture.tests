@@ -273,3 +273,53 @@ test "so do distant things of any kind, and each is drawn in its true direction"
     for (b, (b_x, b_y)) in marked { expect (a.x < b.x, a.y < b.y) == (a_x < b_x, a_y < b_y) }
   }
 }
+
+test "what's within 6 m of the stage is to scale, and a longer gap is a booth and a half" {
+  floor = floor_at(
+    cinderella_with("""
+      station Near: 1 8.5
+      station Far: -50 8.5
+      station Next door: -55 8.5
+      path: Left booth, Near, Far, Next door
+      """),
+    0,
+  )
+  xs = ["Next door", "Far", "Near", "Left booth"].map(
+    name => floor.find(name)?.x else panic("drawn")
+  )
+
+  // The 22 m from Near to Right booth fill 732 pixels.
+  expect (floor.all("stage")[0].width - 12.0 * 732.0 / 22.0).abs() <= 1.0
+  for index, apart in [5.0 * 732.0 / 22.0, 210.0, 2.0 * 732.0 / 22.0] {
+    expect (xs[index + 1] - xs[index] - apart).abs() <= 1.0
+  }
+}
+
+// The real path passes well to the left of the stage, but the shed is drawn beyond its right.
+test "drawing a place nearer doesn't put its path, or anyone on it, over the stage" {
+  show = reader.read("""
+    stage: 4 2, 16 8
+    door L: 4 6
+    corner Wing: 1 6
+    station Shed: 30 -200
+    path: L, Wing, Shed
+    helper Sam
+    garment hat: on 1, off 1
+    garment cap: on 1, off 1
+    role Page: hat
+    role Cook: cap
+    actor Ada
+    plays Page: enters 0:00 L, exits 1:00 L
+    plays Cook: enters 9:00 L, exits 9:30 L
+    """)
+
+  // Ada leaves the wing at 1:03, and steps off the path to her spot beside Sam at 3:57.
+  film = projector.load(drawn(show, Playback { from: 63, until: 237, speed: 1 }))
+  for second in 0..174 {
+    floor = film.at(F64(second)).find("floor") else panic("it has a floor")
+    (stage, ada) = (floor.all("stage")[0], floor.find("Ada") else panic("she's drawn"))
+    trail = floor.all("walkway").flat_map(path => path.trace_line())
+    expect not trail.any(((x, y, _)) => stage.surrounds(x, y))
+    expect trail.any(((x, y, _)) => (x - ada.x).hypot(y - ada.y) <= 2.5)
+  }
+}

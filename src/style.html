@@ -9,7 +9,7 @@ text { font-family: "Liberation Sans", Helvetica, Arial, sans-serif; font-size: 
 .readout text { font-weight: bold; text-anchor: middle }
 .clock text { font-size: 32px }
 
-.walkway { stroke: #3a3e5a; stroke-width: 22; stroke-linecap: round }
+.walkway { fill: none; stroke: #3a3e5a; stroke-width: 22; stroke-linecap: round; stroke-linejoin: round }
 .passage, .passage-end { fill: none; stroke: #45c4a0; stroke-width: 3; stroke-linejoin: round }
 .passage { stroke-dasharray: 9 6 }
 .stage { fill: #d9b27c }
