@@ -13,6 +13,9 @@ pub const cinderella: Str = embed "../examples/cinderella.show"
 pub const dressing_room = "station Dressing room: 13 -25\npath: Dressing room, Back rail"
 pub const store = "station Store: 900 -400\npassage: Store, Right booth, 600"
 
+// 25 actors in 125 roles, on Cinderella's floor.
+pub const large_cast: Str = embed "../test/large-cast.show"
+
 // In seconds, the walk is: L -2- West -10- East -2- R.
 pub const hall = """
   pace: 1

@@ -746,6 +746,29 @@ test "a distant place doesn't change the example's report" with scenarios {
   })
 }
 
+fn large_cast_at(time: Str) -> projector.Film {
+  var svg = ""
+  with_show(fixtures.large_cast, () => {
+    expect run_command("play out --tries 20000 --from {time} --until {time}")
+      == CommandResult { stdout: "Pageant\nEvery entrance is on time.\n" }
+    svg = saved("floor-plan.svg")
+  })
+
+  projector.load(svg)
+}
+
+test "a large cast's captions are at least 12 pixels high" with scenarios {
+  film = large_cast_at("5:20")
+  expect film.smallest_font() * film.magnification() >= 12.0
+}
+
+test "a large cast's waiting clothes are clear of the stage" with scenarios {
+  floor = large_cast_at("5:20").at(0.0).find("floor") else panic("it's drawn")
+  clothes = (floor.find("Back rail") else panic("it's drawn")).all("garment")
+  expect not clothes.is_empty()
+  for garment in clothes { expect garment.y + 10.0 <= floor.all("stage")[0].y }
+}
+
 test "a helper's pace of 0 is refused, with its line" with scenarios {
   with_show("{round_the_back}\nhelper Jo: pace 0\n{two_sides}", () => {
     expect run_command("play out") == CommandResult {

@@ -43,6 +43,26 @@ pub fn load(svg: Str) -> Film {
   Film { root: open[0], seconds: number(durations.keys()[0].trim_suffix("s")) }
 }
 
+// The pixels to a unit, in a window of 1920 by 1080. A picture is fitted into its own width and
+// height, or into the window if it has none.
+pub fn Film.magnification(self) -> F64 {
+  svg = @root.children[0].tag
+  [_, _, width, height] =
+    (svg.get("viewbox") else "").words().list() else panic("it has a view box")
+  min(
+    number(svg.get("width") else "1920") / number(width),
+    number(svg.get("height") else "1080") / number(height),
+  )
+}
+
+// The size of the style sheet's smallest text, in units.
+pub fn Film.smallest_font(self) -> F64 {
+  style = @root.children[0].children.first_where(child => child.tag.name == "style")
+    else panic("it has a style sheet")
+  style.text.split_text("font-size: ")[1..].map(rest => number(rest.cut('p').0)).min()
+    else panic("it has a font size")
+}
+
 fn Element.animate(edit self, tag: html.Tag) {
   fractions = (tag.get("keytimes") else "").split(';').map(text => number(text))
   values = (tag.get("values") else "").split(';').list()
