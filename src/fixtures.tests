@@ -102,6 +102,9 @@ pub const paced = Limits { walk: 20, has_paces: true }
 // Places on every side of the stage, as well as on its edges and inside it.
 pub const in_the_round = Limits { has_paces: true, stage: "6 3, 2 6" }
 
+// The same, with a large cast and a large wardrobe.
+pub const pageant = Limits { ..in_the_round, actors: 40, roles: 50, garments: 150, layers: 6 }
+
 // A small, hectic show, with many shared garments, ties, and steps that take no time.
 pub fn random_script(seed: Int, limits: Limits = Limits {}) -> Text {
   var rng = random.new(seed)

@@ -59,6 +59,10 @@ test "so does a moment of a crowded show" (seed: u32, from: Start) {
   watch(seed, Playback { from, until: from + 3, speed: 1 }, fixtures.crowded)
 }
 
+test "so does a moment of a pageant" (seed: u32, from: Start) {
+  watch(seed, Playback { from, until: from + 1, speed: 1 }, fixtures.pageant)
+}
+
 // These have too many frames to look at, so just their times are checked.
 test "a slow show skips no second of a stretch of up to half an hour" (
   seed: u32,

@@ -17,6 +17,8 @@ const crossing_seconds = 3
 
 pub fn check(show: Show, plan: Plan, playback: Playback, svg: Str) {
   film = projector.load(svg)
+  expect film.smallest_font() * film.magnification() >= 12.0
+
   speed = F64(playback.speed)
   frame_count =
     ((film.seconds - closing_seconds) * speed).round().to_int() else panic("it's a number")
@@ -320,6 +322,12 @@ fn check_station(show: Show, plan: Plan, frame: Frame, station: PlaceId) {
     // None hides another.
     icons = sight.all("garment")
     for index, a in icons { expect icons[..index].all(b => a.x != b.x or a.y != b.y) }
+  }
+
+  // Clothes wait on the stage only if their station is there. An icon is 20 pixels across.
+  for icon in booth.all("garment") {
+    box = Sight { ..icon, x: icon.x - 10.0, y: icon.y - 10.0, width: 20.0, height: 20.0 }
+    expect routes.is_on_stage(show, station) or not box.overlaps(frame.floor.all("stage")[0])
   }
 
   expect booth.all("lit").size == plan.visits.count(
