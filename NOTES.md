@@ -98,6 +98,8 @@ None.
   steady speed, after a quarter of a second to step from their spot, and with as long at the far end.
 - The floor plan grows to hold its longest queue and its fullest rail. Near the stage it's drawn to
   scale, so people and clothes at places that are close together may overlap.
+- In a window of 1920 by 1080, all of the picture's text is at least 12 pixels high. A picture that
+  fits that way fills any window. One that doesn't has a fixed size, and scrolls in any window.
 - If drawing a distant place nearer would swing its path over the stage, the path is drawn round the
   stage, and people follow it as they do a passage.
 - A script that has two actors on stage in one garment is refused.

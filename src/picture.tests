@@ -20,6 +20,10 @@ test "names can't add markup" {
   expect not text.contains("<b>") and text.contains("&lt;b&gt;&amp;")
 }
 
+test "a picture that can be read whole still fills the window" {
+  expect drawn(cinderella_with("")).lines()[0].ends_with("width='100%' height='100%'>")
+}
+
 test "any part of any show can be drawn" (seed: u32, from: u8, length: u8?, speed: Speed) {
   playback = Playback { from, until: length.map(seconds => Int(from) + seconds), speed }
   expect drawn(fixtures.random_show(seed), playback).ends_with("</svg>\n")

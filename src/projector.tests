@@ -44,15 +44,19 @@ pub fn load(svg: Str) -> Film {
 }
 
 // The pixels to a unit, in a window of 1920 by 1080. A picture is fitted into its own width and
-// height, or into the window if it has none.
+// height, which are the window's unless it says otherwise.
 pub fn Film.magnification(self) -> F64 {
   svg = @root.children[0].tag
   [_, _, width, height] =
     (svg.get("viewbox") else "").words().list() else panic("it has a view box")
   min(
-    number(svg.get("width") else "1920") / number(width),
-    number(svg.get("height") else "1080") / number(height),
+    pixels(svg.get("width") else "100%", 1920.0) / number(width),
+    pixels(svg.get("height") else "100%", 1080.0) / number(height),
   )
+}
+
+fn pixels(length: Str, window: F64) -> F64 {
+  if length == "100%" { window } else { number(length) }
 }
 
 // The size of the style sheet's smallest text, in units.
@@ -113,8 +117,8 @@ fn Element.seen(self, fraction: F64, left: F64, top: F64) -> Sight {
     text: @text,
     x,
     y,
-    width: number(@tag.get("width") else "0"),
-    height: number(@tag.get("height") else "0"),
+    width: pixels(@tag.get("width") else "0", 1920.0),
+    height: pixels(@tag.get("height") else "0", 1080.0),
     points: (@tag.get("points") else "").words().map(pair => {
       (right, lower) = point(pair.replace(",", " "))
       (x + right, y + lower)
