@@ -96,10 +96,13 @@ None.
   shortest way that keeps a whole figure clear of the stage. From an end that's on the stage or close
   to it, it first goes straight out by the nearest edge. Whoever takes it goes along the line at a
   steady speed, after a quarter of a second to step from their spot, and with as long at the far end.
-- The floor plan grows to hold its longest queue and its fullest rail. Near the stage it's drawn to
+- The floor plan grows to hold its longest queue. Near the stage it's drawn to
   scale, so people and clothes at places that are close together may overlap.
 - In a window of 1920 by 1080, all of the picture's text is at least 12 pixels high. A picture that
   fits that way fills any window. One that doesn't has a fixed size, and scrolls in any window.
+- A rail on the floor plan has 24 hooks, less any that would be over the stage, unless its station is
+  inside the stage. If it ever needs more, its last hook gives way to a count such as "+12", and a
+  hook that comes free goes to the garment that has waited longest. The station's list names them all.
 - If drawing a distant place nearer would swing its path over the stage, the path is drawn round the
   stage, and people follow it as they do a passage.
 - A script that has two actors on stage in one garment is refused.

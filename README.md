@@ -48,6 +48,10 @@ plan. Further out, the plan grows to hold the rest, and **no empty stretch of fl
 is drawn longer than a booth and a half.** So a distant place is on its true side of everything else,
 but may look nearer than it is. The walk to it still takes its true time.
 
+In a window of 1920 by 1080, all text is at least 12 pixels high, so a large cast's picture scrolls.
+A rail shows up to 24 garments, and fewer if they'd hang over the stage. A full one counts the rest,
+as in "+12", and its station's list, at the foot of the picture, names them all.
+
 The exit code is 0 if everyone is on time, 1 if someone is late, 2 for a mistake in the input, and 3
 if the output couldn't be written. After a 3, or a run that was stopped, the folder may hold files
 from two different plans, so run it again before you use them.
@@ -168,8 +172,10 @@ on by whoever has it, and not before they got it, and an actor's changes come in
 - The picture. For random shows, with any `--from`, `--until` and `--speed`, each frame's clock,
   garments, layers, countdowns and timeline are compared with the plan, and so is where people stand
   during a change or a scene. The times and roles that are written on the timeline have to be the
-  right ones, and nobody and nothing may be off the floor plan or under a booth (src/viewer.tests).
-  That plays the SVG by its own rules, and not in a browser.
+  right ones, and nobody and nothing may be off the floor plan or under a booth. Each waiting
+  garment has to be on its station's list, and shown or counted on its rail, clear of the stage. No
+  text may be under 12 pixels (src/viewer.tests). That plays the SVG by its own rules, and not in a
+  browser.
 - That passages are drawn clear of the stage, and that whoever takes one keeps to its line and its
   time (src/routes.tests).
 - That distant places, up to 10 km off, leave the example's stage its size and its doors uncovered.

@@ -39,6 +39,9 @@ pub fn Area.is_crossed(self, a: Pixel, b: Pixel) -> Bool {
   @overlaps(between(a, b)) and sides.has(1) and sides.has(-1)
 }
 
+// Whether the point is inside it, and not just on its edge.
+pub fn Area.surrounds(self, at: Pixel) -> Bool { @left < at.x < @right and @top < at.y < @bottom }
+
 // Two that only touch don't overlap.
 pub fn Area.overlaps(self, other: Area) -> Bool {
   other.left < @right and @left < other.right and other.top < @bottom and @top < other.bottom
@@ -73,7 +76,7 @@ pub fn Area.way_round(self, berth: Area, from: Pixel, to: Pixel) -> List<Pixel> 
 
 // Where a walk in this direction gets out of the area. That's `at` itself, if it's not inside.
 fn Area.way_out(self, at: Pixel, direction: Pixel) -> Pixel {
-  if not @overlaps(between(at, at)) { return at }
+  if not @surrounds(at) { return at }
   Pixel {
     x: if direction.x < 0 { @left } else if direction.x > 0 { @right } else { at.x },
     y: if direction.y < 0 { @top } else if direction.y > 0 { @bottom } else { at.y },

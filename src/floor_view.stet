@@ -8,6 +8,7 @@ import ./floor { Place, PlaceId, WalkwayId }
 import ./itinerary { Mark, Position }
 import ./plan { Plan }
 import ./projection { Projection, height, width }
+import ./rail
 import ./reel { Period, Pixel, Reel, Stop }
 import ./show { Show }
 import ./slots
@@ -17,8 +18,6 @@ const edge_room = 80
 
 const shoulder_room = 38
 const head_room = 88
-const hooks_per_row = 6
-const hook_spacing = 22
 
 // How far a person's name and countdown reach from where they stand.
 const token_side = 36
@@ -80,7 +79,7 @@ pub fn draw(show: Show, plan: Plan, cast: Cast) -> View {
 
   // A name and a rail are below their booth, so going up the page, no booth is painted over one.
   for id in show.floor.stations.sorted_by(each => -layout.places[each].y) {
-    parts.push(station(show, plan, cast.reel, id, layout.places[id], edit bounds))
+    parts.push(station(show, plan, cast.reel, id, layout, edit bounds))
   }
 
   for id, course in layout.courses {
@@ -159,17 +158,18 @@ fn door(place: Place, at: Pixel, outwards: Pixel) -> Html {
     """
 }
 
-fn station(show: Show, plan: Plan, reel: Reel, id: PlaceId, at: Pixel, edit bounds: Area) -> Html {
+fn station(
+  show: Show,
+  plan: Plan,
+  reel: Reel,
+  id: PlaceId,
+  layout: Layout,
+  edit bounds: Area,
+) -> Html {
+  at = layout.places[id]
   waiting = figures.holdings(plan, :station(id))
-  hooks = slots.assign(waiting.map(holding => holding.period))
-  var rail = List<Html>()
-  for index, holding in waiting {
-    x = (hooks[index] % hooks_per_row) * hook_spacing - (hooks_per_row - 1) * hook_spacing / 2
-    y = 53 + (hooks[index] / hooks_per_row) * hook_spacing
-    bounds.include(at.x + x, at.y + y + hook_spacing)
-    icon = figures.icon(show.garments[holding.garment])
-    rail.push(reel.during([holding.period], "<g transform='translate({x} {y})'>{icon}</g>"))
-  }
+  clothes = rail.draw(show, reel, waiting, rail.hooks(at, layout.stage))
+  bounds.include(at.x, at.y + clothes.depth)
 
   visits = plan.visits.filter(visit => visit.booking.station == id)
   in_use = visits.map(visit => Period { from: visit.booking.start, until: visit.booking.end })
@@ -177,7 +177,7 @@ fn station(show: Show, plan: Plan, reel: Reel, id: PlaceId, at: Pixel, edit boun
   name = unicode.truncate(show.place_name(id), 20)
   """
     <g transform='translate({at.x} {at.y})'><rect class='booth' x='-70' y='-52' width='140' height='74' rx='10'/>
-    {lamp}<text class='station-name' y='37'>{name}</text>{rail}</g>
+    {lamp}<text class='station-name' y='37'>{name}</text>{clothes.content}</g>
     """
 }
 

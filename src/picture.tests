@@ -67,6 +67,15 @@ test "so does a moment of a pageant" (seed: u32, from: Start) {
   watch(seed, Playback { from, until: from + 1, speed: 1 }, fixtures.pageant)
 }
 
+test "so does each stage of a large cast's show, as its rails fill and empty" {
+  show = reader.read(fixtures.large_cast)
+  plan = search.best_plan(show, needs.of(show), 0)
+  for from in 0..3000 by 400 {
+    playback = Playback { from, until: from + 10, speed: 5 }
+    viewer.check(show, plan, playback, draw(show, plan, playback))
+  }
+}
+
 // These have too many frames to look at, so just their times are checked.
 test "a slow show skips no second of a stretch of up to half an hour" (
   seed: u32,

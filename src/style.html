@@ -21,6 +21,7 @@ text { font-family: "Liberation Sans", Helvetica, Arial, sans-serif; font-size: 
 .lit { fill: #6a6f9c; stroke: #ffd866; stroke-width: 2 }
 .station-name { font-weight: bold; text-anchor: middle; fill: #ffd866 }
 .person-name { font-size: 12px; text-anchor: middle; stroke: #161522; stroke-width: 3; stroke-linejoin: round; paint-order: stroke }
+.more text { font-size: 12px; fill: #ffd866; stroke: #161522; stroke-width: 2; stroke-linejoin: round; paint-order: stroke }
 .bubble text { font-size: 11px; fill: #fff }
 
 .heading { font-size: 15px; font-weight: bold }

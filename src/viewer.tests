@@ -33,7 +33,7 @@ pub fn check(show: Show, plan: Plan, playback: Playback, svg: Str) {
     for actor: ActorId, _ in show.actors { check_actor(show, plan, frame, actor) }
     for helper: HelperId, _ in show.helpers { check_helper(show, plan, frame, helper) }
     for station in show.floor.stations { check_station(show, plan, frame, station) }
-    expect frame.floor.all("garment").size == show.garments.size
+    expect frame.floor.all("garment").size + counted(frame.floor) == show.garments.size
     check_in_view(frame)
     check_uncovered(frame)
     if index < frame_count - 1 { check_timeline(show, plan, frame) }
@@ -82,7 +82,7 @@ fn check_in_view(frame: Frame) {
     for box in frame.floor.all(class) { expect panel.encloses(box) }
   }
 
-  for class in ["garment", "person-name", "station-name"] {
+  for class in ["garment", "more", "person-name", "station-name"] {
     for sight in frame.floor.all(class) {
       expect panel.contains(sight.x - 10.0, sight.y - 10.0)
         and panel.contains(sight.x + 10.0, sight.y + 4.0)
@@ -316,11 +316,20 @@ fn check_helper(show: Show, plan: Plan, frame: Frame, helper: HelperId) {
 fn check_station(show: Show, plan: Plan, frame: Frame, station: PlaceId) {
   name = show.floor.places[station].name
   booth = part(frame.floor, name)
-  for sight in [booth, part(frame.page, "At {name}")] {
-    expect garments(show, sight).sorted() == held_by(show, plan, :station(station), frame.time)
+  (list, held) = (part(frame.page, "At {name}"), held_by(show, plan, :station(station), frame.time))
+  expect garments(show, list).sorted() == held
 
-    // None hides another.
-    icons = sight.all("garment")
+  // The rail shows each garment or counts it, and only counts once it's full.
+  hung = garments(show, booth)
+  expect hung.sorted() == held.filter(garment => hung.has(garment))
+  expect hung.size + counted(booth) == held.size
+  below = Sight { ..booth, x: booth.x - 66.0, y: booth.y + 42.0, width: 132.0, height: 88.0 }
+  expect hung.size >= min(held.size, 23) or below.overlaps(frame.floor.all("stage")[0])
+
+  // None hides another.
+  for sight in [booth, list] {
+    icons =
+      sight.all("garment") + sight.all("more").map(count => Sight { ..count, y: count.y - 4.0 })
     for index, a in icons { expect icons[..index].all(b => a.x != b.x or a.y != b.y) }
   }
 
@@ -333,6 +342,13 @@ fn check_station(show: Show, plan: Plan, frame: Frame, station: PlaceId) {
   expect booth.all("lit").size == plan.visits.count(
     visit => visit.booking.station == station and is_under_way(visit.booking, frame.time)
   )
+}
+
+// How many garments its full rails count, and don't show.
+fn counted(sight: Sight) -> Int {
+  sight.all("more").map(count => count.readout()).filter(text => not text.is_empty()).sum(text => {
+    text.strip_prefix("+")?.to_int() else panic("{text} isn't a count")
+  })
 }
 
 // People at a station stand in a row, 38 pixels apart.
