@@ -78,15 +78,19 @@ None.
 - An actor changes before their first scene if it needs a garment that someone else wears earlier,
   and after their last if someone else needs one later.
 - Only helpers carry. A trip goes from one station to one other, holds any number of garments, and
-  takes just its helper's walking time.
+  takes just its helper's walking time. A garment is carried straight to where it goes on, though a
+  stop on the way might save time.
 - A helper does all their walking at their pace, carrying or empty-handed, by the route that's
   quickest for them, in the plan and in the picture. A passage takes its set time for everyone.
   Actors keep the show's pace, and a garment's times are the same with any helper.
 - A helper's line may have `pace` and a value after its colon, or nothing. Anything else is refused.
   So is a name that has the word `pace`, in any capitals, just before a word that starts with a
   digit or a point. `helper Jo Pace` is a name.
-- Each straight stretch of a path is rounded up to a whole second. Nobody crosses the stage except
-  in a scene of their own, and people don't block each other's way.
+- Each straight stretch of a path is rounded up to a whole second, and people don't block each
+  other's way.
+- A path is trusted even where it crosses the stage, as behind a backcloth. So is a scene that's too
+  short to cross. Otherwise nobody crosses the stage except in a scene of their own.
+- Where a path and a passage join the same two places, the quicker is used.
 - A wait is put down to whichever was ready last: a garment, the station or the helper, and on a tie
   the first of those. In the report, waits for the same thing add up to one item, in order of first
   wait.
@@ -105,6 +109,8 @@ None.
   hook that comes free goes to the garment that has waited longest. The station's list names them all.
 - If drawing a distant place nearer would swing its path over the stage, the path is drawn round the
   stage, and people follow it as they do a passage.
+- The floor plan and the timeline cut people's names to ten characters.
+- A long show may need more tries, and large costumes take longer to plan.
 - A script that has two actors on stage in one garment is refused.
 - Names match whatever their capitals. An actor and a helper can't have the same name.
 - Times and durations go up to 24 hours, and points up to 10 km from the origin.

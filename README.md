@@ -59,9 +59,9 @@ from two different plans, so run it again before you use them.
 The best plan has the fewest seconds late, and then the least bother, such as extra visits or an
 actor left bare between two. The search makes 200,000 tries in which a change is just undressing and
 dressing, and then a quarter as many again that divide the best of those into stages. That takes
-about a second for a school play, and under a minute for 600 roles. The plan may not be the best
-possible, so if someone is late and the report doesn't say "No plan can do better", try
-`--tries 2000000`. The same input always gives the same plan.
+about a second for a school play, and under a minute for 600 roles of up to 8 garments. The plan may
+not be the best possible, so if someone is late and the report doesn't say "No plan can do better",
+try `--tries 2000000`. The same input always gives the same plan.
 
 ## Describing a show
 
@@ -115,6 +115,21 @@ A garment `covers` any of head, torso, hands, legs and feet, or all of them if y
 garments are layers only where they cover the same part, so a hat can stay on while a shirt changes.
 The colors are red, blue, green, gold, purple, orange, teal, pink, brown, silver, grey, white and
 black.
+
+## Limits
+
+- A path is trusted even where it crosses the stage, as behind a backcloth. So is a scene that's too
+  short to cross. Neither gets a warning, so a mistyped point, door or time can hide a late entrance.
+- Where a path and a passage join the same two places, the quicker is used. To time stairs, give the
+  passage and leave out the path.
+- A garment is carried straight to where it goes on, though a stop on the way might save time. More
+  tries won't find such a plan.
+- The floor plan and the timeline cut people's names to ten characters, so give them names that
+  differ early.
+- A long show may need more tries. Cinderella ten times over has 57 s missing as it stands, and 50 s
+  with `--tries 2000000`.
+- Large costumes take longer to plan. On four cores, 600 roles take about 20 s with 4 garments each,
+  and about 90 s with 12 garments each and 20 helpers.
 
 ## How sure it is
 
