@@ -97,16 +97,18 @@ None.
 - An actor's countdown runs whenever they're off stage with an entrance to come. It's red if they'll
   be late, and counts up with a plus sign once the cue has passed.
 - A passage is a dashed line with a ring at each end, over the stage and the booths. It takes the
-  shortest way that keeps a whole figure clear of the stage. From an end that's on the stage or close
-  to it, it first goes straight out by the nearest edge. Whoever takes it goes along the line at a
-  steady speed, after a quarter of a second to step from their spot, and with as long at the far end.
+  shortest way that keeps a whole figure clear of the stage. From an end that's on the stage or
+  close to it, it first goes straight out by the nearest edge. Whoever takes it goes along the line
+  at a steady speed, after a quarter of a second to step from their spot, and with as long at the
+  far end.
 - The floor plan grows to hold its longest queue. Near the stage it's drawn to
   scale, so people and clothes at places that are close together may overlap.
 - In a window of 1920 by 1080, all of the picture's text is at least 12 pixels high. A picture that
   fits that way fills any window. One that doesn't has a fixed size, and scrolls in any window.
-- A rail on the floor plan has 24 hooks, less any that would be over the stage, unless its station is
-  inside the stage. If it ever needs more, its last hook gives way to a count such as "+12", and a
-  hook that comes free goes to the garment that has waited longest. The station's list names them all.
+- A rail on the floor plan has 24 hooks, less any that would be over the stage, unless its station
+  is inside the stage. If it ever needs more, its last hook gives way to a count such as "+12", and
+  a hook that comes free goes to the garment that has waited longest. The station's list names them
+  all.
 - If drawing a distant place nearer would swing its path over the stage, the path is drawn round the
   stage, and people follow it as they do a passage.
 - The floor plan and the timeline cut people's names to ten characters.

@@ -45,8 +45,8 @@ round the stage, wherever it really runs, and whoever takes it follows that line
 
 The stage and all that's within 6 m of it, across and down, are drawn to scale and fill the floor
 plan. Further out, the plan grows to hold the rest, and **no empty stretch of floor, across or down,
-is drawn longer than a booth and a half.** So a distant place is on its true side of everything else,
-but may look nearer than it is. The walk to it still takes its true time.
+is drawn longer than a booth and a half.** So a distant place is on its true side of everything
+else, but may look nearer than it is. The walk to it still takes its true time.
 
 In a window of 1920 by 1080, all text is at least 12 pixels high, so a large cast's picture scrolls.
 A rail shows up to 24 garments, and fewer if they'd hang over the stage. A full one counts the rest,
@@ -119,7 +119,8 @@ black.
 ## Limits
 
 - A path is trusted even where it crosses the stage, as behind a backcloth. So is a scene that's too
-  short to cross. Neither gets a warning, so a mistyped point, door or time can hide a late entrance.
+  short to cross. Neither gets a warning, so a mistyped point, door or time can hide a late
+  entrance.
 - Where a path and a passage join the same two places, the quicker is used. To time stairs, give the
   passage and leave out the path.
 - A garment is carried straight to where it goes on, though a stop on the way might save time. More
