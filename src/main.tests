@@ -711,7 +711,7 @@ test "an actor's entries keep their order when they all start in one second" wit
   })
 }
 
-// Ada is in the passage from 1:20 until 2:00, and her name and countdown reach 20 pixels below her
+// Ada is in the passage from 1:17 until 1:57, and her name and countdown reach 20 pixels below her
 // feet and 70 above.
 test "someone in a passage is drawn clear of the stage, and the passage can be seen"
     with scenarios {
@@ -720,7 +720,7 @@ test "someone in a passage is drawn clear of the stage, and the passage can be s
       == CommandResult { stdout: on_time }
 
     film = projector.load(saved("floor-plan.svg"))
-    for second in 20..=60 {
+    for second in 17..=60 {
       floor = film.at(F64(second)).find("floor") else panic("it's drawn")
       (stage, ada) = (floor.all("stage")[0], floor.find("Ada") else panic("she's drawn"))
       expect [-70.0, 0.0, 20.0].all(down => not stage.contains(ada.x, ada.y + down))
