@@ -6,14 +6,36 @@ import ./projector
 import ./rehearsal
 import ./viewer
 
+const on_time = "Quick changes\nEvery entrance is on time.\n"
+
+// Plays the scene on a machine that has this text in the file `play`.
 fn with_show(text: Str, scene: fn()) {
   scenarios.run(main, autostart: false, files: [("play", text)], scene)
 }
 
+fn saved(name: Str) -> Text { read_file("out/{name}") else panic("{name} wasn't saved") }
+
+// Plans the show, expects this report and the exit code that goes with it, and has the plan, the
+// sheets and the picture checked. Returns the running order.
+fn expect_report(text: Str, tries: Size = 8000, report: Str) -> ignorable Text {
+  exit_code = if report.contains(" s late as ") { 1 } else { 0 }
+  var running_order = ""
+  with_show(text, () => {
+    expect run_command("play out --tries {tries}") == CommandResult { exit_code, stdout: report }
+    running_order = saved("running-order.txt")
+    show = reader.read(text)
+    plan = search.best_plan(show, needs.of(show), tries)
+    audit.check(show, plan)
+    rehearsal.check(show, saved("set-out.txt"), running_order, report)
+    viewer.check(show, plan, Playback { from: 0, until: none, speed: 5 }, saved("floor-plan.svg"))
+  })
+
+  running_order
+}
+
 test "a show that runs on time exits with 0" with scenarios {
   with_show("{hall}\n{fixtures.one_scene}", () => {
-    expect run_command("play out")
-      == CommandResult { stdout: "Quick changes\nEvery entrance is on time.\n" }
+    expect run_command("play out") == CommandResult { stdout: on_time }
     expect read_file("out/set-out.txt") is some(list) and list.contains("[ ] Ada, at L: hat")
     expect read_file("out/running-order.txt") is not none
   })
@@ -27,16 +49,6 @@ test "a late entrance is reported, and exits with 1" with scenarios {
   })
 }
 
-fn expect_late(text: Str, report: Str) {
-  with_show(text, () => {
-    expect run_command("play out --tries 800") == CommandResult { exit_code: 1, stdout: report }
-    show = reader.read(text)
-    plan = search.best_plan(show, needs.of(show), 800)
-    rehearsal.check(show, saved("set-out.txt"), saved("running-order.txt"), report)
-    viewer.check(show, plan, Playback { from: 0, until: none, speed: 5 }, saved("floor-plan.svg"))
-  })
-}
-
 test "an actor who misses a whole scene still has to cross the stage" with scenarios {
   text = """
     {fixtures.palace}
@@ -45,7 +57,7 @@ test "an actor who misses a whole scene still has to cross the stage" with scena
     plays Herald: enters 1:15 L, exits 1:30 R
     plays Herald: enters 1:40 R, exits 2:30 R
     """
-  expect_late(text, """
+  expect_report(text, tries: 800, report: """
     Quick changes
     2 late entrances, with 25 s missing.
 
@@ -68,7 +80,7 @@ test "so does one who misses part of it, and the slanting line is rounded up" wi
     plays Herald: enters 1:15 L, exits 1:40 R
     plays Herald: enters 2:12 L, exits 3:00 L
     """
-  expect_late(text, """
+  expect_report(text, tries: 800, report: """
     Quick changes
     2 late entrances, with 20 s missing.
 
@@ -91,7 +103,7 @@ test "a scene that's shorter than the walk is crossed in its own length" with sc
     plays Herald: enters 1:15 L, exits 1:20 R
     plays Herald: enters 1:35 R, exits 2:30 R
     """
-  expect_late(text, """
+  expect_report(text, tries: 800, report: """
     Quick changes
     2 late entrances, with 23 s missing.
 
@@ -116,7 +128,7 @@ test "a scene by one door takes no time to cross, and a short one on time ends o
     plays Herald: enters 1:34 L, exits 1:37 R
     plays Herald: enters 1:37 R, exits 2:30 R
     """
-  expect_late(text, """
+  expect_report(text, tries: 800, report: """
     Quick changes
     1 late entrance, with 19 s missing.
 
@@ -137,7 +149,7 @@ test "a garment isn't free until its wearer has crossed the stage" with scenario
     actor Ben
     plays Herald: enters 2:00 R, exits 3:00 R
     """
-  expect_late(text, """
+  expect_report(text, tries: 800, report: """
     Quick changes
     2 late entrances, with 24 s missing.
 
@@ -162,7 +174,7 @@ test "the report says how much of a wait for a borrowed garment is certain" with
     actor Ben
     plays Herald: enters 1:45 R, exits 3:00 R
     """
-  expect_late(text, """
+  expect_report(text, tries: 800, report: """
     Quick changes
     2 late entrances, with 39 s missing.
 
@@ -185,7 +197,7 @@ test "the stage is crossed at the show's pace" with scenarios {
     plays Herald: enters 1:15 L, exits 1:30 R
     plays Herald: enters 1:36 R, exits 2:30 R
     """
-  expect_late(text, """
+  expect_report(text, tries: 800, report: """
     Quick changes
     2 late entrances, with 19 s missing.
 
@@ -231,24 +243,6 @@ const court_dress = """
   garment gown: on 40, off 9, covers torso legs
   """
 
-// Returns the running order, once the report, the sheets and the picture are checked.
-fn expect_staged(text: Str, exit_code: u8, report: Str) -> Text {
-  var running_order = ""
-  with_show(text, () => {
-    expect run_command("play out --tries 8000") == CommandResult { exit_code, stdout: report }
-    show = reader.read(text)
-    plan = search.best_plan(show, needs.of(show), 8000)
-    audit.check(show, plan)
-    rehearsal.check(show, saved("set-out.txt"), saved("running-order.txt"), report)
-    viewer.check(show, plan, Playback { from: 0, until: none, speed: 5 }, saved("floor-plan.svg"))
-    running_order = saved("running-order.txt")
-  })
-
-  running_order
-}
-
-const on_time = "Quick changes\nEvery entrance is on time.\n"
-
 test "a gown goes on while the crown is still on stage" with scenarios {
   text = """
     {two_stations}
@@ -263,7 +257,7 @@ test "a gown goes on while the crown is still on stage" with scenarios {
     actor Ben
     plays King: enters 0:00 R, exits 5:00 R
     """
-  running_order = expect_staged(text, 0, on_time)
+  running_order = expect_report(text, report: on_time)
   expect running_order.contains("""
     1:02-1:46  Ada at West, with Sam
       Take off: rags
@@ -290,7 +284,7 @@ test "a crown comes off and goes across before the robe comes off" with scenario
     plays King: enters 0:00 R, exits 5:00 R
     plays Beggar: enters 6:30 R, exits 7:00 R
     """
-  running_order = expect_staged(text, 0, on_time)
+  running_order = expect_report(text, report: on_time)
   expect running_order.contains("""
     5:02-5:04  Ben at East, with Sam
       Take off: crown
@@ -314,7 +308,7 @@ test "the report names the borrowed garment that no plan can bring in time" with
     actor Ben
     plays King: enters 0:00 R, exits 5:00 R
     """
-  _ = expect_staged(text, 1, """
+  expect_report(text, report: """
     Quick changes
     1 late entrance, with 4 s missing.
 
@@ -346,7 +340,7 @@ test "what's over a borrowed garment takes time at both ends" with scenarios {
     actor Ben
     plays Duke: enters 0:00 R, exits 5:00 R
     """
-  running_order = expect_staged(text, 1, """
+  running_order = expect_report(text, report: """
     Quick changes
     1 late entrance, with 10 s missing.
 
@@ -384,7 +378,7 @@ test "an actor gives up her gloves, and keeps her rags on until she can dress" w
     actor Cleo
     plays Lady: enters 2:00 L, exits 3:00 L
     """
-  _ = expect_staged(text, 0, on_time)
+  expect_report(text, report: on_time)
   show = reader.read(text)
   expect search.best_plan(show, needs.of(show), 8000).visits.all(visit => visit.seconds_bare == 0)
 }
@@ -407,7 +401,7 @@ test "a change takes three visits, to wait for two garments in turn" with scenar
     actor Cleo
     plays Princess: enters 0:00 R, exits 3:30 R
     """
-  _ = expect_staged(text, 1, """
+  expect_report(text, report: """
     Quick changes
     1 late entrance, with 14 s missing.
 
@@ -440,7 +434,7 @@ test "a long change makes way for two quick ones" with scenarios {
     plays Guard: enters 1:43 L, exits 2:19 L
     plays Porter: enters 2:28 L, exits 4:00 L
     """
-  _ = expect_staged(text, 1, """
+  expect_report(text, report: """
     Quick changes
     1 late entrance, with 8 s missing.
 
@@ -484,11 +478,12 @@ const two_sides = """
   """
 
 test "a fast helper gets round the back in time" with scenarios {
-  _ = expect_staged("{round_the_back}\nhelper Jo: pace 2\n{two_sides}", 0, on_time)
+  expect_report("{round_the_back}\nhelper Jo: pace 2\n{two_sides}", report: on_time)
 }
 
 test "each stretch of a helper's walk is rounded up" with scenarios {
-  _ = expect_staged("{round_the_back}\nhelper Jo: pace 1.8\n{two_sides}", 1, """
+  text = "{round_the_back}\nhelper Jo: pace 1.8\n{two_sides}"
+  expect_report(text, report: """
     Quick changes
     1 late entrance, with 2 s missing.
 
@@ -518,7 +513,7 @@ fn jo_at(text: Str, time: Str) -> (F64, F64) {
 test "a fast helper goes round by the corners, though an actor would take the passage"
     with scenarios {
   text = "{round_the_back}\n{passage}\nhelper Jo: pace 2\n{two_sides}"
-  _ = expect_staged(text, 0, on_time)
+  expect_report(text, report: on_time)
   expect jo_at(text, "1:18") == (2.0, 0.0)
   expect jo_at(text, "1:24") == (14.0, 0.0)
   expect jo_at(text, "1:30") == (26.0, 0.0)
@@ -526,7 +521,7 @@ test "a fast helper goes round by the corners, though an actor would take the pa
 
 test "a slow helper takes the passage, in its set time" with scenarios {
   text = "{round_the_back}\n{passage}\nhelper Jo: pace 0.5\n{two_sides}"
-  _ = expect_staged(text, 1, """
+  expect_report(text, report: """
     Quick changes
     1 late entrance, with 6 s missing.
 
@@ -557,7 +552,8 @@ const lent_crown = """
   """
 
 test "a trip lasts as long as its helper takes" with scenarios {
-  running_order = expect_staged("{round_the_back}\nhelper Sam: pace 0.8\n{lent_crown}", 1, """
+  text = "{round_the_back}\nhelper Sam: pace 0.8\n{lent_crown}"
+  running_order = expect_report(text, report: """
     Quick changes
     1 late entrance, with 4 s missing.
 
@@ -571,7 +567,7 @@ test "a trip lasts as long as its helper takes" with scenarios {
 
 test "a trip goes to the helper who can make it in time" with scenarios {
   text = "{round_the_back}\nhelper Sam: pace 0.8\nhelper Kit\n{lent_crown}"
-  kits_duties = expect_staged(text, 0, on_time).cut_text("Kit's duties").1 else ""
+  kits_duties = expect_report(text, report: on_time).cut_text("Kit's duties").1 else ""
   expect kits_duties.contains("  1:04-1:36  Carry from West to East: crown\n")
 }
 
@@ -587,7 +583,7 @@ test "an actor keeps the show's pace, however fast their helper is" with scenari
       plays Maid: enters 0:00 L, exits 1:00 L
       plays Queen: enters 1:45 R, exits 3:00 R
     """
-  _ = expect_staged(text, 1, """
+  expect_report(text, report: """
     Quick changes
     1 late entrance, with 5 s missing.
 
@@ -626,7 +622,8 @@ fn under_the_stage(adas_later_scenes: Str) -> Text {
 }
 
 test "a late entrance with no change before it is in the running order" with scenarios {
-  running_order = expect_staged(under_the_stage("plays Maid: enters 1:10 R, exits 3:00 R"), 1, """
+  text = under_the_stage("plays Maid: enters 1:10 R, exits 3:00 R")
+  running_order = expect_report(text, report: """
     Quick changes
     1 late entrance, with 36 s missing.
 
@@ -653,7 +650,7 @@ test "its times start at the real exit, and an entrance on time needs no entry" 
     plays Queen: enters 2:00 L, exits 3:00 L
     plays Queen: enters 4:00 R, exits 5:00 R
     """)
-  running_order = expect_staged(text, 1, """
+  running_order = expect_report(text, report: """
     Quick changes
     2 late entrances, with 36 s missing.
 
@@ -857,7 +854,7 @@ test "a long step takes just as long to watch, and the clock shows every second"
     """
   with_show(text, () => {
     expect run_command("play out --tries 800 --from 1:02 --until 4:02 --speed 1")
-      == CommandResult { stdout: "Quick changes\nEvery entrance is on time.\n" }
+      == CommandResult { stdout: on_time }
 
     film = projector.load(saved("floor-plan.svg"))
     expect film.seconds == 184.0
@@ -866,8 +863,6 @@ test "a long step takes just as long to watch, and the clock shows every second"
     }
   })
 }
-
-fn saved(name: Str) -> Text { read_file("out/{name}") else panic("{name} wasn't saved") }
 
 test "what's saved, what's printed and the exit code all describe one sound plan" (
   seed: u32,
