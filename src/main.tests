@@ -2,7 +2,7 @@
 import server/scenarios { CommandResult, read_file, run_command, write_file }
 import ./audit
 import ./fixtures { hall }
-import ./projector
+import ./projector { Film, Sight }
 import ./rehearsal
 import ./viewer
 
@@ -31,6 +31,20 @@ fn expect_report(text: Str, tries: Size = 8000, report: Str) -> ignorable Text {
   })
 
   running_order
+}
+
+// A picture of just one moment, its floor plan, and how the command that saved it ended.
+pub data Still { film: Film, floor: Sight, result: CommandResult }
+
+pub fn still(text: Str, time: Str, tries: Size = 0) -> Still {
+  var taken: Still? = none
+  with_show(text, () => {
+    result = run_command("play out --tries {tries} --from {time} --until {time}")
+    film = projector.load(saved("floor-plan.svg"))
+    taken = Still { film, floor: film.floor_at(0.0), result }
+  })
+
+  taken else panic("the scene was played")
 }
 
 test "a show that runs on time exits with 0" with scenarios {
@@ -494,29 +508,22 @@ test "each stretch of a helper's walk is rounded up" with scenarios {
     """)
 }
 
-// Where the saved picture has Jo, in metres on the floor, going by the booths at 2 4 and 26 4.
-fn jo_at(text: Str, time: Str) -> (F64, F64) {
-  var point = (0.0, 0.0)
-  with_show(text, () => {
-    _ = run_command("play out --tries 8000 --from {time} --until {time} --speed 1")
-    floor = projector.load(saved("floor-plan.svg")).at(0.0).find("floor") else panic("it's drawn")
-    west = floor.find("West") else panic("it's drawn")
-    east = floor.find("East") else panic("it's drawn")
-    jo = floor.find("Jo") else panic("she's drawn")
-    scale = 24.0 / (east.x - west.x)
-    point = ((2.0 + (jo.x - west.x) * scale).round(), (4.0 + (jo.y - west.y) * scale).round())
-  })
-
-  point
+// Where the picture has Jo, in metres on the floor, going by the booths at 2 4 and 26 4.
+fn where_jo_is(floor: Sight) -> (F64, F64) {
+  west = floor.find("West") else panic("it's drawn")
+  east = floor.find("East") else panic("it's drawn")
+  jo = floor.find("Jo") else panic("she's drawn")
+  scale = 24.0 / (east.x - west.x)
+  ((2.0 + (jo.x - west.x) * scale).round(), (4.0 + (jo.y - west.y) * scale).round())
 }
 
 test "a fast helper goes round by the corners, though an actor would take the passage"
     with scenarios {
   text = "{round_the_back}\n{passage}\nhelper Jo: pace 2\n{two_sides}"
   expect_report(text, report: on_time)
-  expect jo_at(text, "1:18") == (2.0, 0.0)
-  expect jo_at(text, "1:24") == (14.0, 0.0)
-  expect jo_at(text, "1:30") == (26.0, 0.0)
+  expect where_jo_is(still(text, "1:18", tries: 8000).floor) == (2.0, 0.0)
+  expect where_jo_is(still(text, "1:24", tries: 8000).floor) == (14.0, 0.0)
+  expect where_jo_is(still(text, "1:30", tries: 8000).floor) == (26.0, 0.0)
 }
 
 test "a slow helper takes the passage, in its set time" with scenarios {
@@ -532,7 +539,7 @@ test "a slow helper takes the passage, in its set time" with scenarios {
     """)
 
   // She's half way along it, where it's drawn just behind the stage.
-  expect jo_at(text, "1:28") == (14.0, 1.0)
+  expect where_jo_is(still(text, "1:28", tries: 8000).floor) == (14.0, 1.0)
 }
 
 const lent_crown = """
@@ -718,7 +725,7 @@ test "someone in a passage is drawn clear of the stage, and the passage can be s
 
     film = projector.load(saved("floor-plan.svg"))
     for second in 17..=60 {
-      floor = film.at(F64(second)).find("floor") else panic("it's drawn")
+      floor = film.floor_at(F64(second))
       (stage, ada) = (floor.all("stage")[0], floor.find("Ada") else panic("she's drawn"))
       expect [-70.0, 0.0, 20.0].all(down => not stage.contains(ada.x, ada.y + down))
       expect floor.all("passage").size == 1
@@ -743,24 +750,12 @@ test "a distant place doesn't change the example's report" with scenarios {
   })
 }
 
-fn large_cast_at(time: Str) -> projector.Film {
-  var svg = ""
-  with_show(fixtures.large_cast, () => {
-    expect run_command("play out --tries 20000 --from {time} --until {time}")
-      == CommandResult { stdout: "Pageant\nEvery entrance is on time.\n" }
-    svg = saved("floor-plan.svg")
-  })
-
-  projector.load(svg)
-}
-
-test "a large cast's captions are at least 12 pixels high" with scenarios {
-  film = large_cast_at("5:20")
+test "a large cast's captions are 12 pixels high, and its waiting clothes are clear of the stage"
+    with scenarios {
+  Still { film, floor, result } = still(fixtures.large_cast, "5:20", tries: 20_000)
+  expect result == CommandResult { stdout: "Pageant\nEvery entrance is on time.\n" }
   expect film.smallest_font() * film.magnification() >= 12.0
-}
 
-test "a large cast's waiting clothes are clear of the stage" with scenarios {
-  floor = large_cast_at("5:20").at(0.0).find("floor") else panic("it's drawn")
   clothes = (floor.find("Back rail") else panic("it's drawn")).all("garment")
   expect not clothes.is_empty()
   for garment in clothes { expect garment.y + 10.0 <= floor.all("stage")[0].y }

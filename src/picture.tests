@@ -1,6 +1,8 @@
 import random
+import server/scenarios
 import ./fixtures
 import ./floor { PlaceId, Point }
+import ./main { still }
 import ./needs
 import ./projector
 import ./reader
@@ -21,7 +23,7 @@ test "names can't add markup" {
 }
 
 test "a picture that can be read whole still fills the window" {
-  expect drawn(cinderella_with("")).lines()[0].ends_with("width='100%' height='100%'>")
+  expect drawn(reader.read(fixtures.cinderella)).lines()[0].ends_with("width='100%' height='100%'>")
 }
 
 test "any part of any show can be drawn" (seed: u32, from: u8, length: u8?, speed: Speed) {
@@ -118,8 +120,9 @@ test "layers that go on in one second are drawn in order, even after the scene i
   viewer.check(show, plan, playback, draw(show, plan, playback))
 }
 
-test "a half-finished costume is drawn as it is" {
-  show = fixtures.in_hall("""
+test "a half-finished costume is drawn as it is" with scenarios {
+  text = """
+    {fixtures.hall}
     garment crown: on 3, off 2, covers head
     garment rags: on 8, off 4, covers torso legs
     garment gown: on 40, off 9, covers torso legs
@@ -131,10 +134,8 @@ test "a half-finished costume is drawn as it is" {
     plays Queen: enters 5:30 L, exits 7:00 L
     actor Ben
     plays King: enters 0:00 R, exits 5:00 R
-    """)
-  plan = search.best_plan(show, needs.of(show), 4000)
-  film = projector.load(draw(show, plan, Playback { from: 180, until: 180, speed: 1 }))
-  ada = film.at(0.5).find("floor")?.find("Ada") else panic("she's on the floor")
+    """
+  ada = still(text, "3:00", tries: 4000).floor.find("Ada") else panic("she's on the floor")
   expect ada.all("garment").flat_map(garment => garment.texts()) == ["gown"]
 }
 
@@ -165,7 +166,7 @@ test "each scene's bar is labelled with its own role" {
 }
 
 // The whole cast changes at one station, and then waits at one door, both near the front.
-fn curtain_call() -> Show {
+fn curtain_call() -> Text {
   var text = """
     stage: 4 3, 14 9
     door Right: 14 8.5
@@ -192,42 +193,38 @@ fn curtain_call() -> Show {
       """)
   }
 
-  reader.read(text)
+  text
 }
 
-fn floor_at(show: Show, time: Int) -> projector.Sight {
-  film = projector.load(drawn(show, Playback { from: time, until: time, speed: 1 }))
-  film.at(0.5).find("floor") else panic("it has a floor")
-}
-
-test "a whole cast and its clothes fit on the floor plan" {
-  floor = floor_at(curtain_call(), each(65, 170))
+test "a whole cast and its clothes fit on the floor plan" with scenarios {
+  floor = still(curtain_call(), each("1:05", "2:50")).floor
   for sight in floor.all("person-name") + floor.all("garment") {
     expect floor.all("panel")[0].contains(sight.x, sight.y)
   }
 }
 
-test "a station doesn't hide the clothes of one that's just behind it" {
-  show = fixtures.in_hall("""
+test "a station doesn't hide the clothes of one that's just behind it" with scenarios {
+  text = """
+    {fixtures.hall}
     station Nook: 0 1.5
     path: West, Nook
     garment spare: on 1, off 1
     {fixtures.one_scene}
-    """)
-  painted = floor_at(show, 0).painted()
+    """
+  painted = still(text, "0:00").floor.painted()
   spare = painted.find_where(sight => sight.text == "spare") else panic("it's drawn")
   for sight in painted[spare..] {
     expect sight.class != "booth" or not sight.contains(painted[spare].x, painted[spare].y)
   }
 }
 
-fn cinderella_with(lines: Str) -> Show { reader.read("{fixtures.cinderella}\n{lines}") }
+fn cinderella_with(lines: Str) -> Text { "{fixtures.cinderella}\n{lines}" }
 
 // The stage is nearly as large as in plain Cinderella, and no booth covers it, a door or another
 // booth.
 fn check_is_roomy(floor: projector.Sight) {
   (stage, booths) = (floor.all("stage")[0], floor.all("booth"))
-  plain = floor_at(cinderella_with(""), 0)
+  plain = still(fixtures.cinderella, "0:00").floor
   expect stage.width / booths[0].width
     >= 0.75 * plain.all("stage")[0].width / plain.all("booth")[0].width
   for index, booth in booths {
@@ -236,8 +233,8 @@ fn check_is_roomy(floor: projector.Sight) {
   }
 }
 
-test "a distant dressing room or store leaves the rest of the floor plan readable" {
-  floor = floor_at(cinderella_with(each(fixtures.dressing_room, fixtures.store)), 320)
+test "a distant dressing room or store leaves the rest of the floor plan readable" with scenarios {
+  floor = still(cinderella_with(each(fixtures.dressing_room, fixtures.store)), "5:20").floor
   check_is_roomy(floor)
 
   // She's going on by the Left door.
@@ -269,9 +266,10 @@ fn distant_things(seed: Int) -> Text {
   lines.join("\n")
 }
 
-test "so do distant things of any kind, and each is drawn in its true direction" (seed: u32) {
-  show = cinderella_with(distant_things(seed))
-  floor = floor_at(show, 0)
+test "so do distant things of any kind, and each is drawn in its true direction" (seed: u32)
+    with scenarios {
+  text = cinderella_with(distant_things(seed))
+  (show, floor) = (reader.read(text), still(text, "0:00").floor)
   check_is_roomy(floor)
   for sight in floor.all("booth") + floor.all("door") {
     expect floor.all("panel")[0].encloses(sight)
@@ -291,16 +289,15 @@ test "so do distant things of any kind, and each is drawn in its true direction"
   }
 }
 
-test "what's within 6 m of the stage is to scale, and a longer gap is a booth and a half" {
-  floor = floor_at(
-    cinderella_with("""
-      station Near: 1 8.5
-      station Far: -50 8.5
-      station Next door: -55 8.5
-      path: Left booth, Near, Far, Next door
-      """),
-    0,
-  )
+test "what's within 6 m of the stage is to scale, and a longer gap is a booth and a half"
+    with scenarios {
+  text = cinderella_with("""
+    station Near: 1 8.5
+    station Far: -50 8.5
+    station Next door: -55 8.5
+    path: Left booth, Near, Far, Next door
+    """)
+  floor = still(text, "0:00").floor
   xs = ["Next door", "Far", "Near", "Left booth"].map(
     name => floor.find(name)?.x else panic("drawn")
   )
@@ -333,7 +330,7 @@ test "drawing a place nearer doesn't put its path, or anyone on it, over the sta
   // Ada leaves the wing at 1:03, and steps off the path to her spot beside Sam at 3:57.
   film = projector.load(drawn(show, Playback { from: 63, until: 237, speed: 1 }))
   for second in 0..174 {
-    floor = film.at(F64(second)).find("floor") else panic("it has a floor")
+    floor = film.floor_at(F64(second))
     (stage, ada) = (floor.all("stage")[0], floor.find("Ada") else panic("she's drawn"))
     trail = floor.all("walkway").flat_map(path => path.trace_line())
     expect not trail.any(((x, y, _)) => stage.surrounds(x, y))

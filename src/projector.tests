@@ -108,6 +108,10 @@ pub data Sight {
 
 pub fn Film.at(self, seconds: F64) -> Sight { @root.seen(seconds / @seconds, 0.0, 0.0) }
 
+pub fn Film.floor_at(self, seconds: F64) -> Sight {
+  @at(seconds).find("floor") else panic("it has a floor plan")
+}
+
 fn Element.seen(self, fraction: F64, left: F64, top: F64) -> Sight {
   (across, down) = @offset(fraction)
   (x, y) = (left + across, top + down)
