@@ -69,6 +69,33 @@ pub const palace = """
   role Herald: tabard
   """
 
+// The only way round is a passage, and from L to R takes 46 s.
+pub fn under_the_stage(adas_later_scenes: Str) -> Text {
+  """
+    pace: 1
+    stage: 4 2, 24 8
+    door L: 4 6
+    door R: 24 6
+    station West: 1 6
+    station East: 27 6
+    path: L, West
+    path: R, East
+    passage: West, East, 40
+    helper Jo
+    garment smock: on 6, off 4, covers torso
+    garment gown: on 10, off 5, covers torso
+    garment coat: on 10, off 5, covers torso
+    role Maid: smock
+    role Queen: gown
+    role Duke: coat
+    actor Ada
+      plays Maid: enters 0:00 L, exits 1:00 L
+      {adas_later_scenes}
+    actor Ben
+      plays Duke: enters 0:00 R, exits 3:00 R
+    """
+}
+
 // The most that a random show has of each thing. Every cue is on a multiple of `beat` seconds.
 pub data Limits {
   actors: Int = 4,
