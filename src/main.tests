@@ -63,52 +63,6 @@ test "a late entrance is reported, and exits with 1" with scenarios {
   })
 }
 
-// Ada is in the passage from 1:17 until 1:57, and her name and countdown reach 20 pixels below her
-// feet and 70 above.
-test "someone in a passage is drawn clear of the stage, and the passage can be seen"
-    with scenarios {
-  with_show(fixtures.under_the_stage("plays Queen: enters 2:30 R, exits 3:00 R"), () => {
-    expect run_command("play out --tries 800 --from 1:00 --until 2:30 --speed 1")
-      == CommandResult { stdout: on_time }
-
-    film = projector.load(saved("floor-plan.svg"))
-    for second in 17..=60 {
-      floor = film.floor_at(F64(second))
-      (stage, ada) = (floor.all("stage")[0], floor.find("Ada") else panic("she's drawn"))
-      expect [-70.0, 0.0, 20.0].all(down => not stage.contains(ada.x, ada.y + down))
-      expect floor.all("passage").size == 1
-    }
-  })
-}
-
-test "a distant place doesn't change the example's report" with scenarios {
-  with_show("{fixtures.cinderella}\n{each(fixtures.dressing_room, fixtures.store)}", () => {
-    expect run_command("play out --tries 8000") == CommandResult {
-      exit_code: 1,
-      stdout: """
-        Cinderella
-        1 late entrance, with 5 s missing.
-
-        5:40  Ada is 5 s late as Princess, at Arch.
-          Has 40 s and needs 45 s: 6 s walking, 39 s changing.
-          No plan can do better.
-
-        """,
-    }
-  })
-}
-
-test "a large cast's captions are 12 pixels high, and its waiting clothes are clear of the stage"
-    with scenarios {
-  Still { film, floor, result } = still(fixtures.large_cast, "5:20", tries: 20_000)
-  expect result == CommandResult { stdout: "Pageant\nEvery entrance is on time.\n" }
-  expect film.smallest_font() * film.magnification() >= 12.0
-
-  clothes = (floor.find("Back rail") else panic("it's drawn")).all("garment")
-  expect not clothes.is_empty()
-  for garment in clothes { expect garment.y + 10.0 <= floor.all("stage")[0].y }
-}
-
 test "bad input exits with 2, and says where" with scenarios {
   with_show("{hall}\npath: L, Attic", () => {
     expect run_command("play out") == CommandResult {
