@@ -134,32 +134,27 @@ fn rehearse(show: Show, needs: Needs, plan: Plan) {
   )
 }
 
+fn rehearse_random_show(seed: Int, limits: fixtures.Limits) {
+  show = fixtures.random_show(seed, limits)
+  needs = demands.of(show)
+  rehearse(show, needs, search.best_plan(show, needs, 80))
+  rehearse(show, needs, fixtures.random_plan(show, needs, seed))
+}
+
 test "a crew that works from the sheets alone keeps every rule" (seed: u32) {
-  show = fixtures.random_show(seed)
-  needs = demands.of(show)
-  rehearse(show, needs, search.best_plan(show, needs, 80))
-  rehearse(show, needs, fixtures.random_plan(show, needs, seed))
+  rehearse_random_show(seed, fixtures.Limits {})
 }
 
-test "so does a crew whose duties take no time" (seed: u32) {
-  show = fixtures.random_show(seed, fixtures.instant)
-  needs = demands.of(show)
-  rehearse(show, needs, search.best_plan(show, needs, 80))
-  rehearse(show, needs, fixtures.random_plan(show, needs, seed))
+test "the sheets keep every rule when duties take no time" (seed: u32) {
+  rehearse_random_show(seed, fixtures.instant)
 }
 
-test "so does a crew whose actors often have nothing to change" (seed: u32) {
-  show = fixtures.random_show(seed, fixtures.plain)
-  needs = demands.of(show)
-  rehearse(show, needs, search.best_plan(show, needs, 80))
-  rehearse(show, needs, fixtures.random_plan(show, needs, seed))
+test "the sheets keep every rule when actors often have nothing to change" (seed: u32) {
+  rehearse_random_show(seed, fixtures.plain)
 }
 
-test "so does a crew whose helpers have their own paces" (seed: u32) {
-  show = fixtures.random_show(seed, fixtures.paced)
-  needs = demands.of(show)
-  rehearse(show, needs, search.best_plan(show, needs, 80))
-  rehearse(show, needs, fixtures.random_plan(show, needs, seed))
+test "the sheets keep every rule when helpers have their own paces" (seed: u32) {
+  rehearse_random_show(seed, fixtures.paced)
 }
 
 // Its costumes have more layers, and keep more of them on, than a random show's.
