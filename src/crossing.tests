@@ -26,7 +26,8 @@ test "an actor who misses a whole scene still has to cross the stage" with scena
     """)
 }
 
-test "so does one who misses part of it, and the slanting line is rounded up" with scenarios {
+test "an actor who misses part of a scene still crosses, and a slanting line is rounded up"
+    with scenarios {
   text = """
     {fixtures.palace.replace("R: 14 4", "R: 14 7")}
     actor Ada

@@ -155,8 +155,9 @@ test "a distant dressing room or store leaves the rest of the floor plan readabl
   expect not floor.all("booth").any(booth => booth.contains(esme.x, esme.y))
 }
 
-test "so do distant things of any kind, and each is drawn in its true direction" (seed: u32)
-    with scenarios {
+test "distant things of any kind leave the floor plan readable, and keep their directions" (
+  seed: u32,
+) with scenarios {
   text = cinderella_with(distant_things(seed))
   (show, floor) = (reader.read(text), still(text, "0:00").floor)
   check_is_roomy(floor)

@@ -26,7 +26,7 @@ test "a late entrance with no change before it is in the running order" with sce
     """
 }
 
-test "its times start at the real exit, and an entrance on time needs no entry" with scenarios {
+test "a late entry starts at the real exit, and an entrance on time needs no entry" with scenarios {
   text = fixtures.under_the_stage("""
     plays Queen: enters 1:10 L, exits 1:35 R
     plays Queen: enters 2:00 L, exits 3:00 L

@@ -120,7 +120,7 @@ test "a garment that could be there just on cue isn't blamed" {
 }
 
 // Ada's own change and walk take 20 s from her exit. The crown could have her there at 1:19.
-test "nor is one that's no later than the actor's own walking and changing" {
+test "a garment that's no later than the actor's own walking and changing isn't blamed" {
   (ada_exits, expected) = each(
     (
       "0:58",
@@ -216,7 +216,9 @@ fn pinning(show: Show, scene: Appearance, garment: GarmentId) -> List<Garment> {
   found.map(each => show.garments[each])
 }
 
-test "a loan's earliest arrival is the ticket's sum, and no plan beats it" (seed: u32) {
+test "a loan's earliest arrival agrees with a sum from the script, and no plan beats it" (
+  seed: u32,
+) {
   show = fixtures.random_show(
     seed,
     each(fixtures.Limits {}, fixtures.Limits { layers: 6 }, fixtures.paced),

@@ -38,18 +38,18 @@ test "every frame of a whole show agrees with its plan" (seed: u32, speed: Speed
   watch(seed, Playback { from: 0, until: none, speed })
 }
 
-test "so does every frame of a show whose helpers have their own paces" (seed: u32) {
+test "every frame agrees with the plan when helpers have their own paces" (seed: u32) {
   watch(seed, Playback { from: 0, until: none, speed: 5 }, fixtures.paced)
 }
 
-test "so does every frame of a show whose passages have the stage in their way" (seed: u32) {
+test "every frame agrees with the plan when passages have the stage in their way" (seed: u32) {
   watch(seed, Playback { from: 0, until: none, speed: 5 }, fixtures.in_the_round)
 }
 
 // A random show is usually over by then.
 type Start = Int where 0 <= it <= 600
 
-test "so does every frame of any part of a show" (
+test "every frame of any part of a show agrees with its plan" (
   seed: u32,
   from: Start,
   length: u8?,
@@ -58,15 +58,15 @@ test "so does every frame of any part of a show" (
   watch(seed, Playback { from, until: length.map(seconds => from + seconds), speed })
 }
 
-test "so does a moment of a crowded show" (seed: u32, from: Start) {
+test "a moment of a crowded show agrees with its plan" (seed: u32, from: Start) {
   watch(seed, Playback { from, until: from + 3, speed: 1 }, fixtures.crowded)
 }
 
-test "so does a moment of a pageant" (seed: u32, from: Start) {
+test "a moment of a pageant agrees with its plan" (seed: u32, from: Start) {
   watch(seed, Playback { from, until: from + 1, speed: 1 }, fixtures.pageant)
 }
 
-test "so does each stage of a large cast's show, as its rails fill and empty" {
+test "a large cast's picture agrees with its plan as its rails fill and empty" {
   show = reader.read(fixtures.large_cast)
   plan = search.best_plan(show, needs.of(show), 0)
   for from in 0..3000 by 400 {

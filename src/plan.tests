@@ -119,6 +119,11 @@ test "whatever is chosen, a plan keeps every rule" (seed: u32) {
   audit.check(show, fixtures.random_plan(show, needs, seed))
 }
 
+test "a plan with many layers keeps every rule, however they're staged" (seed: u32) {
+  show = fixtures.random_show(seed, fixtures.Limits { layers: 7 })
+  audit.check(show, fixtures.random_plan(show, demands.of(show), seed))
+}
+
 // Each job keeps its helper, since whoever is handiest depends on the times.
 test "with the same choices, a slower garment gets nobody anywhere sooner" (seed: u32, extra: u8) {
   var show = fixtures.random_show(seed, each(fixtures.Limits {}, fixtures.instant, fixtures.paced))
@@ -134,11 +139,6 @@ test "with the same choices, a slower garment gets nobody anywhere sooner" (seed
   for index, entrance in before.entrances {
     expect after.entrances[index].arrival >= entrance.arrival
   }
-}
-
-test "so does a plan with many layers, however they're staged" (seed: u32) {
-  show = fixtures.random_show(seed, fixtures.Limits { layers: 7 })
-  audit.check(show, fixtures.random_plan(show, demands.of(show), seed))
 }
 
 // Ben's hat is off at 1:04, and goes across while his robe is coming off.

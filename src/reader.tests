@@ -67,7 +67,7 @@ test "a helper's pace is never lost, whatever is written in place of its colon" 
   expect helper_from("helper {name}{before}{word}{between}{value}") is none | some((_, 50))
 }
 
-test "any other name is kept as it's written" {
+test "a helper's name that holds no pace is kept as it's written" {
   name =
     each("Pace", "Jo Pace", "Pace Jo 2", "2 Pace", "Jo Space 2", "Pacey 2", "Jo Pace II", "Jo 2")
   (ending, pace) = each(("", 100), (": pace 2", 200))
