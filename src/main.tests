@@ -1,10 +1,25 @@
-// These tests run the real main on a simulated machine.
+// Runs the real main on a simulated machine. The tests here are of the command itself: its options,
+// its files and its exit codes. Other files use the helpers to test what it plans and draws.
 import server/scenarios { CommandResult, read_file, run_command, write_file }
 import ./audit
 import ./fixtures { hall }
 import ./projector { Film, Sight }
 import ./rehearsal
 import ./viewer
+
+// A show of ten lines, with nothing wrong in it.
+const one_hat = """
+  pace: 1
+  stage: 2 2, 10 8
+  door L: 2 4
+  station West: 0 4
+  path: L, West
+  helper Sam
+  garment hat: on 3, off 2, covers head
+  role Page: hat
+  actor Ada
+    plays Page: enters 0:00 L, exits 1:00 L
+  """
 
 pub const on_time = "Quick changes\nEvery entrance is on time.\n"
 
@@ -75,6 +90,33 @@ test "bad input exits with 2, and says where" with scenarios {
   })
 }
 
+test "two actors on stage in one garment are refused, with the later one's line" with scenarios {
+  with_show("{one_hat}\nactor Ben\nplays Page: enters 0:59 L, exits 2:00 L", () => {
+    expect run_command("play out") == CommandResult {
+      exit_code: 2,
+      stderr: "quickchange: play:12: Ben needs \"hat\", but Ada wears it on stage until 1:00. "
+        + "Declare a second garment if there are two\n",
+    }
+  })
+}
+
+test "a door that can't be reached is refused, even if nobody uses it" with scenarios {
+  with_show("{one_hat}\ndoor Trap: 6 8", () => {
+    expect run_command("play out") == CommandResult {
+      exit_code: 2,
+      stderr: "quickchange: play: the show needs a path between \"L\" and \"Trap\"\n",
+    }
+  })
+}
+
+test "an --until that's just a second before --from exits with 2" with scenarios {
+  with_show(one_hat, () => {
+    result = run_command("play out --from 0:30 --until 0:29")
+    expect result.exit_code == 2 and result.stdout == ""
+    expect result.stderr.contains("--until is before --from")
+  })
+}
+
 test "the show's own file is never replaced" with scenarios {
   text = "{hall}\n{fixtures.one_scene}"
   with_show(text, () => {
@@ -83,9 +125,10 @@ test "the show's own file is never replaced" with scenarios {
   })
 }
 
-test "a folder that can't be made exits with 3" with scenarios {
-  with_show("{hall}\n{fixtures.one_scene}", () => {
-    expect run_command("play play/out").exit_code == 3
+test "a folder that can't be made exits with 3, and no report is printed" with scenarios {
+  with_show(each("{hall}\n{fixtures.one_scene}", "{one_hat}"), () => {
+    result = run_command("play play/out")
+    expect result.exit_code == 3 and result.stdout == ""
   })
 }
 
