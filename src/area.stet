@@ -1,5 +1,6 @@
-// Rectangles in the picture, and how to get round one.
-import ./reel { Pixel }
+// Points and rectangles in the picture, and how to get round a rectangle.
+
+pub data Pixel { x: Int, y: Int }
 
 pub data Area { left: Int, top: Int, right: Int, bottom: Int }
 

@@ -3,8 +3,9 @@ import markup
 import ./clock
 import ./figures
 import ./itinerary { Itinerary }
+import ./period { Period }
 import ./plan { Entrance, Plan }
-import ./reel { Period, Reel, Speed }
+import ./reel { Reel, Speed }
 import ./show { ActorId, HelperId, Show }
 
 // The clock doesn't skip through the last seconds before a cue.

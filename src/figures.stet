@@ -1,8 +1,9 @@
 // Paper dolls and their clothes. A doll stands on the origin, and is 46 units tall.
 import markup
 import ./custody
+import ./period { Period }
 import ./plan { Action, Plan }
-import ./reel { Period, Reel }
+import ./reel { Reel }
 import ./show { ActorId, BodyPart, Garment, GarmentId, HelperId, Show }
 
 table extent(body_part: BodyPart) -> (Int, Int) {

@@ -1,15 +1,16 @@
 // Draws the floor from above, with everyone moving about on it.
 import markup
 import unicode
-import ./area { Area }
+import ./area { Area, Pixel }
 import ./cast { Cast, Person }
 import ./figures
 import ./floor { Place, PlaceId, WalkwayId }
 import ./itinerary { Mark, Position }
+import ./period { Period }
 import ./plan { Plan }
 import ./projection { Projection, height, width }
 import ./rail
-import ./reel { Period, Pixel, Reel, Stop }
+import ./reel { Reel, Stop }
 import ./show { Show }
 import ./slots
 

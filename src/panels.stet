@@ -1,12 +1,14 @@
 // The panels around the floor: a card for each person, the timeline, and what's at each station.
 import markup
 import unicode
+import ./area { Pixel }
 import ./cast { Cast, Person }
 import ./clock
 import ./figures
 import ./floor { PlaceId }
+import ./period { Period }
 import ./plan { Plan }
-import ./reel { Period, Pixel, Reel }
+import ./reel { Reel }
 import ./show { ActorId, Show }
 import ./slots
 

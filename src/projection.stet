@@ -1,6 +1,6 @@
 // Where each point of the floor goes in the view.
+import ./area { Pixel }
 import ./floor { Point }
-import ./reel { Pixel }
 import ./show { Show }
 
 // The stage and what's near it are scaled to fit this. Distant things may fall outside it.

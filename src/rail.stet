@@ -1,8 +1,9 @@
 // Draws the clothes that wait under a booth. A full rail shows some, and counts the rest.
 import markup
-import ./area { Area }
+import ./area { Area, Pixel }
 import ./figures { Holding }
-import ./reel { Period, Pixel, Reel }
+import ./period { Period }
+import ./reel { Reel }
 import ./show { Show }
 import ./slots
 

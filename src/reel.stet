@@ -2,6 +2,8 @@
 // same time to play. While something is going on there's a frame for each second, and in between
 // the clock skips ahead.
 import markup
+import ./area { Pixel }
+import ./period { Period }
 
 pub type Speed = Int where 1 <= it <= 60  // frames a second
 
@@ -14,13 +16,6 @@ const most_quiet_frames = 12
 
 // The last frame stays up for this long, before the reel starts again.
 const closing_seconds = 3
-
-pub data Pixel { x: Int, y: Int }
-
-// This includes `from`, and ends just before `until`, or never.
-pub data Period { from: Int, until: Int? }
-
-pub fn Period.includes(self, time: Int) -> Bool { @from <= time < (@until else Int.max_value()) }
 
 // `frames` has each frame's time in the show.
 pub type Reel { pub readonly frames: List<Int>, speed: Speed } where not frames.is_empty()

@@ -1,5 +1,5 @@
 // Shares out numbered slots, such as hooks on a rail, so that things don't hide each other.
-import ./reel { Period }
+import ./period { Period }
 
 // Gives each period the lowest slot that's free. The periods have to be in order of their starts.
 pub fn assign(periods: [Period]) -> List<Int> {

@@ -1,0 +1,6 @@
+// A stretch of the show, in whole seconds.
+
+// This includes `from`, and ends just before `until`, or never.
+pub data Period { from: Int, until: Int? }
+
+pub fn Period.includes(self, time: Int) -> Bool { @from <= time < (@until else Int.max_value()) }
