@@ -135,7 +135,7 @@ fn check_holdup(show: Show, plan: Plan, visit: Visit) {
     some(_) if at.start == visit.arrival => false
     some(:garment(garment)) => visit.actions.any(action => action.garment == garment)
       and plan.custody[garment].stays()
-        .any(stay => stay.holder == :station(at.station) and stay.from == at.start)
+        .any(stay => stay.holder == :station(at.station) and stay.period.from == at.start)
     some(:station) => plan.visits.any(
       other => other.booking.station == at.station and other.booking.end == at.start
     )
@@ -168,7 +168,9 @@ fn check_garment(plan: Plan, garment: GarmentId) {
       // It's waiting when the visit starts, unless the actor came in wearing it.
       if not visit.actions.any(other => other.garment == garment and other.direction == :off) {
         expect stays.any(stay => {
-          stay.holder == rail and stay.from <= visit.booking.start and stay.until == action.end
+          stay.holder == rail
+            and stay.period.from <= visit.booking.start
+            and stay.period.until == action.end
         })
       }
     }
@@ -182,9 +184,9 @@ fn check_garment(plan: Plan, garment: GarmentId) {
 
   for index in 1..stays.size {
     (stay, next) = (stays[index - 1], stays[index])
-    expect stay.from <= next.from and stay.until == next.from
+    expect stay.period.from <= next.period.from and stay.period.until == next.period.from
     _ = moves.remove(
-      moves.find((next.from, stay.holder, next.holder)) else panic("it moved by itself")
+      moves.find((next.period.from, stay.holder, next.holder)) else panic("it moved by itself")
     )
   }
 

@@ -60,11 +60,8 @@ pub fn holdings(plan: Plan, holder: custody.Holder) -> List<Holding> {
   var found = List<Holding>()
   for index, history in plan.custody.items {
     for stay in history.stays() {
-      if stay.holder != holder or stay.until == stay.from { continue }
-      found.push(Holding {
-        garment: GarmentId(index),
-        period: Period { from: stay.from, until: stay.until },
-      })
+      if stay.holder != holder or stay.period.until == stay.period.from { continue }
+      found.push(Holding { garment: GarmentId(index), period: stay.period })
     }
   }
 

@@ -2,6 +2,7 @@
 // they're free, and do their waiting at the far end.
 import ./floor { Floor, PlaceId, WalkwayId }
 import ./lateness
+import ./period { Period }
 import ./plan { Plan }
 import ./show { ActorId, HelperId, Show }
 
@@ -14,7 +15,7 @@ pub type Position = at(PlaceId) | on_stage
 pub data Mark { time: Int, position: Position, via: WalkwayId? = none }
 
 // The last caption has no end.
-pub data Caption { from: Int, until: Int?, text: Text, is_busy: Bool = false }
+pub data Caption { period: Period, text: Text, is_busy: Bool = false }
 
 pub data Itinerary { marks: List<Mark> = [], captions: List<Caption> = [] }
 
@@ -23,7 +24,7 @@ pub fn Itinerary.end(self) -> Int { @marks.last()?.time else 0 }
 fn Itinerary.stay(edit self, until: Int, text: Str, is_busy: Bool = false) {
   last = @marks.last() else panic("a person goes somewhere first")
   if until <= last.time { return }
-  @captions.push(Caption { from: last.time, until, text, is_busy })
+  @captions.push(Caption { period: Period { from: last.time, until }, text, is_busy })
   @marks.push(Mark { time: until, position: last.position })
 }
 
@@ -41,7 +42,7 @@ fn Itinerary.walk(edit self, floor: Floor, to: PlaceId, text: Str) {
   }
 
   if @end() > start {
-    @captions.push(Caption { from: start, until: @end(), text, is_busy: true })
+    @captions.push(Caption { period: Period { from: start, until: @end() }, text, is_busy: true })
   }
 }
 
@@ -51,11 +52,13 @@ fn Itinerary.perform(edit self, until: Int, door: PlaceId, text: Str) {
   @marks.push(Mark { time: start + crossing, position: :on_stage })
   @marks.push(Mark { time: until - crossing, position: :on_stage })
   @marks.push(Mark { time: until, position: :at(door) })
-  if until > start { @captions.push(Caption { from: start, until, text }) }
+  if until > start {
+    @captions.push(Caption { period: Period { from: start, until }, text })
+  }
 }
 
 fn Itinerary.finish(edit self, text: Str) {
-  @captions.push(Caption { from: @end(), until: none, text })
+  @captions.push(Caption { period: Period { from: @end(), until: none }, text })
 }
 
 pub fn of_actor(show: Show, plan: Plan, actor: ActorId) -> Itinerary {

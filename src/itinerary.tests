@@ -5,7 +5,7 @@ import ./search
 test "follows a helper through a swap" {
   show = in_hall(fixtures.swap)
   sam = of_helper(show, search.best_plan(show, needs.of(show), 0), HelperId(0))
-  expect sam.captions.map(caption => "{caption.from} {caption.text}") == [
+  expect sam.captions.map(caption => "{caption.period.from} {caption.text}") == [
     "0 waits to change Ben",
     "62 changes Ben",
     "64 carries the rags",
@@ -27,8 +27,8 @@ test "people are where the plan needs them, and always have one caption" (seed: 
   helpers = List.filled_by(show.helpers.size, index => of_helper(show, plan, HelperId(index)))
   for person in actors + helpers {
     expect person.marks.map(mark => mark.time).is_sorted()
-    ends = person.captions.filter_map(caption => caption.until)
-    expect person.captions.map(caption => caption.from) == [0] + ends
+    ends = person.captions.filter_map(caption => caption.period.until)
+    expect person.captions.map(caption => caption.period.from) == [0] + ends
   }
 
   for visit in plan.visits {

@@ -6,7 +6,6 @@ import ./cast { Cast, Person }
 import ./clock
 import ./figures
 import ./floor { PlaceId }
-import ./period { Period }
 import ./plan { Plan }
 import ./reel { Reel }
 import ./show { ActorId, Show }
@@ -33,7 +32,7 @@ fn card(reel: Reel, person: Person) -> Html {
   for caption in person.itinerary.captions {
     style: Literal = if caption.is_busy { "busy" } else { "faint" }
     line: Html = "<text class='{style}' x='52' y='45'>{unicode.truncate(caption.text, 44)}</text>"
-    changing.push(reel.during([Period { from: caption.from, until: caption.until }], line))
+    changing.push(reel.during([caption.period], line))
   }
 
   for countdown in person.countdowns {

@@ -69,7 +69,7 @@ test "one helper can't serve two changes at once, but two can" {
 
 test "a helper carries a shared garment across, once it has come off" {
   plan = first_plan(in_hall(fixtures.swap))
-  stays = plan.custody[GarmentId(1)].stays().map(stay => (stay.holder, stay.from))
+  stays = plan.custody[GarmentId(1)].stays().map(stay => (stay.holder, stay.period.from))
   expect stays == [
     (:actor(ActorId(1)), 0),
     (:station(PlaceId(2)), 64),

@@ -45,9 +45,8 @@ fn set_out_at(show: Show, plan: Plan, station: PlaceId) -> List<Text> {
     stays = plan.custody[garment].stays()
     if stays[0].holder != :station(station) { continue }
     if stays.get(1) is some(next) and next.holder is :actor(actor) {
-      items.push(
-        (next.from, "[ ] {item.name}, on {show.actors[actor].name} by {clock.text(next.from)}")
-      )
+      time = next.period.from
+      items.push((time, "[ ] {item.name}, on {show.actors[actor].name} by {clock.text(time)}"))
     } else {
       items.push((Int.max_value(), "[ ] {item.name}, which nobody wears"))
     }

@@ -368,7 +368,7 @@ fn is_under_way(booking: Booking, time: Int) -> Bool { booking.start <= time < b
 
 fn held_by(show: Show, plan: Plan, holder: Holder, time: Int) -> List<GarmentId> {
   List.filled_by(show.garments.size, index => GarmentId(index)).filter(garment => {
-    plan.custody[garment].stays().last_where(stay => stay.from <= time)?.holder == holder
+    plan.custody[garment].stays().last_where(stay => stay.period.from <= time)?.holder == holder
   })
 }
 
