@@ -225,7 +225,7 @@ fn stops_of(show: Show, layout: Layout, people: [Person]) -> List<List<Stop>> {
 
   for position, unsorted in stands {
     crowd = unsorted.sorted_by(stand => stand.period.from)
-    for index, slot in slots.assign(crowd.map(stand => stand.period)) {
+    for index, slot in slots.share_freely(crowd.map(stand => stand.period)) {
       stand = crowd[index]
       for mark in stand.first_mark..=stand.last_mark {
         stops[stand.person][mark].1 = layout.spot(show, position, slot)

@@ -174,7 +174,7 @@ pub fn rails(show: Show, plan: Plan, reel: Reel, width: Int) -> Panel {
 
 fn rail(show: Show, plan: Plan, reel: Reel, station: PlaceId, width: Int) -> Panel {
   waiting = figures.holdings(plan, :station(station))
-  hooks = slots.assign(waiting.map(holding => holding.period))
+  hooks = slots.share_freely(waiting.map(holding => holding.period))
   columns = width / label_width
   name = unicode.truncate(show.place_name(station), 36)
   var parts: List<Html> = ["<text class='heading' x='{gap}' y='22'>At {name}</text>"]

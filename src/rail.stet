@@ -37,7 +37,7 @@ pub data Rail { depth: Int, content: Html }
 
 pub fn draw(show: Show, reel: Reel, waiting: [Holding], hooks: [Pixel]) -> Rail {
   periods = waiting.map(holding => holding.period)
-  needed = slots.assign(periods).max().map(slot => slot + 1) else 0
+  needed = slots.needed(periods)
 
   // If there are too few hooks, the count takes the place of the last.
   is_full = needed > hooks.size

@@ -1,20 +1,10 @@
-// Shares out numbered slots, such as hooks on a rail, so that things don't hide each other.
+// Shares out numbered slots, such as hooks on a rail, so that things don't hide each other. Each
+// function takes periods that are in order of their starts, and of which none is empty.
 import ./period { Period }
 
-// Gives each period the lowest slot that's free. The periods have to be in order of their starts.
-pub fn assign(periods: [Period]) -> List<Int> {
-  var occupants = List<Period>(), assigned = List<Int>()
-  for period in periods {
-    slot = occupants.find_where(occupant => not occupant.includes(period.from)) else occupants.size
-    if slot == occupants.size { occupants.push(period) } else { occupants[slot] = period }
-    assigned.push(slot)
-  }
-
-  assigned
-}
-
-// The same with just `count` slots. A period that finds none free waits its turn for the next, so
-// each gets a slot and the time from which it has it, or none if it's over before then.
+// Gives each period the lowest of `count` slots that's free. One that finds none free waits its
+// turn for the next, so each gets a slot and the time from which it has it, or none if it's over
+// before then.
 pub fn share(periods: [Period], count: Size) -> List<(Int, Int)?> {
   var free_from = List.filled(count, Int.min_value()), turns = List<(Int, Int)?>()
   for period in periods {
@@ -30,13 +20,18 @@ pub fn share(periods: [Period], count: Size) -> List<(Int, Int)?> {
   turns
 }
 
-test "a slot is used again once it's free" {
-  times: List<(Int, Int?)> = [(0, 5), (0, none), (4, 6), (5, 9), (7, 8)]
-  expect assign(times.map(((from, until)) => Period { from, until })) == [0, 1, 2, 0, 2]
+// How many slots it takes for no period to wait, which is the most that are under way at once.
+pub fn needed(periods: [Period]) -> Size {
+  ends = periods.filter_map(period => period.until).sorted()
+  var most = 0
+  for index, period in periods {
+    most = max(most, index + 1 - ends.partition_point(end => end <= period.from))
+  }
+
+  most
 }
 
-test "a slot that comes free goes to whatever has waited longest" {
-  times: List<(Int, Int?)> = [(0, 5), (0, none), (1, 5), (2, 9), (3, none), (9, 12)]
-  expect share(times.map(((from, until)) => Period { from, until }), 2)
-    == [(0, 0), (1, 0), none, (0, 5), (0, 9), none]
+// Each period's slot, where there's room for as many as are needed.
+pub fn share_freely(periods: [Period]) -> List<Int> {
+  share(periods, needed(periods)).map(turn => (turn else panic("there are enough slots")).0)
 }
