@@ -11,13 +11,15 @@ import ./show { ActorId, HelperId, Show }
 // The clock doesn't skip through the last seconds before a cue.
 const final_count_seconds = 5
 
-// The wait for an entrance, from the exit before it until the actor goes on.
+// The wait for an entrance, from the real exit before it until the actor goes on.
 pub data Countdown { period: Period, entrance: Entrance }
 
 pub data Person { name: Text, itinerary: Itinerary, countdowns: List<Countdown>, figure: Html }
 
 // The actors and then the helpers, and the reel that shows them.
 pub data Cast { people: List<Person>, reel: Reel }
+
+pub fn Cast.actor(self, id: ActorId) -> read Person { @people[Int(id)] }
 
 // Which part of the show to play, and how fast. With no `until`, it plays to the end.
 pub data Playback { from: Int, until: Int?, speed: Speed }

@@ -2,7 +2,7 @@
 import markup
 import unicode
 import ./area { Pixel }
-import ./cast { Cast, Person }
+import ./cast { Cast, Countdown, Person }
 import ./clock
 import ./figures
 import ./floor { PlaceId }
@@ -83,7 +83,8 @@ fn Axis.strip(self, style: Literal, from: Int, until: Int) -> Html {
   "<rect class='{style}' x='{x}' y='{lane_height - 2 - strip_height}' width='{width}' height='{strip_height}'/>"
 }
 
-pub fn timeline(show: Show, plan: Plan, reel: Reel, width: Int) -> Panel {
+pub fn timeline(show: Show, plan: Plan, cast: Cast, width: Int) -> Panel {
+  reel = cast.reel
   axis = Axis {
     first: reel.frames[0],
     last: reel.frames[reel.frames.size - 1],
@@ -104,7 +105,8 @@ pub fn timeline(show: Show, plan: Plan, reel: Reel, width: Int) -> Panel {
 
   for actor: ActorId, _ in show.actors {
     y = axis_height + Int(actor) * lane_height
-    parts.push("<g transform='translate(0 {y})'>{lane(show, plan, axis, actor)}</g>")
+    bars = lane(show, plan, axis, actor, cast.actor(actor).countdowns)
+    parts.push("<g transform='translate(0 {y})'>{bars}</g>")
   }
 
   keys: List<(Literal, Str)> = [("scene", "on stage"), ("fitting", "changing"), ("late", "late")]
@@ -122,15 +124,15 @@ pub fn timeline(show: Show, plan: Plan, reel: Reel, width: Int) -> Panel {
   Panel { height, content: "<g id='timeline'>{parts}</g>" }
 }
 
-fn lane(show: Show, plan: Plan, axis: Axis, actor: ActorId) -> Html {
+fn lane(show: Show, plan: Plan, axis: Axis, actor: ActorId, countdowns: [Countdown]) -> Html {
   person = show.actors[actor]
   var bars: List<Html> = ["<text x='{gap}' y='13'>{unicode.truncate(person.name, 10)}</text>"]
   for visit in plan.visits.filter(visit => visit.actor == actor) {
     bars.push(axis.bar("fitting", visit.booking.start, visit.booking.end))
   }
 
-  var off_since = 0
-  for entrance in plan.entrances.filter(entrance => entrance.actor == actor) {
+  for countdown in countdowns {
+    (entrance, off_since) = (countdown.entrance, countdown.period.from)
     appearance = person.appearances[entrance.index]
     goes_on = entrance.goes_on()
 
@@ -141,8 +143,6 @@ fn lane(show: Show, plan: Plan, axis: Axis, actor: ActorId) -> Html {
     if goes_on < entrance.exit {
       bars.push(axis.bar("scene", goes_on, entrance.exit, show.roles[appearance.role].name))
     }
-
-    off_since = entrance.exit
   }
 
   "{bars}"

@@ -24,7 +24,7 @@ pub fn draw(show: Show, plan: Plan, playback: Playback) -> Text {
   floor = floor_view.draw(show, plan, company)
   cards = panels.cards(company)
   content_width = floor.width + gap + panels.card_width
-  timeline = panels.timeline(show, plan, company.reel, content_width)
+  timeline = panels.timeline(show, plan, company, content_width)
   rails = panels.rails(show, plan, company.reel, content_width)
 
   timeline_top = header_height + max(floor.height, cards.height) + gap
