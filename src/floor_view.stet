@@ -5,6 +5,7 @@ import ./area { Area, Pixel }
 import ./cast { Cast, Person }
 import ./figures
 import ./floor { Place, PlaceId, WalkwayId }
+import ./footprint
 import ./itinerary { Mark, Position }
 import ./period { Period }
 import ./plan { Plan }
@@ -14,16 +15,15 @@ import ./reel { Reel, Stop }
 import ./show { Show }
 import ./slots
 
-// The view is grown to leave this much round each point, which is enough for a booth.
-const edge_room = 80
+// The view is grown to leave this much round each point, which is a little more than a booth needs.
+const edge_room = footprint.booth.width() / 2 + 10
 
 const shoulder_room = 38
 const head_room = 88
 
-// How far a person's name and countdown reach from where they stand.
-const token_side = 36
-const token_top = 72
-const token_bottom = 20
+// Whoever passes just behind the stage or in front of it leaves a gap this wide, so that their name
+// or their countdown doesn't touch its edge.
+const clearance = 4
 
 const seconds_to_step_aside = 0.25
 
@@ -43,10 +43,10 @@ fn Layout.new(show: Show, projection: Projection) -> Layout {
 
   // Nothing of a person who keeps out of this is over the stage.
   berth = Area {
-    left: stage.left - token_side,
-    top: stage.top - token_bottom - 4,
-    right: stage.right + token_side,
-    bottom: stage.bottom + token_top + 4,
+    left: stage.left - footprint.token.right,
+    top: stage.top - footprint.token.bottom - clearance,
+    right: stage.right - footprint.token.left,
+    bottom: stage.bottom - footprint.token.top + clearance,
   }
 
   var courses = Map<WalkwayId, List<Pixel>>()
@@ -85,7 +85,7 @@ pub fn draw(show: Show, plan: Plan, cast: Cast) -> View {
 
   for id, course in layout.courses {
     if show.floor.walkways[id].seconds is not none { parts.push(passage(course)) }
-    for at in course { bounds.include(at.x, at.y + token_bottom) }
+    for at in course { bounds.include(at.x, at.y + footprint.token.bottom) }
   }
 
   for id: PlaceId, place in show.floor.places {
@@ -94,11 +94,11 @@ pub fn draw(show: Show, plan: Plan, cast: Cast) -> View {
   }
 
   stops = stops_of(show, layout, cast.people)
-  tallest = max(token_top, figures.tallest_pile(plan))
+  tallest = max(-footprint.token.top, figures.tallest_pile(plan))
   for index, person in reverse cast.people {
     for (_, at) in stops[index] {
-      bounds.include(at.x - token_side, at.y - tallest)
-      bounds.include(at.x + token_side, at.y + token_bottom)
+      bounds.include(at.x + footprint.token.left, at.y - tallest)
+      bounds.include(at.x + footprint.token.right, at.y + footprint.token.bottom)
     }
 
     if not stops[index].is_empty() {
@@ -174,12 +174,17 @@ fn station(
 
   visits = plan.visits.filter(visit => visit.booking.station == id)
   in_use = visits.map(visit => Period { from: visit.booking.start, until: visit.booking.end })
-  lamp = reel.during(in_use, "<rect class='lit' x='-70' y='-52' width='140' height='74' rx='10'/>")
+  lamp = reel.during(in_use, booth("lit"))
   name = unicode.truncate(show.place_name(id), 20)
   """
-    <g transform='translate({at.x} {at.y})'><rect class='booth' x='-70' y='-52' width='140' height='74' rx='10'/>
+    <g transform='translate({at.x} {at.y})'>{booth("booth")}
     {lamp}<text class='station-name' y='37'>{name}</text>{clothes.content}</g>
     """
+}
+
+fn booth(style: Literal) -> Html {
+  box = footprint.booth
+  "<rect class='{style}' x='{box.left}' y='{box.top}' width='{box.width()}' height='{box.height()}' rx='10'/>"
 }
 
 // A person with their name under them, and their countdown over them.

@@ -1,6 +1,7 @@
 // Where each point of the floor goes in the view.
 import ./area { Pixel }
 import ./floor { Point }
+import ./footprint
 import ./show { Show }
 
 // The stage and what's near it are scaled to fit this. Distant things may fall outside it.
@@ -15,7 +16,7 @@ const near_centimetres = 600
 
 // Beyond what's near, no empty stretch of floor is drawn longer than this. It's a booth and a half,
 // which leaves room for one booth's rail above the people in the next.
-const longest_gap = 210.0
+const longest_gap = 1.5 * F64(footprint.booth.width())
 
 // It has one scale for both directions.
 pub type Projection { across: Ruler, down: Ruler }
