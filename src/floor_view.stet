@@ -4,7 +4,7 @@ import unicode
 import ./area { Area, Pixel }
 import ./cast { Cast, Person }
 import ./figures
-import ./floor { Place, PlaceId, WalkwayId }
+import ./floor { Place, PlaceId, Walkway, WalkwayId }
 import ./footprint
 import ./itinerary { Mark, Position }
 import ./period { Period }
@@ -27,51 +27,67 @@ const clearance = 4
 
 const seconds_to_step_aside = 0.25
 
-// Where the floor's features are in the view. A walkway that isn't among the `courses` is a
-// straight path.
+// How a walkway is drawn. Both a bent path and a passage go round the stage.
+type CourseKind = straight_path | bent_path | passage
+
+// `line` runs from the walkway's `from` to its `to`.
+data Course { kind: CourseKind, line: List<Pixel> }
+
+// Where the floor's features are in the view.
 type Layout {
   places: SideTable<PlaceId, Pixel>,
   stage: Area,
   scenery: List<List<Pixel>>,
-  courses: Map<WalkwayId, List<Pixel>>,
+  courses: SideTable<WalkwayId, Course>,
 }
 
-fn Layout.new(show: Show, projection: Projection) -> Layout {
-  places =
-    SideTable<PlaceId, Pixel>.filled_by(show.floor.places, place => projection.of(place.point))
+fn Layout.new(show: Show) -> Layout {
+  projection = Projection(show)
   stage = area.between(projection.of(show.stage.0), projection.of(show.stage.1))
+  Layout {
+    places: SideTable.filled_by(show.floor.places, place => projection.of(place.point)),
+    stage,
+    scenery: show.scenery.map(line => line.map(point => projection.of(point))),
+    courses: SideTable.filled_by(
+      show.floor.walkways,
+      way => course_of(show, projection, stage, way),
+    ),
+  }
+}
 
-  // Nothing of a person who keeps out of this is over the stage.
-  berth = Area {
+fn course_of(show: Show, projection: Projection, stage: Area, walkway: Walkway) -> Course {
+  (start, end) = (show.floor.places[walkway.from].point, show.floor.places[walkway.to].point)
+  (from, to) = (projection.of(start), projection.of(end))
+  if walkway.seconds is not none {
+    return Course { kind: :passage, line: stage.way_round(berth(stage), from, to) }
+  }
+
+  // Drawing a distant place nearer mustn't swing its path over the stage.
+  is_swung = stage.is_crossed(from, to)
+    and not stage.is_crossed(projection.to_scale(start), projection.to_scale(end))
+  if is_swung {
+    Course { kind: :bent_path, line: stage.way_round(berth(stage), from, to) }
+  } else {
+    Course { kind: :straight_path, line: [from, to] }
+  }
+}
+
+// Nothing of a person who keeps out of this is over the stage.
+fn berth(stage: Area) -> Area {
+  Area {
     left: stage.left - footprint.token.right,
     top: stage.top - footprint.token.bottom - clearance,
     right: stage.right - footprint.token.left,
     bottom: stage.bottom - footprint.token.top + clearance,
   }
-
-  var courses = Map<WalkwayId, List<Pixel>>()
-  for id: WalkwayId, walkway in show.floor.walkways {
-    (from, to) = (places[walkway.from], places[walkway.to])
-
-    // Drawing a distant place nearer mustn't swing its path over the stage.
-    is_swung = stage.is_crossed(from, to)
-      and not stage.is_crossed(
-        projection.to_scale(show.floor.places[walkway.from].point),
-        projection.to_scale(show.floor.places[walkway.to].point),
-      )
-    if walkway.seconds is not none or is_swung { courses[id] = stage.way_round(berth, from, to) }
-  }
-
-  scenery = show.scenery.map(line => line.map(point => projection.of(point)))
-  Layout { places, stage, scenery, courses }
 }
 
 // The content's top left corner is at the origin.
 pub data View { width: Int, height: Int, content: Html }
 
 pub fn draw(show: Show, plan: Plan, cast: Cast) -> View {
-  layout = Layout(show, Projection(show))
-  var parts: List<Html> = [ground(show, layout)]
+  layout = Layout(show)
+  var parts: List<Html> = [ground(layout)]
   var bounds = Area { left: 0, top: 0, right: width, bottom: height }
   for at in layout.places.items + layout.scenery.flat_map(line => line) {
     bounds.include(at.x - edge_room, at.y - edge_room)
@@ -83,9 +99,9 @@ pub fn draw(show: Show, plan: Plan, cast: Cast) -> View {
     parts.push(station(show, plan, cast.reel, id, layout, edit bounds))
   }
 
-  for id, course in layout.courses {
-    if show.floor.walkways[id].seconds is not none { parts.push(passage(course)) }
-    for at in course { bounds.include(at.x, at.y + footprint.token.bottom) }
+  for course in layout.courses.items {
+    if course.kind == :passage { parts.push(passage(course.line)) }
+    for at in course.line { bounds.include(at.x, at.y + footprint.token.bottom) }
   }
 
   for id: PlaceId, place in show.floor.places {
@@ -117,13 +133,11 @@ pub fn draw(show: Show, plan: Plan, cast: Cast) -> View {
   }
 }
 
-fn ground(show: Show, layout: Layout) -> Html {
+fn ground(layout: Layout) -> Html {
   var parts = List<Html>()
-  for id: WalkwayId, walkway in show.floor.walkways {
-    if walkway.seconds is not none { continue }
-    straight: List<Pixel> = [layout.places[walkway.from], layout.places[walkway.to]]
-    points = points_of(layout.courses.get(id) else straight)
-    parts.push("<polyline class='walkway' points='{points}'/>")
+  for course in layout.courses.items {
+    if course.kind == :passage { continue }
+    parts.push("<polyline class='walkway' points='{points_of(course.line)}'/>")
   }
 
   stage = layout.stage
@@ -141,10 +155,10 @@ fn ground(show: Show, layout: Layout) -> Html {
 fn points_of(line: [Pixel]) -> Text { line.map(at => "{at.x},{at.y}").join(" ") }
 
 // A ring at each end shows even a passage that has no length on the plan, such as a ladder.
-fn passage(course: [Pixel]) -> Html {
-  (from, to) = (course[0], course[course.size - 1])
+fn passage(line: [Pixel]) -> Html {
+  (from, to) = (line[0], line[line.size - 1])
   """
-    <polyline class='passage' points='{points_of(course)}'/>
+    <polyline class='passage' points='{points_of(line)}'/>
     <circle class='passage-end' cx='{from.x}' cy='{from.y}' r='9'/><circle class='passage-end' cx='{to.x}' cy='{to.y}' r='9'/>
     """
 }
@@ -243,11 +257,13 @@ fn stops_of(show: Show, layout: Layout, people: [Person]) -> List<List<Stop>> {
   })
 }
 
-// Takes a stop for each mark, and adds those between them that keep the person to a course.
+// Takes a stop for each mark, and adds those between them that keep the person to a course. On a
+// straight path, people go directly from one spot to the next.
 fn Layout.with_bends(self, show: Show, marks: [Mark], stops: [Stop]) -> List<Stop> {
   var all = List<Stop>()
   for index, mark in marks {
-    if mark.via is some(id) and @courses.get(id) is some(course) {
+    if mark.via is some(id) and @courses[id].kind != :straight_path {
+      course = @courses[id].line
       is_forwards = mark.position == :at(show.floor.walkways[id].to)
       line = if is_forwards { course } else { course.reversed() }
       all += follow(line, stops[index - 1].0, stops[index].0)
