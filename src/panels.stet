@@ -59,6 +59,9 @@ const lane_height = 19
 const strip_height = 4
 const axis_height = 26
 
+// The class of a visit's bar, as style.html and every saved picture spell it.
+const visit_style: Literal = "fitting"
+
 // Maps the part of the show that's played onto the width of the timeline.
 type Axis { first: Int, last: Int, width: Int }
 
@@ -109,7 +112,7 @@ pub fn timeline(show: Show, plan: Plan, cast: Cast, width: Int) -> Panel {
     parts.push("<g transform='translate(0 {y})'>{bars}</g>")
   }
 
-  keys: List<(Literal, Str)> = [("scene", "on stage"), ("fitting", "changing"), ("late", "late")]
+  keys: List<(Literal, Str)> = [("scene", "on stage"), (visit_style, "changing"), ("late", "late")]
   for index, (style, meaning) in keys {
     parts.push("""
       <g transform='translate({names_width + 100 * index} {height - 22})'>
@@ -128,7 +131,7 @@ fn lane(show: Show, plan: Plan, axis: Axis, actor: ActorId, countdowns: [Countdo
   person = show.actors[actor]
   var bars: List<Html> = ["<text x='{gap}' y='13'>{unicode.truncate(person.name, 10)}</text>"]
   for visit in plan.visits.filter(visit => visit.actor == actor) {
-    bars.push(axis.bar("fitting", visit.booking.start, visit.booking.end))
+    bars.push(axis.bar(visit_style, visit.booking.start, visit.booking.end))
   }
 
   for countdown in countdowns {

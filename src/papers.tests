@@ -11,7 +11,7 @@ pub data Dressed { place: PlaceId, garments: List<GarmentId> }
 // What the running order's entry for a change and the helper's duty both say.
 pub data Appointment { start: Int, end: Int, actor: ActorId, station: PlaceId }
 
-pub data Fitting {
+pub data Visit {
   at: Appointment,
   helper: HelperId,
   kept: List<GarmentId> = [],
@@ -22,13 +22,13 @@ pub data Fitting {
   afterwards: Text? = none,
 }
 
-pub fn Fitting.is_unfinished(self) -> Bool { @still_off.size + @still_on.size > 0 }
+pub fn Visit.is_unfinished(self) -> Bool { @still_off.size + @still_on.size > 0 }
 
 // One of the running order's entries for an actor. `place` is a visit's station, or the door that
 // an actor with no change sets off from.
 pub data Entry { start: Int, end: Int, actor: ActorId, place: PlaceId, afterwards: Text? }
 
-pub fn Fitting.entry(self) -> Entry {
+pub fn Visit.entry(self) -> Entry {
   Entry {
     start: @at.start,
     end: @at.end,
@@ -46,7 +46,7 @@ pub data Papers {
   actors: Map<ActorId, Dressed> = Map(),
   posts: Map<HelperId, PlaceId?> = Map(),
   entries: List<Entry> = [],
-  fittings: List<Fitting> = [],
+  visits: List<Visit> = [],
   duties: Map<HelperId, List<Duty>> = Map(),
 }
 
@@ -62,9 +62,9 @@ pub fn read(show: Show, set_out: Str, running_order: Str) -> Papers {
     } else if heading.strip_suffix(", with no change") is some(rest) {
       papers.entries.push(read_walk(show, rest, lines))
     } else {
-      fitting = read_fitting(show, heading, lines)
-      papers.entries.push(fitting.entry())
-      papers.fittings.push(fitting)
+      visit = read_visit(show, heading, lines)
+      papers.entries.push(visit.entry())
+      papers.visits.push(visit)
     }
   }
 
@@ -106,35 +106,35 @@ fn Papers.add_preparation(edit self, show: Show, heading: Str, line: Str) {
   }
 }
 
-fn read_fitting(show: Show, heading: Str, lines: [Text]) -> Fitting {
+fn read_visit(show: Show, heading: Str, lines: [Text]) -> Visit {
   (start, end, rest) = read_times(heading)
   (whom, helper) = divide(rest, ", with ")
-  var fitting = Fitting {
+  var visit = Visit {
     at: read_appointment(show, start, end, whom),
     helper: helper_named(show, helper),
   }
 
   for line in lines {
     // The crew works down the page.
-    expect fitting.afterwards is none and fitting.still_on.is_empty()
-    expect fitting.still_off.is_empty() or line.starts_with("Still to put on: ")
+    expect visit.afterwards is none and visit.still_on.is_empty()
+    expect visit.still_off.is_empty() or line.starts_with("Still to put on: ")
     if line.strip_prefix("Still to take off: ") is some(names) {
-      fitting.still_off = garments_named(show, names)
+      visit.still_off = garments_named(show, names)
     } else if line.strip_prefix("Still to put on: ") is some(names) {
-      fitting.still_on = garments_named(show, names)
+      visit.still_on = garments_named(show, names)
     } else if line.strip_prefix("Keep on:") is some(names) {
-      fitting.kept = garments_named(show, names)
+      visit.kept = garments_named(show, names)
     } else if line.strip_prefix("Take off:") is some(names) {
-      expect fitting.on.is_empty()
-      fitting.off = garments_named(show, names)
+      expect visit.on.is_empty()
+      visit.off = garments_named(show, names)
     } else if line.strip_prefix("Put on:") is some(names) {
-      fitting.on = garments_named(show, names)
+      visit.on = garments_named(show, names)
     } else {
-      fitting.afterwards = line
+      visit.afterwards = line
     }
   }
 
-  fitting
+  visit
 }
 
 fn read_walk(show: Show, heading: Str, lines: [Text]) -> Entry {

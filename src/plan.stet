@@ -242,7 +242,7 @@ fn RunThrough.do_next(edit self, jobs: [Job]) -> Int {
 
       steps = staged.steps_in(first, until)
       @fetch(steps, station)
-      @fit(id, steps, station, helper)
+      @add_visit(id, steps, station, helper)
       @stages_done[id] = until
       until - first
     }
@@ -285,7 +285,13 @@ fn real_exit(show: Show, scene: Appearance, arrival: Int) -> Int {
   max(scene.exit.time, arrival + min(walk, scene.exit.time - scene.entrance.time))
 }
 
-fn RunThrough.fit(edit self, id: ChangeId, steps: [Step], station: PlaceId, chosen: HelperId?) {
+fn RunThrough.add_visit(
+  edit self,
+  id: ChangeId,
+  steps: [Step],
+  station: PlaceId,
+  chosen: HelperId?,
+) {
   proved require rules.takes_off_first(steps)
   claim every other: ChangeId {
     other == id or rules.steps_in(@plan.visits, other) == rules.steps_in(old @plan.visits, other)
@@ -314,9 +320,9 @@ fn RunThrough.fit(edit self, id: ChangeId, steps: [Step], station: PlaceId, chos
     holdup = :station
   }
 
-  helper = chosen else @rota.handiest(station, :fit, ready)
+  helper = chosen else @rota.handiest(station, :visit, ready)
   seconds = steps.sum(step => step.seconds(@show))
-  booking = @rota.book(helper, station, :fit, ready, seconds)
+  booking = @rota.book(helper, station, :visit, ready, seconds)
   if booking.start > ready { holdup = :helper }
 
   actions = timed_actions(@show, steps, booking.start)

@@ -3,7 +3,7 @@
 import ./clock
 import ./custody { Holder }
 import ./floor { PlaceId }
-import ./papers { Delivery, Entry, Fitting, Papers }
+import ./papers { Delivery, Entry, Papers, Visit }
 import ./show { ActorId, Appearance, GarmentId, HelperId, Show }
 import ./stopwatch
 
@@ -36,7 +36,7 @@ fn check_late_marks(show: Show, sheets: Papers, report: Str) {
 fn check_stations(show: Show, sheets: Papers) {
   expect sheets.entries.map(entry => entry.start).is_sorted()
   for place: PlaceId, _ in show.floor.places {
-    here = sheets.fittings.filter(fitting => fitting.at.station == place)
+    here = sheets.visits.filter(visit => visit.at.station == place)
     expect here.is_empty() or show.floor.places[place].kind == :station
     for index in 1..here.size { expect here[index - 1].at.end <= here[index].at.start }
 
@@ -52,7 +52,7 @@ fn check_stations(show: Show, sheets: Papers) {
 fn check_helper(show: Show, sheets: Papers, helper: HelperId) {
   duties = sheets.duties[helper]
   expect duties.filter_map(duty => if duty is :change(at) { at } else { none })
-    == sheets.fittings.filter(fitting => fitting.helper == helper).map(fitting => fitting.at)
+    == sheets.visits.filter(visit => visit.helper == helper).map(visit => visit.at)
   expect (sheets.posts[helper] is none) == duties.is_empty()
 
   var place = sheets.posts[helper] else return
@@ -79,11 +79,11 @@ fn trips_in(sheets: Papers) -> List<Trip> {
   var trips = List<Trip>()
   for helper, duties in sheets.duties {
     var bounds: List<Int> = [-1], done = 0
-    for position, fitting in sheets.fittings {
-      if fitting.helper == helper { bounds.push(position) }
+    for position, visit in sheets.visits {
+      if visit.helper == helper { bounds.push(position) }
     }
 
-    bounds.push(sheets.fittings.size)
+    bounds.push(sheets.visits.size)
     for duty in duties {
       match duty {
         :change(_) => done += 1
@@ -112,20 +112,20 @@ fn check_garment(show: Show, sheets: Papers, garment: GarmentId) {
     .filter(trip => trip.delivery.garments.has(garment))
     .sorted_by(trip => (trip.delivery.start, trip.delivery.end, trip.before))
   var holder = starts[0], since = 0, came_off_in = 0, first_use: Text? = none
-  for position, fitting in sheets.fittings {
-    (person, rail) = (Holder.actor(fitting.at.actor), Holder.station(fitting.at.station))
-    if fitting.off.find(garment) is some(step) {
+  for position, visit in sheets.visits {
+    (person, rail) = (Holder.actor(visit.at.actor), Holder.station(visit.at.station))
+    if visit.off.find(garment) is some(step) {
       expect holder == person
       holder = rail
       came_off_in = position
-      since = fitting.at.start + seconds_for(show, fitting.off[..=step], [])
+      since = visit.at.start + seconds_for(show, visit.off[..=step], [])
     }
 
-    step = fitting.on.find(garment) else continue
+    step = visit.on.find(garment) else continue
     if holder != rail {
       found = trips.find_where(each => {
         holder == :station(each.delivery.from)
-          and each.delivery.to == fitting.at.station
+          and each.delivery.to == visit.at.station
           and came_off_in < each.before
           and each.after < position
       })
@@ -135,11 +135,11 @@ fn check_garment(show: Show, sheets: Papers, garment: GarmentId) {
       since = trip.end
     }
 
-    expect since <= fitting.at.start or fitting.off.has(garment)
+    expect since <= visit.at.start or visit.off.has(garment)
     holder = person
-    since = fitting.at.start + seconds_for(show, fitting.off, fitting.on[..=step])
+    since = visit.at.start + seconds_for(show, visit.off, visit.on[..=step])
     if first_use is none {
-      first_use = "on {show.actors[fitting.at.actor].name} by {clock.text(since)}"
+      first_use = "on {show.actors[visit.at.actor].name} by {clock.text(since)}"
     }
   }
 
@@ -160,31 +160,31 @@ data Late { cue: Int, missing: Int, line: Text }
 // order has to have just the entries that they meet on the way, in that order.
 fn rehearse_actor(show: Show, sheets: Papers, actor: ActorId) -> List<Late> {
   person = show.actors[actor]
-  var to_do = sheets.fittings.filter(fitting => fitting.at.actor == actor), late = List<Late>()
+  var to_do = sheets.visits.filter(visit => visit.at.actor == actor), late = List<Late>()
   var worn = copy sheets.actors[actor].garments, place = sheets.actors[actor].place, now = 0
   var met = List<Entry>()
   for next in 0..=person.appearances.size {
     upcoming = person.appearances.get(next)
-    fittings = take_fittings_before(upcoming, edit to_do)
-    kept = worn.filter(garment => not fittings.any(fitting => fitting.off.has(garment)))
+    visits = take_visits_before(upcoming, edit to_do)
+    kept = worn.filter(garment => not visits.any(visit => visit.off.has(garment)))
     check_kept(show, actor, next, kept)
     if next == 0 {
-      expect place == (fittings.first()?.at.station else person.appearances[0].entrance.door)
+      expect place == (visits.first()?.at.station else person.appearances[0].entrance.door)
     }
 
-    for index, fitting in fittings {
-      expect fitting.at.start >= now + show.floor.walk(place, fitting.at.station)
-      expect fitting.kept.sorted() == kept.sorted()
-      expect fitting.still_off == fittings[index + 1..].flat_map(later => later.off)
-      expect fitting.still_on == fittings[index + 1..].flat_map(later => later.on)
-      change_clothes(show, fitting, edit worn)
-      met.push(fitting.entry())
-      now = fitting.at.end
-      place = fitting.at.station
+    for index, visit in visits {
+      expect visit.at.start >= now + show.floor.walk(place, visit.at.station)
+      expect visit.kept.sorted() == kept.sorted()
+      expect visit.still_off == visits[index + 1..].flat_map(later => later.off)
+      expect visit.still_on == visits[index + 1..].flat_map(later => later.on)
+      change_clothes(show, visit, edit worn)
+      met.push(visit.entry())
+      now = visit.at.end
+      place = visit.at.station
     }
 
     appearance = upcoming else {
-      expect fittings.all(fitting => fitting.afterwards is none and fitting.on.is_empty())
+      expect visits.all(visit => visit.afterwards is none and visit.on.is_empty())
       break
     }
 
@@ -199,8 +199,8 @@ fn rehearse_actor(show: Show, sheets: Papers, actor: ActorId) -> List<Late> {
     now += show.floor.walk(place, appearance.entrance.door)
     margin = if now > cue { "{now - cue} s LATE" } else { "{cue - now} s to spare" }
     afterwards = "To {door} for {clock.text(cue)} as {role.name}, {margin}"
-    if fittings.last() is some(fitting) {
-      expect fitting.afterwards == afterwards
+    if visits.last() is some(visit) {
+      expect visit.afterwards == afterwards
     } else if now > cue {
       met.push(Entry { start: set_off, end: now, actor, place, afterwards })
     }
@@ -218,25 +218,25 @@ fn rehearse_actor(show: Show, sheets: Papers, actor: ActorId) -> List<Late> {
   late
 }
 
-// The first fitting that sends the actor to a door says which cue it's for.
-fn take_fittings_before(appearance: Appearance?, edit to_do: List<Fitting>) -> List<Fitting> {
+// The first visit that sends the actor to a door says which cue it's for.
+fn take_visits_before(appearance: Appearance?, edit to_do: List<Visit>) -> List<Visit> {
   cue = appearance?.entrance.time else return replace(edit to_do, [])
-  last = to_do.find_where(fitting => not fitting.is_unfinished()) else return []
+  last = to_do.find_where(visit => not visit.is_unfinished()) else return []
   if not (to_do[last].afterwards else "").contains(" for {clock.text(cue)} as ") { return [] }
   rest = to_do.split_off(last + 1)
   replace(edit to_do, rest)
 }
 
 // Only a garment with nothing over it comes off, and the steps fill the time that's given.
-fn change_clothes(show: Show, fitting: Fitting, edit worn: List<GarmentId>) {
-  expect fitting.off.size + fitting.on.size > 0
-  expect fitting.at.end == fitting.at.start + seconds_for(show, fitting.off, fitting.on)
-  for garment in fitting.off {
+fn change_clothes(show: Show, visit: Visit, edit worn: List<GarmentId>) {
+  expect visit.off.size + visit.on.size > 0
+  expect visit.at.end == visit.at.start + seconds_for(show, visit.off, visit.on)
+  for garment in visit.off {
     expect worn.has(garment) and worn.all(other => not under(show, worn, other).has(garment))
     worn.retain(other => other != garment)
   }
 
-  worn += fitting.on
+  worn += visit.on
 }
 
 // A garment stays on just if both costumes have it, nobody else goes on in it meanwhile, and all

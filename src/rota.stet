@@ -2,8 +2,8 @@
 import ./floor { Floor, PlaceId }
 import ./show { HelperId, Show }
 
-// A helper either does a fitting at one station, or carries clothes from one to another.
-pub type Duty = fit | carry(to: PlaceId)
+// A helper either serves a visit at one station, or carries clothes from one to another.
+pub type Duty = visit | carry(to: PlaceId)
 
 // `number` is its place in the rota, which orders even duties that take no time.
 pub data Booking {
@@ -56,7 +56,7 @@ pub spec fn is_workable(show: Show, bookings: [Booking]) -> Bool {
     }
 }
 
-// No helper has two duties at once, and no station has two fittings at once.
+// No helper has two duties at once, and no station has two visits at once.
 spec fn has_no_clash(bookings: [Booking]) -> Bool {
   every later in 0..bookings.size {
     every earlier in 0..later {
@@ -68,14 +68,14 @@ spec fn has_no_clash(bookings: [Booking]) -> Bool {
 }
 
 pub spec fn compete(a: Booking, b: Booking) -> Bool {
-  a.helper == b.helper or (a.station == b.station and a.duty is :fit and b.duty is :fit)
+  a.helper == b.helper or (a.station == b.station and a.duty is :visit and b.duty is :visit)
 }
 
 // At their own pace, a helper has time to walk through each duty, and from where it ends to where
 // their next starts.
 spec fn leaves_time_to_walk(show: Show, bookings: [Booking]) -> Bool {
   every later, next in bookings {
-    (next.duty is :fit
+    (next.duty is :visit
         or next.start + show.helper_time(next.helper, next.station, next.ends_at()) <= next.end)
       and every earlier in 0..later {
         if bookings[earlier].helper == next.helper and is_latest(bookings, earlier, later) {
@@ -113,7 +113,7 @@ pub fn Rota.handiest(self, station: PlaceId, duty: Duty, not_before: Int) -> Hel
     whereabouts = @helpers[Int(id)]
     walk = whereabouts.walk_to(helper.floor, station)
 
-    // A fitting takes as long with anyone.
+    // A visit takes as long with anyone.
     trip = if duty is :carry(to) { helper.floor.walk(station, to) } else { 0 }
     times = (max(whereabouts.free_at + walk, not_before) + trip, Int(walk))
     if times < least {
@@ -144,7 +144,7 @@ pub fn Rota.book(
   edit whereabouts = @helpers[Int(helper)]
   var start = max(not_before, whereabouts.arrival_at(@show.helpers[helper].floor, station))
   match duty {
-    :fit => {
+    :visit => {
       start = max(start, @station_free_at[Int(station)])
       @station_free_at[Int(station)] = start + seconds
       whereabouts.place = station

@@ -23,10 +23,9 @@ pub spec fn are_kept(show: Show, needs: Needs, plan: Plan) -> Bool {
     }
 }
 
-// The visits are the rota's fittings and the trips are its other duties, with none added or left
-// out.
+// The plan's visits and trips are just the rota's duties, with none added or left out.
 pub spec fn follows_rota(plan: Plan, bookings: [Booking]) -> Bool {
-  plan.visits.map(visit => visit.booking) == bookings.filter(booking => booking.duty is :fit)
+  plan.visits.map(visit => visit.booking) == bookings.filter(booking => booking.duty is :visit)
     and plan.trips.map(trip => trip.booking)
       == bookings.filter(booking => booking.duty is :carry(_))
     and every trip in plan.trips { trip.booking.duty == :carry(trip.to) }
