@@ -156,11 +156,11 @@ const label_width = 135
 const label_height = 24
 
 // Names each garment that's at each station.
-pub fn rails(show: Show, plan: Plan, reel: Reel, width: Int) -> Panel {
+pub fn station_lists(show: Show, plan: Plan, reel: Reel, width: Int) -> Panel {
   var parts = List<Html>(), top = 0
   for row in show.floor.stations.chunks(stations_per_row) {
     each_width = (width + gap) / row.size - gap
-    panels = row.map(station => rail(show, plan, reel, station, each_width))
+    panels = row.map(station => station_list(show, plan, reel, station, each_width))
     height = panels.map(panel => panel.height).max() else panic("a row has a station")
     for column, panel in panels {
       parts.push("""
@@ -175,20 +175,20 @@ pub fn rails(show: Show, plan: Plan, reel: Reel, width: Int) -> Panel {
   Panel { height: top - gap, content: "{parts}" }
 }
 
-fn rail(show: Show, plan: Plan, reel: Reel, station: PlaceId, width: Int) -> Panel {
+fn station_list(show: Show, plan: Plan, reel: Reel, station: PlaceId, width: Int) -> Panel {
   waiting = figures.holdings(plan, :station(station))
-  hooks = slots.share_freely(waiting.map(holding => holding.period))
+  cells = slots.share_freely(waiting.map(holding => holding.period))
   columns = width / label_width
   name = unicode.truncate(show.place_name(station), 36)
   var parts: List<Html> = ["<text class='heading' x='{gap}' y='22'>At {name}</text>"]
   for index, holding in waiting {
     garment = show.garments[holding.garment]
-    (x, y) = (22 + hooks[index] % columns * label_width, 44 + hooks[index] / columns * label_height)
+    (x, y) = (22 + cells[index] % columns * label_width, 44 + cells[index] / columns * label_height)
     parts.push(reel.during([holding.period], """
       <g transform='translate({x} {y})'>{figures.icon(garment)}<text x='15' y='4'>{unicode.truncate(garment.name, 16)}</text></g>
       """))
   }
 
-  rows = hooks.max().map(hook => hook / columns + 1) else 0
+  rows = cells.max().map(cell => cell / columns + 1) else 0
   Panel { height: 38 + rows * label_height, content: "{parts}" }
 }

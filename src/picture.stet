@@ -25,11 +25,11 @@ pub fn draw(show: Show, plan: Plan, playback: Playback) -> Text {
   cards = panels.cards(company)
   content_width = floor.width + gap + panels.card_width
   timeline = panels.timeline(show, plan, company, content_width)
-  rails = panels.rails(show, plan, company.reel, content_width)
+  lists = panels.station_lists(show, plan, company.reel, content_width)
 
   timeline_top = header_height + max(floor.height, cards.height) + gap
-  rails_top = timeline_top + timeline.height + gap
-  (width, height) = (content_width + 2 * gap, rails_top + rails.height + gap)
+  lists_top = timeline_top + timeline.height + gap
+  (width, height) = (content_width + 2 * gap, lists_top + lists.height + gap)
   (shown_width, shown_height) = size_on_screen(width, height)
   clock_face = company.reel.readout(19, time => clock.text(time))
   page: Html = """
@@ -42,7 +42,7 @@ pub fn draw(show: Show, plan: Plan, playback: Playback) -> Text {
     <g transform='translate({gap} {header_height})'>{floor.content}</g>
     <g transform='translate({width - gap - panels.card_width} {header_height})'>{cards.content}</g>
     <g transform='translate({gap} {timeline_top})'>{timeline.content}</g>
-    <g transform='translate({gap} {rails_top})'>{rails.content}</g>
+    <g transform='translate({gap} {lists_top})'>{lists.content}</g>
     </svg>
 
     """

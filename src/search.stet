@@ -154,7 +154,13 @@ fn pick_position(needs: Needs, current: Candidate, edit rng: random.Rng) -> Size
 // From 1 to 32, and usually small.
 fn distance(edit rng: random.Rng) -> Int { rng.between(1, 1 << rng.between(1, 5)) }
 
-type Alteration = earlier | later | other_station | split_stations | other_helper | handiest_helper
+type Alteration =
+  | earlier
+  | later
+  | other_station_for_change
+  | other_station_for_stage
+  | other_helper
+  | handiest_helper
 
 fn alter(show: Show, needs: Needs, edit choices: Choices, position: Size, edit rng: random.Rng) {
   claim if (old choices).suit(show, needs) { choices.suit(show, needs) }
@@ -163,10 +169,10 @@ fn alter(show: Show, needs: Needs, edit choices: Choices, position: Size, edit r
   station = show.floor.stations[rng.below(show.floor.stations.size)]
   (id, stage) = stage_served_by(needs, choices, job)
   match Alteration.all[rng.below(Alteration.all.size)] {
-    :other_station => for each in 0..choices.stagings[id].stages.size {
+    :other_station_for_change => for each in 0..choices.stagings[id].stages.size {
       choices.set_station(id, each, station)
     }
-    :split_stations => choices.set_station(id, stage, station)
+    :other_station_for_stage => choices.set_station(id, stage, station)
     :earlier => choices.shift(needs, position, -distance(edit rng))
     :later => choices.shift(needs, position, distance(edit rng))
     :other_helper => choices.set_helper(job, HelperId(rng.below(show.helpers.size)))
