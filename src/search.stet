@@ -18,16 +18,17 @@ const tight_second_weight = 5
 const bare_second_weight = 10
 const visit_weight = 30
 
-// The search first outlines a plan, in which each change is just undressing and dressing, and then
-// refines the best outline. Refining can only improve on it, so stages make no show's plan later.
-// For that, outlining has to ignore all that came with stages, including who is left bare.
+// The search first outlines a plan, in which each change is just undressing and dressing. It then
+// refines the best outline, by dividing changes into more stages and moving those. Refining keeps
+// the outline unless it finds something better, so it never makes a plan later. Only refining
+// counts the time that an actor is left bare, since reordering a change's steps is its remedy.
 type Phase = outlining | refining
 
-// Refining gets an extra try for every four. Each is slower than one of outlining's, and together
-// they mustn't take as long.
+// Outlining gets all the tries that were asked for, and refining gets one more for every four. Its
+// tries are slower, so this small share keeps it the shorter part of the search.
 const tries_per_extra_try = 4
 
-// It's done in rounds, each of which starts from the best of the one before.
+// Refining is done in rounds, each of which starts from the best of the one before.
 const round_count = 4
 
 // An outline is a dead end already, so each climb of a round may start out by getting later than
@@ -37,7 +38,7 @@ const leeway_seconds = 5
 // The total seconds late, and then, to break ties, the bother that a plan causes.
 type Cost = (Int, Int)
 
-fn cost_of(plan: Plan, phase: Phase = :refining) -> Cost {
+fn cost_of(plan: Plan, phase: Phase) -> Cost {
   late = plan.entrances.sum(entrance => entrance.seconds_missing())
   tightness = plan.entrances.sum(entrance => {
     (entrance.arrival + comfortable_seconds - entrance.cue).clamp(0, comfortable_seconds)
@@ -77,26 +78,34 @@ fn assess(show: Show, needs: Needs, take choices: Choices, phase: Phase) -> Cand
 pub fn best_plan(show: Show, needs: Needs, tries: Size) -> Plan {
   claim rules.are_kept(show, needs, result)
 
-  var choices = improve(show, needs, Choices(show, needs), 0, tries)
+  var choices = improve(show, needs, Choices(show, needs), :outlining, tries, seed: 0)
+  tries_per_round = tries / (tries_per_extra_try * round_count)
   for round in 1..=round_count {
-    choices = improve(show, needs, choices, round, tries / (tries_per_extra_try * round_count))
+    choices = improve(show, needs, choices, :refining, tries_per_round, seed: round)
   }
 
   plan.make(show, needs, choices)
 }
 
-// The best that several climbs from `start` find, which may be `start` itself. Round 0 outlines.
-fn improve(show: Show, needs: Needs, take start: Choices, round: Int, tries: Size) -> Choices {
+// The best that several climbs from `start` find, which may be `start` itself. Two calls with
+// different seeds have no climb's seed in common.
+fn improve(
+  show: Show,
+  needs: Needs,
+  take start: Choices,
+  phase: Phase,
+  tries: Size,
+  seed: Int,
+) -> Choices {
   proved require start.suit(show, needs)
   claim result.suit(show, needs)
 
-  phase: Phase = if round == 0 { :outlining } else { :refining }
   var results = List.filled(climb_count, assess(show, needs, start, phase))
   if not needs.changes.is_empty() {
     results.parallel_each((number, edit best) => {
       leeway = if phase == :refining { number * leeway_seconds } else { 0 }
-      seed = round * climb_count + number
-      climb(show, needs, edit best, Climb { phase, tries: tries / climb_count, seed, leeway })
+      terms = Climb { phase, tries: tries / climb_count, seed: seed * climb_count + number, leeway }
+      climb(show, needs, edit best, terms)
     })
   }
 

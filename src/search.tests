@@ -5,7 +5,9 @@ import ./reader
 
 fn planned(show: Show, tries: Size = 2000) -> Plan { best_plan(show, demands.of(show), tries) }
 
-fn seconds_late(show: Show, tries: Size = 2000) -> Int { cost_of(planned(show, tries)).0 }
+fn seconds_late(show: Show, tries: Size = 2000) -> Int {
+  cost_of(planned(show, tries), :refining).0
+}
 
 const clothes = """
   garment robe: on 20, off 10
@@ -102,10 +104,10 @@ test "what's found keeps every rule, and is no later than the first guess" (seed
   show = fixtures.random_show(seed, each(fixtures.Limits {}, fixtures.paced))
   found = planned(show, tries: 160)
   audit.check(show, found)
-  expect cost_of(found).0 <= seconds_late(show, tries: 0)
+  expect cost_of(found, :refining).0 <= seconds_late(show, tries: 0)
 }
 
-// These are the seconds late that the program found before it had stages.
+// These are the seconds late of each show's outline, in which no change is divided any further.
 test "stages make no show's plan later" {
   before = [
     0, 138, 0, 0, 54, 0, 0, 38, 185, 126, 35, 158, 40, 35, 56, 15, 0, 33, 37, 29, 67, 29, 0, 98, 0,
@@ -114,8 +116,8 @@ test "stages make no show's plan later" {
   for seed, seconds in before {
     show = fixtures.random_show(seed)
     needs = demands.of(show)
-    outline = improve(show, needs, Choices(show, needs), 0, 400)
-    expect cost_of(plan.make(show, needs, outline)).0 == seconds
+    outline = improve(show, needs, Choices(show, needs), :outlining, 400, seed: 0)
+    expect cost_of(plan.make(show, needs, outline), :outlining).0 == seconds
     expect seconds_late(show, tries: 400) <= seconds
   }
 }
