@@ -189,6 +189,21 @@ fn alter(show: Show, needs: Needs, edit choices: Choices, position: Size, edit r
   }
 }
 
+// How a stage is split at one of its steps: not at all, with that step and what must follow it in
+// the second part, or with that step and what must precede it in the first.
+type Cut = whole | put_off_step | bring_step_forward
+
+// One of these is drawn. Most are splits, since nothing else makes a new stage. A step may be
+// waiting for a garment or holding one up, so the two ways are equally likely. The odd one out lets
+// a stage be moved or joined as it is. Other odds would be as sound, but would give other plans.
+const cuts: List<Cut> = [
+  :whole,
+  :put_off_step,
+  :put_off_step,
+  :bring_step_forward,
+  :bring_step_forward,
+]
+
 // What becomes of one part of a stage, or of all of it.
 type Restaging = earlier | later | with_previous | with_next
 
@@ -199,10 +214,11 @@ fn restage(show: Show, needs: Needs, edit choices: Choices, position: Size, edit
   (id, _) = stage_served_by(needs, choices, choices.order[position])
   step = rng.below(choices.stagings[id].placings.size)
   first = choices.stagings[id].placings[step].stage
-  is_split = match rng.below(5) {
-    0 => false
-    1 | 2 => choices.split(show, id, first, [step])
-    else => choices.split(show, id, first, choices.stagings[id].not_needed_for(show, step))
+  is_split = match cuts[rng.below(cuts.size)] {
+    :whole => false
+    :put_off_step => choices.split(show, id, first, [step])
+    :bring_step_forward =>
+      choices.split(show, id, first, choices.stagings[id].not_needed_for(show, step))
   }
 
   last = if is_split { first + 1 } else { first }
