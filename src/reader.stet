@@ -9,21 +9,31 @@ import ./show {
 
 const default_pace: Pace = 120
 
-table Keyword | has_name: Bool | example: Str {
-  title       | false          | "title: Twelfth Night"
-  pace        | false          | "pace: 1.2"
-  stage       | false          | "stage: 4 3, 14 9"
-  scenery     | false          | "scenery: 4 3, 14 3"
-  door        | true           | "door Left wing: 4 6"
-  station     | true           | "station Booth: 1.5 4"
-  corner      | true           | "corner Back left: 2 1"
-  path        | false          | "path: Left wing, Booth, Back left"
-  passage     | false          | "passage: Booth, Green room, 25"
-  helper      | true           | "helper Jo: pace 2"
-  garment     | true           | "garment cloak: on 6, off 3, covers torso legs, color red"
-  role        | true           | "role Queen: shift, gown, cloak"
-  actor       | true           | "actor Ada"
-  plays       | true           | "plays Queen: enters 0:30 Left wing, exits 2:10 Right wing"
+// Whether a line has one of its parts.
+type Presence = required | optional | absent
+
+table allows(presence: Presence, is_there: Bool) -> Bool {
+  :required | false => false
+  :absent   | true  => false
+  _         | _     => true
+}
+
+// A line's own name comes before its colon, and its fields after.
+table Keyword | own_name: Presence | fields: Presence | example: Str {
+  title       | :absent            | :required        | "title: Twelfth Night"
+  pace        | :absent            | :required        | "pace: 1.2"
+  stage       | :absent            | :required        | "stage: 4 3, 14 9"
+  scenery     | :absent            | :required        | "scenery: 4 3, 14 3"
+  door        | :required          | :required        | "door Left wing: 4 6"
+  station     | :required          | :required        | "station Booth: 1.5 4"
+  corner      | :required          | :required        | "corner Back left: 2 1"
+  path        | :absent            | :required        | "path: Left wing, Booth, Back left"
+  passage     | :absent            | :required        | "passage: Booth, Green room, 25"
+  helper      | :required          | :optional        | "helper Jo: pace 2"
+  garment     | :required          | :required        | "garment cloak: on 6, off 3, covers torso legs, color red"
+  role        | :required          | :required        | "role Queen: shift, gown, cloak"
+  actor       | :required          | :absent          | "actor Ada"
+  plays       | :required          | :required        | "plays Queen: enters 0:30 Left wing, exits 2:10 Right wing"
 }
 
 type Metres = Decimal(2)
@@ -100,8 +110,8 @@ fn Draft.add_line(edit self, line: Str, number: Int) {
 
 fn Draft.add(edit self, keyword: Keyword, name: Str, body: Str, line: Int) {
   fields = if body.is_empty() { List<Str>() } else { body.split(',').map(field => field.trim()) }
-  if keyword.has_name == name.is_empty() or name.has(',') { fail Problem.malformed }
-  if keyword != :helper and (keyword == :actor) != fields.is_empty() { fail Problem.malformed }
+  if not allows(keyword.own_name, not name.is_empty()) or name.has(',') { fail Problem.malformed }
+  if not allows(keyword.fields, not fields.is_empty()) { fail Problem.malformed }
 
   match keyword {
     :title => set_once(edit @title, "{body}")

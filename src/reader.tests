@@ -88,6 +88,10 @@ test "a helper's stretches are each rounded up, and a passage takes its set time
 const bad_lines: List<(Text, Text)> = [
   ("dor X: 1 1", "\"dor\" isn't one of: title, pace"),
   ("door: 1 1", "expected a line like \"door Left wing: 4 6\""),
+  ("title Hamlet: Prince of Denmark", "expected a line like \"title: Twelfth Night\""),
+  ("title:", "expected a line like \"title: Twelfth Night\""),
+  ("role Ghost", "expected a line like \"role Queen: shift, gown, cloak\""),
+  ("actor", "expected a line like \"actor Ada\""),
   ("door X: 1 1.005", "at most two decimals"),
   ("door X: 1 10000.01", "-10000 to 10000"),
   ("station west: 1 1", "the place \"west\" is declared twice"),
