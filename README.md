@@ -1,69 +1,15 @@
 # Backstage Quick Change Preview
 
-`quickchange` plans a play's costume changes. You give it the backstage paths, the entrances and
-exits, and each costume as layers of garments. It finds which layers can stay on, divides each change
-into as many visits as help, picks a station and a helper for each visit, and has shared garments
-carried there beforehand.
+`quickchange` plans a play's costume changes, so that a wardrobe manager can see before the dress
+rehearsal which ones are too quick. You describe the backstage paths, the entrances and exits, and
+each costume as layers of garments. It finds which layers can stay on, chooses where each change
+happens and who helps, and has shared garments carried there beforehand. It reports every late
+entrance, and saves an animated floor plan and two sheets for the crew.
 
-    stet build -o quickchange
-    ./quickchange examples/cinderella.show plan
+## A first show
 
-That's a play for six actors in twenty roles, and one of its changes is too quick:
-
-    Cinderella
-    1 late entrance, with 5 s missing.
-
-    5:40  Ada is 5 s late as Princess, at Arch.
-      Has 40 s and needs 45 s: 6 s walking, 39 s changing.
-      No plan can do better.
-
-If it's a borrowed garment that can't get there in time, the last line says so, as in "No plan can
-do better: the script has Ben in the crown until 5:00", or "At least 4 s would be missing in any
-plan: …". No amount of planning will win back those seconds.
-
-It saves three files in the folder, and replaces any from an earlier run:
-
-- `floor-plan.svg` is the animated floor plan, with countdowns. Open it in a browser. It plays at
-  five times real speed, and skips ahead while nothing is happening backstage.
-- `set-out.txt` is the checklist of what to set out before the show, and where everyone starts.
-- `running-order.txt` has every visit, and each helper's duties. A visit that doesn't finish its
-  change ends with what's still to take off and put on. Every late entrance is marked LATE, and one
-  with no change before it has an entry of its own, such as `1:00-1:46  Ada from L, with no change`.
-
-To watch one change in real time:
-
-    ./quickchange examples/cinderella.show plan --from 4:55 --until 5:50 --speed 1
-
-Walking backstage, changing, carrying, the last 5 s before a cue and running late all play at
-`--speed`, with every second on the clock, for up to 30 minutes at a stretch. A longer stretch may
-play faster, but `--from` and `--until` can pick out any 30 minutes of it. Quiet times skip ahead at
-any speed. The file grows with each second that's played, so if a show is hours behind its script,
-draw just a part of it.
-
-On the floor plan, a path is a broad band and a passage is a dashed green line. A passage is drawn
-round the stage, wherever it really runs, and whoever takes it follows that line.
-
-The stage and all that's within 6 m of it, across and down, are drawn to scale and fill the floor
-plan. Further out, the plan grows to hold the rest, and **no empty stretch of floor, across or down,
-is drawn longer than a booth and a half.** So a distant place is on its true side of everything
-else, but may look nearer than it is. The walk to it still takes its true time.
-
-In a window of 1920 by 1080, all text is at least 12 pixels high, so a large cast's picture scrolls.
-A rail shows up to 24 garments, and fewer if they'd hang over the stage. A full one counts the rest,
-as in "+12", and its station's list, at the foot of the picture, names them all.
-
-The exit code is 0 if everyone is on time, 1 if someone is late, 2 for a mistake in the input, and 3
-if the output couldn't be written. After a 3, or a run that was stopped, the folder may hold files
-from two different plans, so run it again before you use them.
-
-The best plan has the fewest seconds late, and then the least bother, such as extra visits or an
-actor left bare between two. The search makes 200,000 tries in which a change is just undressing and
-dressing, and then a quarter as many again that divide the best of those into stages. That takes
-about a second for a school play, and under a minute for 600 roles of up to 8 garments. The plan may
-not be the best possible, so if someone is late and the report doesn't say "No plan can do better",
-try `--tries 2000000`. The same input always gives the same plan.
-
-## Describing a show
+Save this as `crown.show`. Ada leaves the stage as the King, and has 12 seconds to come back as the
+Cook.
 
     title: The Lost Crown
     stage: 4 3, 12 8
@@ -84,7 +30,30 @@ try `--tries 2000000`. The same input always gives the same plan.
 
     actor Ada
       plays King: enters 0:00 Right, exits 2:00 Left
-      plays Cook: enters 2:30 Left, exits 4:00 Right
+      plays Cook: enters 2:12 Left, exits 4:00 Right
+
+Build the program, and give it the show and a folder for the plan:
+
+    stet build -o quickchange
+    ./quickchange crown.show plan
+
+It prints this report:
+
+    The Lost Crown
+    1 late entrance, with 4 s missing.
+
+    2:12  Ada is 4 s late as Cook, at Left.
+      Has 12 s and needs 16 s: 6 s walking, 10 s changing.
+      No plan can do better.
+
+Her shirt stays on, but she still needs 16 seconds. Move her entrance to 2:16, and the report says
+"Every entrance is on time."
+
+For a whole play, with six actors in twenty roles, try this:
+
+    ./quickchange examples/cinderella.show plan
+
+## Writing a show
 
 Declare each name before you use it. Names may have spaces, but no commas or colons. A line that
 starts with `#` is a comment. A point is metres across and down, and durations are whole seconds.
@@ -116,8 +85,72 @@ garments are layers only where they cover the same part, so a hat can stay on wh
 The colors are red, blue, green, gold, purple, orange, teal, pink, brown, silver, grey, white and
 black.
 
+## Running it
+
+    ./quickchange SHOW FOLDER [options]
+
+| Option | What it does | Default |
+|-|-|-|
+| `--tries N` | Sets how many plans to try, from 0 to 1000000000. | 200000 |
+| `--from TIME` | Starts the animation at this time in the show. | 0:00 |
+| `--until TIME` | Stops the animation at this time, which can't be before `--from`. | The show's end |
+| `--speed N` | Plays the animation this many times faster than life, from 1 to 60. | 5 |
+
+One of Cinderella's changes is too quick, and this lets you watch it in real time:
+
+    ./quickchange examples/cinderella.show plan --from 4:55 --until 5:50 --speed 1
+
+The exit code is 0 if everyone is on time, 1 if someone is late, 2 for a mistake in the input, and 3
+if the output couldn't be written. After a 3, or a run that was stopped, each file is whole, but the
+folder may hold files from two different plans. So run it again before you use them.
+
+## What you get
+
+A change is done in one or more *visits*, each at one station with one helper. An actor might put on
+a gown early, for example, and come back for a crown that someone else is still wearing. The best
+plan has the fewest seconds late in total, and then the least bother, such as extra visits or an
+actor left bare between two. The same input always gives the same plan.
+
+### The report
+
+The report gives each late entrance, the seconds that it's missing in this plan, and where the time
+goes. Its last line about each says how many of those seconds are certain, which means that no
+amount of planning will win them back. They may come from the actor's own walking and changing, or
+from a borrowed garment that can't get there in time. Then the line names the garment, as in "No
+plan can do better: the script has Ben in the crown until 5:00", or "At least 4 s would be missing
+in any plan: …".
+
+### The files
+
+The program saves three files in the folder, and replaces any from an earlier run.
+
+- `set-out.txt` is the checklist of what to set out before the show, and where everyone starts.
+- `running-order.txt` has every visit, and each helper's duties. A visit that doesn't finish its
+  change ends with what's still to take off and put on. Every late entrance is marked LATE, and one
+  with no change before it has an entry of its own, such as `1:00-1:46  Ada from L, with no change`.
+- `floor-plan.svg` is the animated floor plan, with countdowns. Open it in a browser.
+
+### The animation
+
+Walking backstage, changing, carrying, the last 5 s before a cue and running late all play at the
+chosen speed, with every second on the clock. Quiet times skip ahead at any speed.
+
+A path is a broad band, and a passage is a dashed green line. A passage is drawn round the stage,
+wherever it really runs, and whoever takes it follows that line. Clothes wait on a rail under each
+station's booth, and the station's list at the foot of the picture names them all.
+
 ## Limits
 
+These affect the plan:
+
+- The plan may not be the best possible. If someone is late and the report doesn't say "No plan can
+  do better", try `--tries 2000000`. A long show is likelier to need that: Cinderella ten times over
+  has 57 s missing as it stands, and 50 s with those tries.
+- The search spends its tries on changes that are just undressing and dressing, and then a quarter
+  as many again on dividing the best of those further, which never makes the plan later. That takes
+  about a second for a school play, but large costumes take longer. On four cores, 600 roles take
+  about 20 s with 4 garments each, under a minute with 8, and about 90 s with 12 garments each and
+  20 helpers.
 - A path is trusted even where it crosses the stage, as behind a backcloth. So is a scene that's too
   short to cross. Neither gets a warning, so a mistyped point, door or time can hide a late
   entrance.
@@ -125,16 +158,32 @@ black.
   passage and leave out the path.
 - A garment is carried straight to where it goes on, though a stop on the way might save time. More
   tries won't find such a plan.
+- Times and durations go up to 24 hours, and points up to 10 km from the origin.
+
+These affect only the picture:
+
+- Every second is played for up to 30 minutes at a stretch. A longer stretch may play faster, but
+  `--from` and `--until` can pick out any 30 minutes of it. The file grows with each second that's
+  played, so if a show is hours behind its script, draw just a part of it.
+- The stage and all that's within 6 m of it, across and down, are drawn to scale and fill the floor
+  plan. Further out, the plan grows to hold the rest, and no empty stretch of floor, across or down,
+  is drawn longer than a booth and a half. So a distant place is on its true side of everything
+  else, but may look nearer than it is. The walk to it still takes its true time.
+- In a window of 1920 by 1080, all text is at least 12 pixels high, so a large cast's picture
+  scrolls.
+- A rail shows up to 24 garments, and fewer if they'd hang over the stage. A full one counts the
+  rest, as in "+12".
 - The floor plan and the timeline cut people's names to ten characters, so give them names that
   differ early.
-- A long show may need more tries. Cinderella ten times over has 57 s missing as it stands, and 50 s
-  with `--tries 2000000`.
-- Large costumes take longer to plan. On four cores, 600 roles take about 20 s with 4 garments each,
-  and about 90 s with 12 garments each and 20 helpers.
 
 ## How sure it is
 
-**Proved** of every plan (src/rules.stet, src/outfit.stet, and `cover_script` in src/needs.stet):
+`stet prove` checks the proofs, and `stet test --scripts` runs the tests.
+
+### What is proved
+
+These are proved of every plan (src/rules.stet, src/outfit.stet, and `cover_script` in
+src/needs.stet):
 
 - Between two scenes, an actor's visits take off the old costume and put on the new one, apart from
   what stays on. No step is missed or repeated, each takes its garment's time, and a visit takes off
@@ -154,53 +203,59 @@ black.
 - Every late entrance is listed once, with the exact seconds from the cue to the actor's arrival at
   the door. No other entrance is listed.
 
-Two rules are **proved in part:**
+Two rules are proved in part:
 
 - Every layer that could stay on does, unless someone else needs it in between. Finding what others
   need, and using the answer in the plan, are only tested.
 - The plan has each garment with exactly one actor, helper or station at every moment. That it's
   where the visits and trips would really leave it is only tested.
 
-What the proofs leave out:
+The proofs cover the plan itself, and not reading the show or writing the report, sheets and
+picture. They take the backstage walking times as given. They don't limit how long an actor waits,
+so another plan may do better. Nor do they promise that there is a plan: a run could still stop with
+a panic.
 
-- They don't limit how long an actor waits. So the seconds missing are this plan's, and another plan
-  may do better. The report's "No plan can do better" is only tested.
-- They take the backstage walking times as given. Working those out from the paths and from each
-  person's pace is only tested.
-- They cover the plan itself, and not reading the show or writing the report, sheets and picture.
-- They don't promise that there is a plan: a run could still stop with a panic.
+### What is checked on every run
 
-**Checked on every run,** which panics before saving anything if one fails: a garment is only passed
-on by whoever has it, and not before they got it, and an actor's changes come in the script's order.
+A garment is only passed on by whoever has it, and not before they got it, and an actor's changes
+come in the script's order. If one of these checks fails, the program panics before saving anything.
 
-**Only tested:**
+### What is only tested
 
-- Where each garment starts, what each trip carries, that visits happen at stations with their
-  clothes waiting, what a wait is put down to, and how long anyone is left bare. A separate checker
-  acts out plans for random shows, with their changes split up at random (src/audit.tests).
-- That the seconds which the report calls certain are missing in every plan. No random plan beats
-  them, and a borrowed garment's are compared with a sum that's made from the script alone.
-- That dividing changes into stages makes no plan later. Thirty shows are compared with their
-  results from before the program could do that.
-- The two sheets, the report's late entrances and the exit code, and that the running order marks
-  each late entrance once. Random shows are run from the printed text, with no sight of the plan
-  (src/rehearsal.tests).
-- The picture. For random shows, with any `--from`, `--until` and `--speed`, each frame's clock,
-  garments, layers, countdowns and timeline are compared with the plan, and so is where people stand
-  during a change or a scene. The times and roles that are written on the timeline have to be the
-  right ones, and nobody and nothing may be off the floor plan or under a booth. Each waiting
-  garment has to be on its station's list, and shown or counted on its rail, clear of the stage. No
-  text may be under 12 pixels (src/viewer.tests). That plays the SVG by its own rules, and not in a
-  browser.
-- That passages are drawn clear of the stage, and that whoever takes one keeps to its line and its
-  time (src/routes.tests).
-- That distant places, up to 10 km off, leave the example's stage its size and its doors uncovered.
-- That no second of a stretch of up to 30 minutes is skipped, on random shows with long steps too.
-- That a slower garment gets nobody anywhere sooner, if the stations, helpers and order are kept.
-  That's tried on changes of two stages.
-- The backstage walking times, against a plain model on random floors.
-- That a helper's walking times are those of their pace, and that a trip takes no longer than that.
-  On random shows, each stretch of a helper's route is timed against its length or its passage.
-- Reading the input, the report's account of where the time goes, and the quality of the search.
+**The rest of the plan** is acted out by a separate checker, for random shows whose changes are
+split up at random (src/audit.tests). It checks where each garment starts, what each trip carries,
+that visits happen at stations with their clothes waiting, what a wait is put down to, and how long
+anyone is left bare. Another test checks that a slower garment gets nobody anywhere sooner, if the
+stations, helpers and order are kept. That one only tries changes that are just undressing and
+dressing.
 
-Nothing checks whether text fits its space, or how the picture looks.
+**Walking times** are compared with a plain model on random floors. On random shows, each stretch of
+a helper's route is timed against its passage, or against its length at their pace. A trip has to
+take no longer than that helper's walk.
+
+**The search** is tried on examples for the quality of its plans. Thirty shows are compared with
+their recorded results for plain undressing and dressing, to check that dividing changes further
+makes no plan later.
+
+**The sheets, the report and the exit code** are checked by running random shows from the printed
+text, with no sight of the plan (src/rehearsal.tests). The running order has to mark each late
+entrance once. Other tests cover reading the show, and the report's account of where the time goes.
+
+**The certain seconds,** and with them "No plan can do better", are tested on random plans, none of
+which may beat them. A borrowed garment's are also compared with a sum that's made from the script
+alone (src/shortfall.tests).
+
+**The picture** is played frame by frame for random shows, with any start, end and speed
+(src/viewer.tests). Each frame's clock, garments, layers, countdowns and timeline are compared with
+the plan, and so is where people stand during a change or a scene. The timeline has to have the
+right times and roles written on it, and no text may be under 12 pixels. Nobody and nothing may be
+off the floor plan or under a booth. Each waiting garment has to be on its station's list, and shown
+or counted on its rail, clear of the stage.
+
+Passages have to be drawn clear of the stage, and whoever takes one has to keep to its line and its
+time (src/routes.tests). Distant places, up to 10 km off, have to leave Cinderella's stage nearly
+its size and its doors uncovered. No second of a stretch of up to 30 minutes may be skipped, even in
+shows with long steps.
+
+Those tests play the SVG by its own rules, and not in a browser. Nothing checks whether text fits
+its space, or how the picture looks.
